@@ -1,0 +1,40 @@
+// The board is seen from above, with the nose at the top. Rows count back from its top edge.
+// Column 0 straddles the center line, and the columns to its left are negative.
+
+pub const row_count = 60
+pub const last_column = 40
+pub const column_count = 2 * last_column + 1
+pub const cell_count = row_count * column_count
+
+pub type Row = Int where 0 <= it < row_count
+pub type Column = Int where -last_column <= it <= last_column
+
+pub data Cell { row: Row, column: Column }
+
+// Returns none for a place that's off the board.
+pub fn cell_at(row: Int, column: Int) -> Cell? {
+  Cell { row: try Row.of(row), column: try Column.of(column) }
+}
+
+pub fn nearest_cell(row: Int, column: Int) -> Cell {
+  Cell { row: row.clamp(0, row_count - 1), column: column.clamp(-last_column, last_column) }
+}
+
+// A cell on the center line is its own mirror image.
+pub fn Cell.mirrored(self) -> Cell { Cell { row: @row, column: -@column } }
+
+// Each cell has its own number below `cell_count`.
+pub fn Cell.index(self) -> Int { @row * column_count + @column + last_column }
+
+// Lists cells on both sides of the board, a row at a time from the nose.
+pub fn cells_where(is_wanted: fn(Cell) -> Bool) -> List<Cell> {
+  var cells = List<Cell>()
+  for row in 0..row_count {
+    for column in -last_column..=last_column {
+      cell = Cell { row, column }
+      if is_wanted(cell) { cells.push(cell) }
+    }
+  }
+
+  cells
+}

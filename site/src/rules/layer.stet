@@ -1,0 +1,34 @@
+import ./grid { Cell, last_column, row_count }
+import ./materials { Sheet }
+
+// One row of the right half, from the center line out to the tip.
+pub type HalfRow = List<Sheet?> where it.size == last_column + 1
+
+// What has been painted of one part. Only the right half is kept, so the halves can't differ.
+pub type Layer { pub readonly rows: List<HalfRow> } where rows.size == row_count
+
+pub fn Layer.new() -> Layer {
+  bare: Sheet? = none
+  row: HalfRow = List.filled(last_column + 1, bare)
+  Layer { rows: List.filled(row_count, row) }
+}
+
+pub fn Layer.at(self, cell: Cell) -> Sheet? { @rows[cell.row][cell.column.abs()] }
+
+pub fn Layer.has(self, cell: Cell) -> Bool { @at(cell) is not none }
+
+pub fn Layer.cells(self) -> List<Cell> { grid.cells_where(cell => @has(cell)) }
+
+// Paints a cell and its mirror image, or erases them if `sheet` is none.
+pub fn Layer.paint(edit self, cell: Cell, sheet: Sheet?) {
+  claim @at(cell) == sheet and @at(cell.mirrored()) == sheet
+  claim every other: Cell {
+    other == cell or other == cell.mirrored() or @at(other) == (old self).at(other)
+  }
+
+  @rows[cell.row][cell.column.abs()] = sheet
+}
+
+pub fn Layer.paint_all(edit self, cells: [Cell], sheet: Sheet?) {
+  for cell in cells { @paint(cell, sheet) }
+}
