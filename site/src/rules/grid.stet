@@ -6,6 +6,9 @@ pub const last_column = 40
 pub const column_count = 2 * last_column + 1
 pub const cell_count = row_count * column_count
 
+// A station is a distance behind the board's top edge, in thousandths of a cell.
+pub const stations_per_cell = 1000
+
 pub type Row = Int where 0 <= it < row_count
 pub type Column = Int where -last_column <= it <= last_column
 
@@ -22,6 +25,9 @@ pub fn nearest_cell(row: Int, column: Int) -> Cell {
 
 // A cell on the center line is its own mirror image.
 pub fn Cell.mirrored(self) -> Cell { Cell { row: @row, column: -@column } }
+
+// The station of the middle of a row.
+pub fn station_of(row: Row) -> Int { row * stations_per_cell + stations_per_cell / 2 }
 
 // Each cell has its own number below `cell_count`.
 pub fn Cell.index(self) -> Int { @row * column_count + @column + last_column }

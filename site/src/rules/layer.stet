@@ -4,8 +4,12 @@ import ./materials { Sheet }
 // One row of the right half, from the center line out to the tip.
 pub type HalfRow = List<Sheet?> where it.size == last_column + 1
 
+// How many copies of a part are glued into a stack.
+pub type Plies = Int where 1 <= it <= 6
+
 // What has been painted of one part. Only the right half is kept, so the halves can't differ.
-pub type Layer { pub readonly rows: List<HalfRow> } where rows.size == row_count
+pub type Layer { pub readonly rows: List<HalfRow>, pub plies: Plies = 1 }
+  where rows.size == row_count
 
 pub fn Layer.new() -> Layer {
   bare: Sheet? = none

@@ -1,0 +1,92 @@
+// Weights are whole micrograms, which is what grams per square meter times square millimeters
+// gives. So nothing is rounded.
+import ./airframe { Airframe, CellSize }
+import ./design { Design }
+import ./grid { Row, last_column }
+import ./items { Item }
+import ./layer { HalfRow, Layer }
+import ./materials { Sheet }
+
+// `moment` is the sum of each weight times its station.
+pub data Load { micrograms: Int = 0, moment: Int = 0 }
+
+pub fn load_at(row: Row, micrograms: Int) -> Load {
+  Load { micrograms, moment: micrograms * grid.station_of(row) }
+}
+
+pub fn Load.plus(self, other: Load) -> Load {
+  Load { micrograms: @micrograms + other.micrograms, moment: @moment + other.moment }
+}
+
+fn Load.times(self, factor: Int) -> Load {
+  Load { micrograms: @micrograms * factor, moment: @moment * factor }
+}
+
+// The station at which the load balances.
+pub fn Load.center(self) -> F64? {
+  if @micrograms == 0 { none } else { F64(@moment) / F64(@micrograms) }
+}
+
+pub fn weigh(design: Design) -> Load {
+  // Every painted cell and every item is counted exactly once.
+  claim result.micrograms
+    == weight_of_cells(design.airframe.wing, design.airframe.cell_mm)
+      + weight_of_cells(design.airframe.tail, design.airframe.cell_mm)
+      + weight_of_cells(design.airframe.body, design.airframe.cell_mm)
+      + design.items.sum(item => item.grams.units * 100_000)
+
+  weigh_airframe(design.airframe).plus(weigh_items(design.items))
+}
+
+pub fn weigh_items(items: [Item]) -> Load {
+  Load {
+    micrograms: items.sum(item => item.micrograms()),
+    moment: items.sum(item => item.micrograms() * grid.station_of(item.cell.row)),
+  }
+}
+
+pub fn weigh_airframe(airframe: Airframe) -> Load {
+  wing = weigh_layer(airframe.wing, airframe.cell_mm)
+  tail = weigh_layer(airframe.tail, airframe.cell_mm)
+  body = weigh_layer(airframe.body, airframe.cell_mm)
+  wing.plus(tail).plus(body)
+}
+
+pub fn weigh_layer(layer: Layer, cell_mm: CellSize) -> Load {
+  claim result.micrograms == weight_of_cells(layer, cell_mm)
+
+  var load = Load {}
+  for row, half in layer.rows { load = load.plus(load_at(row, row_density(half))) }
+
+  load.times(cell_mm * cell_mm * layer.plies)
+}
+
+// Each cell of a half stands for two, except the one on the center line.
+fn row_density(half: HalfRow) -> Int {
+  claim result == tip_to_tip(half, last_column)
+
+  proof halves_match(half, last_column)
+  density(half[0]) + 2 * half[1..].sum(density)
+}
+
+fn density(sheet: Sheet?) -> Int { sheet?.grams_per_m2 else 0 }
+
+// What a part weighs if each of its cells is put on the scales in turn.
+spec fn weight_of_cells(layer: Layer, cell_mm: CellSize) -> Int {
+  layer.rows.sum(half => tip_to_tip(half, last_column)) * (cell_mm * cell_mm * layer.plies)
+}
+
+// Visits each column once, from `reach` on the left to `reach` on the right.
+spec fn tip_to_tip(half: HalfRow, reach: Int) -> Int {
+  range_list(-reach, reach + 1).sum(column => density(half.get(column.abs()) else none))
+}
+
+proof fn halves_match(half: HalfRow, reach: Int) {
+  require 0 <= reach <= last_column
+  claim tip_to_tip(half, reach) == density(half[0]) + 2 * half[1..reach + 1].sum(density)
+
+  if reach > 0 {
+    halves_match(half, reach - 1)
+    prove range_list(-reach, reach + 1) == [-reach] + range_list(1 - reach, reach) + [reach]
+  }
+}
