@@ -1,0 +1,77 @@
+// Estimates the neutral point from strips of the wing and the tail. The body's lift is left out.
+import ./airframe { Airframe }
+import ./grid { Cell, Column, Row, last_column, row_count, stations_per_cell }
+
+// A surface in the wake of another meets air that has been slowed.
+const wake_efficiency = 0.9
+
+// An unbroken run of cells in one column, from a leading edge back to a trailing edge.
+pub data Strip { column: Column, front: Row, chord: Int }
+
+// A thin sheet's lift acts a quarter of the way back.
+pub fn Strip.lift_station(self) -> Int {
+  @front * stations_per_cell + @chord * stations_per_cell / 4
+}
+
+// `area` and `span` are in cells, and `mean_chord` and `lift_station` are in stations. A gap in the
+// surface isn't part of its span.
+pub data Surface { area: Int, span: Int, mean_chord: Int, lift_station: F64 }
+
+pub fn wing_strips(airframe: Airframe) -> List<Strip> { strips(cell => airframe.wing.has(cell)) }
+
+// The air meets only one sheet where the tail lies under the wing, so that's counted as wing.
+pub fn tail_strips(airframe: Airframe) -> List<Strip> {
+  strips(cell => airframe.tail.has(cell) and not airframe.wing.has(cell))
+}
+
+fn strips(is_painted: fn(Cell) -> Bool) -> List<Strip> {
+  var found = List<Strip>()
+  for column in -last_column..=last_column {
+    var chord = 0
+    for row in 0..=row_count {
+      if row < row_count and is_painted(Cell { row, column }) {
+        chord += 1
+      } else if chord > 0 {
+        found.push(Strip { column, front: row - chord, chord })
+        chord = 0
+      }
+    }
+  }
+
+  found
+}
+
+// Each strip counts for as much as its area.
+pub fn surface(parts: [Strip]) -> Surface? {
+  if parts.is_empty() { return none }
+
+  area = parts.sum(strip => strip.chord)
+  Surface {
+    area,
+    span: Set.of(parts.map(strip => strip.column)).size,
+    mean_chord: parts.sum(strip => strip.chord * strip.chord) * stations_per_cell / area,
+    lift_station: F64(parts.sum(strip => strip.chord * strip.lift_station())) / F64(area),
+  }
+}
+
+fn Surface.aspect_ratio(self) -> F64 { F64(@span * @span) / F64(@area) }
+
+// How much lift the surface gains as the nose rises. A stubby one gains less for its area.
+fn Surface.lift_gain(self) -> F64 { F64(@area) * @aspect_ratio() / (@aspect_ratio() + 2.0) }
+
+// The share of its gain that the rear surface keeps. The front one turns the air down and slows it,
+// but only as far out as its own span.
+fn share_kept(front: Surface, rear: Surface) -> F64 {
+  downwash = min(4.0 / (front.aspect_ratio() + 2.0), 1.0)
+  in_wake = min(F64(front.span) / F64(rear.span), 1.0)
+  in_wake * wake_efficiency * (1.0 - downwash) + (1.0 - in_wake)
+}
+
+// The station at which the surfaces' gains in lift balance. The tail may be in front, as a canard.
+pub fn neutral_station(wing: Surface, tail: Surface?) -> F64 {
+  other = tail else return wing.lift_station
+  (front, rear) = if other.lift_station < wing.lift_station { (other, wing) } else { (wing, other) }
+  front_gain = front.lift_gain()
+  rear_gain = rear.lift_gain() * share_kept(front, rear)
+  (front_gain * front.lift_station + rear_gain * rear.lift_station) / (front_gain + rear_gain)
+}

@@ -1,0 +1,44 @@
+import ./sketches { Patch, at, plank_body, plank_tail, plank_wing, sketch }
+
+fn neutral(patches: [Patch]) -> F64? {
+  frame = sketch(patches).airframe
+  neutral_station(try surface(wing_strips(frame)), surface(tail_strips(frame))).round()
+}
+
+expect neutral([plank_tail, plank_body]) is none
+
+test "a rectangular wing alone is neutral at a quarter of its chord, whatever the body" {
+  expect neutral([plank_wing]) == 12_500.0
+  expect neutral([plank_wing, plank_body]) == 12_500.0
+}
+
+test "a tail moves the neutral point back" {
+  // The wing gains 410 × 4.1/6.1 = 275.57. The tail gains 60 × 3.75/5.75 × 0.9 × (1 − 4/6.1) =
+  // 12.124, and is 24.5 cells behind it.
+  expect neutral([plank_wing, plank_tail]) == 13_532.0
+}
+
+test "a canard moves it forward, and shades only the middle of the wing" {
+  // The canard gains 39.13, at 1 cell. The wing gains 275.57 × (15/41 × 0.2739 + 26/41) = 202.37.
+  expect neutral([plank_wing, Patch { part: :tail, from: at(0, 0), to: at(3, 7) }]) == 10_637.0
+}
+
+test "a tail that's hidden under the wing adds no lift" {
+  expect neutral([plank_wing, Patch { part: :tail, from: at(17, 0), to: at(19, 9) }]) == 12_500.0
+}
+
+test "long strips count for more than short ones, and the center strip counts once" {
+  root = Patch { part: :wing, from: at(0, 0), to: at(7, 0) }
+  tips = Patch { part: :wing, from: at(6, 1), to: at(7, 1) }
+
+  // The lift is (8 × 2 + 4 × 6.5) / 12 cells back, and the mean chord is (64 + 4 + 4) / 12.
+  expect surface(wing_strips(sketch([root, tips]).airframe))
+    == Surface { area: 12, span: 3, mean_chord: 6000, lift_station: 3500.0 }
+}
+
+test "the strips hold each cell of the wing once" (patches: List<Patch>) {
+  frame = sketch(patches).airframe
+  cells = wing_strips(frame)
+    .flat_map(strip => List.filled_by(strip.chord, i => at(strip.front + i, strip.column)))
+  expect cells.sorted_by(cell => cell.index()) == frame.wing.cells()
+}
