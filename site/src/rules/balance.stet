@@ -1,0 +1,73 @@
+// Compares where a glider balances with where it ought to. The comparisons multiply out the
+// division by weight, so that they're exact.
+import ./airframe { Airframe }
+import ./design { Design, Margin }
+import ./grid { row_count, stations_per_cell }
+import ./lift
+import ./weight { Load, weigh }
+
+// No strip is shorter than a cell.
+pub type Chord = Int where it >= stations_per_cell
+
+// The stations from `front` to `back` are the chosen range, which is ahead of the neutral point.
+pub type Target {
+  pub readonly front: Int,
+  pub readonly back: Int,
+  pub readonly neutral: Int,
+  pub readonly chord: Chord,
+}
+  claim @front <= @back < @neutral
+
+pub fn Target.new(neutral: Int, chord: Chord, margin: Margin) -> Target {
+  claim result.neutral == neutral and result.chord == chord
+
+  // The range is rounded inward, by less than a station at each end.
+  claim 0 <= 100 * (neutral - result.back) - margin.low * chord < 100
+  claim 0 <= margin.high * chord - 100 * (neutral - result.front) < 100
+
+  front = neutral - margin.high * chord / 100
+  back = neutral - (margin.low * chord).ceil_div(100)
+  Target { front, back, neutral, chord }
+}
+
+// Returns none if there's no wing.
+pub fn target_for(airframe: Airframe, margin: Margin) -> Target? {
+  wing = try lift.surface(lift.wing_strips(airframe))
+  neutral = lift.neutral_station(wing, lift.surface(lift.tail_strips(airframe)))
+  Target(neutral.round().to_int_clamped(0, row_count * stations_per_cell), wing.mean_chord, margin)
+}
+
+pub fn Target.middle(self) -> Int { @front + (@back - @front) / 2 }
+
+// How far `station` is ahead of the neutral point, in percent of the wing's mean chord.
+pub fn Target.margin_at(self, station: F64) -> F64 {
+  100.0 * (F64(@neutral) - station) / F64(@chord)
+}
+
+pub fn Target.holds(self, load: Load) -> Bool {
+  load.micrograms > 0 and @front * load.micrograms <= load.moment <= @back * load.micrograms
+}
+
+pub type Verdict = no_wing | unstable | tail_heavy | balanced | nose_heavy
+
+pub fn Target.judge(self, load: Load) -> Verdict {
+  claim (result == :unstable) == (load.moment >= @neutral * load.micrograms)
+  claim (result == :balanced)
+    == (load.micrograms > 0 and @front * load.micrograms <= load.moment <= @back * load.micrograms)
+
+  if load.moment >= @neutral * load.micrograms { return :unstable }
+  if @holds(load) { return :balanced }
+  if load.moment > @back * load.micrograms { :tail_heavy } else { :nose_heavy }
+}
+
+pub fn verdict(design: Design) -> Verdict {
+  // A glider that balances at or behind its neutral point is flagged, whatever range was chosen.
+  claim match target_for(design.airframe, design.margin) {
+    some(target) =>
+      (result == :unstable) == (weigh(design).moment >= target.neutral * weigh(design).micrograms)
+    none => result == :no_wing
+  }
+
+  found = target_for(design.airframe, design.margin) else return :no_wing
+  found.judge(weigh(design))
+}

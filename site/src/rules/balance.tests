@@ -1,0 +1,24 @@
+import ./sketches { item, plank, plank_body, plank_tail, plank_wing, sketch }
+
+expect verdict(Design {}) == :no_wing
+expect verdict(sketch([plank_body, plank_tail])) == :no_wing
+expect verdict(sketch([plank_wing])) == :unstable
+
+expect target_for(plank().airframe, Margin { low: 8, high: 15 })
+  == Target { front: 12_032, back: 12_732, neutral: 13_532, chord: 10_000 }
+
+test "the range includes its ends, and the neutral point itself is unstable" {
+  target = Target(20_000, 10_000, Margin { low: 5, high: 15 })
+  stations = [18_499, 18_500, 19_500, 19_501, 19_999, 20_000]
+  expect stations.map(station => target.judge(Load { micrograms: 7, moment: 7 * station }))
+    == [:nose_heavy, :balanced, :balanced, :tail_heavy, :tail_heavy, :unstable]
+}
+
+test "more weight on the nose takes the plank through each verdict" {
+  // It balances at 147.0, 133.6, 122.4 and 113.1 mm.
+  noses = [
+    item(:ballast, 2.0, 0), item(:ballast, 3.0, 0), item(:ballast, 4.0, 0), item(:ballast, 5.0, 0),
+  ]
+  expect noses.map(nose => verdict(Design { ..plank(), items: [nose] }))
+    == [:unstable, :tail_heavy, :balanced, :nose_heavy]
+}
