@@ -32,4 +32,8 @@ pub fn Airframe.covers(self, cell: Cell) -> Bool {
   @wing.has(cell) or @tail.has(cell) or @body.has(cell)
 }
 
-pub fn Airframe.cells(self) -> List<Cell> { grid.cells_where(cell => @covers(cell)) }
+pub fn Airframe.cells(self) -> List<Cell> {
+  claim every cell in result { @covers(cell) }
+
+  grid.all_cells().filter(cell => @covers(cell))
+}

@@ -32,15 +32,10 @@ pub fn station_of(row: Row) -> Int { row * stations_per_cell + stations_per_cell
 // Each cell has its own number below `cell_count`.
 pub fn Cell.index(self) -> Int { @row * column_count + @column + last_column }
 
-// Lists cells on both sides of the board, a row at a time from the nose.
-pub fn cells_where(is_wanted: fn(Cell) -> Bool) -> List<Cell> {
-  var cells = List<Cell>()
-  for row in 0..row_count {
-    for column in -last_column..=last_column {
-      cell = Cell { row, column }
-      if is_wanted(cell) { cells.push(cell) }
-    }
-  }
-
-  cells
+// Both sides of the board, a row at a time from the nose.
+pub fn all_cells() -> List<Cell> {
+  List.filled_by(cell_count, i => Cell {
+    row: i / column_count,
+    column: i % column_count - last_column,
+  })
 }

@@ -4,6 +4,7 @@ import ./grid { Cell }
 pub type Tenths = Decimal(1)
 pub type Grams = Tenths where 0.1 <= it <= 1000.0, "Enter a weight from 0.1 to 1000 g."
 
+pub const most_tenths = 10_000
 pub const micrograms_per_tenth = 100_000
 
 pub table Kind | label: Str | usual_grams: Grams {

@@ -21,7 +21,7 @@ pub fn Layer.at(self, cell: Cell) -> Sheet? { @rows[cell.row][cell.column.abs()]
 
 pub fn Layer.has(self, cell: Cell) -> Bool { @at(cell) is not none }
 
-pub fn Layer.cells(self) -> List<Cell> { grid.cells_where(cell => @has(cell)) }
+pub fn Layer.cells(self) -> List<Cell> { grid.all_cells().filter(cell => @has(cell)) }
 
 // Paints a cell and its mirror image, or erases them if `sheet` is none.
 pub fn Layer.paint(edit self, cell: Cell, sheet: Sheet?) {
