@@ -1,0 +1,34 @@
+import ./items { Item }
+import ./sketches { Patch, at, item, plank, plank_body, plank_tail, plank_wing, sketch }
+
+expect suggest(plank()) is none
+expect suggest(Design { ..plank(), items: [item(:motor, 8.0, 20)] }) is none
+
+test "the battery slides to where it balances the plank" {
+  // It has to be 7.56 g × (184.6 − 123.8) mm ÷ 8 g ahead of 123.8 mm, which is at 66.4 mm.
+  design = Design { ..plank(), items: [item(:battery, 8.0, each(0, 20))] }
+  expect suggest(design) == Move { index: 0, to: at(6, 0) }
+}
+
+test "a battery that's off the model is brought onto it" {
+  design = Design { ..plank(), items: [item(:battery, 8.0, 50, column: -9)] }
+  expect suggest(design) == Move { index: 0, to: at(6, 0) }
+}
+
+test "a battery that's too light isn't moved, but a heavier one is" {
+  light = item(:battery, 1.0, 12)
+  expect suggest(Design { ..plank(), items: [light] }) is none
+  expect suggest(Design { ..plank(), items: [light, item(:battery, 8.0, 20)] })?.index == 1
+}
+
+test "a battery isn't sent out onto one of two booms" {
+  booms = Patch { part: :body, sheet: :thin_balsa, from: at(0, 6), to: at(39, 6) }
+  design = Design { ..sketch([plank_wing, plank_tail, booms]), items: [item(:battery, 8.0, 15)] }
+  expect suggest(design) is none
+}
+
+test "the search's moves pass their check" (patches: List<Patch>, items: List<Item>) {
+  painted = sketch([plank_wing, plank_tail, plank_body] + patches)
+  design = Design { ..painted, items: items + [item(:battery, 90.0, 30)] }
+  if suggest(design) is some(move) { expect verdict(with_move(design, move)) == :balanced }
+}
