@@ -1,0 +1,62 @@
+// A design's figures in the units that a builder measures in.
+import ./balance { Target, Verdict }
+import ./design { Design }
+import ./grid { Cell, stations_per_cell }
+import ./lift { Surface }
+import ./weight { Load }
+
+// `nose` and `end` are the stations of the model's front and back edges, and `reach` is its
+// outermost column.
+pub data Survey {
+  cell_mm: Int,
+  nose: Int,
+  end: Int,
+  reach: Int,
+  load: Load,
+  wing: Surface?,
+  target: Target?,
+  verdict: Verdict,
+}
+
+pub fn Survey.new(design: Design) -> Survey {
+  cells = design.airframe.cells()
+  Survey {
+    cell_mm: design.airframe.cell_mm,
+    nose: (cells.first()?.row else 0) * stations_per_cell,
+    end: ((cells.last()?.row else 0) + 1) * stations_per_cell,
+    reach: cells.max_by(cell => cell.column)?.column else 0,
+    load: weight.weigh(design),
+    wing: lift.surface(lift.wing_strips(design.airframe)),
+    target: balance.target_for(design.airframe, design.margin),
+    verdict: balance.verdict(design),
+  }
+}
+
+pub fn Survey.millimeters(self, stations: F64) -> F64 {
+  stations * F64(@cell_mm) / F64(stations_per_cell)
+}
+
+// In whole millimeters. It's negative for a station that's ahead of the model.
+pub fn Survey.from_nose(self, station: F64) -> Int {
+  @millimeters(station - F64(@nose)).round().to_int() else panic("a station is a finite number")
+}
+
+// Says where the middle of a cell is, as in "45 mm from the nose, 20 mm left".
+pub fn Survey.place(self, cell: Cell) -> Text {
+  back = @from_nose(F64(grid.station_of(cell.row)))
+  along = if back < 0 { "{-back} mm ahead of the nose" } else { "{back} mm from the nose" }
+  if cell.column == 0 { return along }
+  side = if cell.column < 0 { "left" } else { "right" }
+  "{along}, {cell.column.abs() * @cell_mm} mm {side}"
+}
+
+// The static margin, in percent of the wing's mean chord.
+pub fn Survey.margin(self) -> F64? { (try @target).margin_at(try @load.center()) }
+
+// In square decimeters, as modelers give it.
+pub fn Survey.wing_area(self) -> F64? { F64((try @wing).area * @cell_mm * @cell_mm) / 10_000.0 }
+
+// In grams per square decimeter.
+pub fn Survey.wing_loading(self) -> F64? { grams(@load.micrograms) / (try @wing_area()) }
+
+pub fn grams(micrograms: Int) -> F64 { F64(micrograms) / 1_000_000.0 }
