@@ -23,6 +23,15 @@ pub fn Layer.has(self, cell: Cell) -> Bool { @at(cell) is not none }
 
 pub fn Layer.cells(self) -> List<Cell> { grid.all_cells().filter(cell => @has(cell)) }
 
+// The cells of each sheet that's used, with the commonest sheet first.
+pub fn Layer.by_sheet(self) -> List<(Sheet, List<Cell>)> {
+  painted = @cells()
+  Sheet.all
+    .map(sheet => (sheet, painted.filter(cell => @at(cell) == sheet)))
+    .filter(((_, cells)) => not cells.is_empty())
+    .sorted_by(((_, cells)) => -cells.size)
+}
+
 // Paints a cell and its mirror image, or erases them if `sheet` is none.
 pub fn Layer.paint(edit self, cell: Cell, sheet: Sheet?) {
   claim @at(cell) == sheet and @at(cell.mirrored()) == sheet

@@ -1,0 +1,1 @@
+#board { display: block; width: 100%; background: var(--mat); }
