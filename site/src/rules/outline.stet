@@ -8,7 +8,7 @@ pub data Point { x: F64, y: F64 }
 pub type Loop = List<Point>
 
 // A smoothed step slopes for at most this many cells on each side.
-const longest_slope = 5.0
+const longest_slope = 8.0
 
 pub fn center_of(cell: Cell) -> Point { Point { x: F64(cell.column), y: F64(cell.row) + 0.5 } }
 
@@ -83,33 +83,48 @@ pub fn smooth_edges(cells: [Cell]) -> List<Loop> {
   trace_edges(cells).map(corners => smooth(corners))
 }
 
+// Side `i` goes from corner `i` to the next. Each side keeps what the slopes at its ends leave.
 fn smooth(corners: [Point]) -> Loop {
   var points = List<Point>()
-  for i, corner in corners {
-    (before, after) = match (slope_reach(corners, i - 1), slope_reach(corners, i)) {
-      (some(reach), _) => (0.5, reach)
-      (_, some(reach)) => (reach, 0.5)
-      else => (0.0, 0.0)
+  for i, start in corners {
+    end = around(corners, i + 1)
+    if is_step(corners, i) {
+      points.push(start.toward(end, 0.5))
+      continue
     }
 
-    for point in [
-      corner.toward(around(corners, i - 1), before),
-      corner.toward(around(corners, i + 1), after),
-    ] {
-      if points.last() != point { points.push(point) }
-    }
+    (lead, trail) = (slope_reach(corners, i - 1), slope_reach(corners, i + 1))
+
+    // The treads of a painted diagonal differ by a cell, which would leave kinks in a straight
+    // edge.
+    is_tread = lead > 0.0 and trail > 0.0 and is_jog(corners, i)
+    if is_tread and start.distance(end) - lead - trail <= 1.0 { continue }
+    points.push(start.toward(end, lead))
+    if trail > 0.0 { points.push(end.toward(start, trail)) }
   }
 
   points
 }
 
-// If the side that starts at corner `i` is a step, returns how far its slope goes each way.
-fn slope_reach(corners: [Point], i: Int) -> F64? {
+// Whether the outline goes the same way after side `i` as before it.
+fn is_jog(corners: [Point], i: Int) -> Bool {
   (a, b) = (around(corners, i - 1), around(corners, i))
   (c, d) = (around(corners, i + 1), around(corners, i + 2))
-  goes_on = (b.x - a.x) * (d.x - c.x) + (b.y - a.y) * (d.y - c.y) > 0.0
-  if b.distance(c) != 1.0 or not goes_on { return none }
-  min(min(a.distance(b), c.distance(d)) / 2.0, longest_slope)
+  (b.x - a.x) * (d.x - c.x) + (b.y - a.y) * (d.y - c.y) > 0.0
+}
+
+fn is_step(corners: [Point], i: Int) -> Bool {
+  side_length(corners, i) == 1.0 and is_jog(corners, i)
+}
+
+// How far the slope through side `i` goes each way, which is 0 unless that's a step.
+fn slope_reach(corners: [Point], i: Int) -> F64 {
+  if not is_step(corners, i) { return 0.0 }
+  min(min(side_length(corners, i - 1), side_length(corners, i + 1)) / 2.0, longest_slope)
+}
+
+fn side_length(corners: [Point], i: Int) -> F64 {
+  around(corners, i).distance(around(corners, i + 1))
 }
 
 fn around(corners: [Point], i: Int) -> Point { corners[i.floor_mod(corners.size)] }

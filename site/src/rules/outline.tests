@@ -33,9 +33,14 @@ test "a rectangle keeps its corners, even at the board's edges" {
 
 test "a step becomes a slope of the same area" {
   cells = shapes.box(at(0, 0), at(3, 3)) + shapes.box(at(1, 4), at(3, 7))
-  expect smooth_edges(cells)[0][..3]
-    == [Point { x: 1.5, y: 0.0 }, Point { x: 3.5, y: 0.5 }, Point { x: 5.5, y: 1.0 }]
+  expect svg_path(smooth_edges(cells)) == "M3.5 0.5L5.5 1L7.5 1L7.5 4L-0.5 4L-0.5 0L1.5 0Z"
   expect area(smooth_edges(cells)) == 28.0
+}
+
+test "uneven stairs become an edge with no flats" {
+  cells =
+    [(0, 2), (1, 6), (2, 9), (3, 13)].flat_map(((row, end)) => shapes.box(at(row, 0), at(9, end)))
+  expect svg_path(smooth_edges(cells)).contains("2.5 0.5L6.5 1.5L9.5 2.5")
 }
 
 test "an outline holds the middles of the painted cells, and of no others" (
