@@ -1,6 +1,8 @@
 // The board is seen from above, with the nose at the top. Rows count back from its top edge.
 // Column 0 straddles the center line, and the columns to its left are negative.
 
+import json { Json }
+
 pub const row_count = 60
 pub const last_column = 40
 pub const column_count = 2 * last_column + 1
@@ -12,7 +14,7 @@ pub const stations_per_cell = 1000
 pub type Row = Int where 0 <= it < row_count
 pub type Column = Int where -last_column <= it <= last_column
 
-pub data Cell { row: Row, column: Column }
+pub data Cell is Json { row: Row, column: Column }
 
 // Returns none for a place that's off the board.
 pub fn cell_at(row: Int, column: Int) -> Cell? {

@@ -1,3 +1,4 @@
+import json { Json }
 import ./grid { Cell }
 
 // A hobbyist's scales read to a tenth of a gram.
@@ -17,6 +18,6 @@ pub table Kind | label: Str | usual_grams: Grams {
 }
 
 // Items aren't mirrored, so one that's off the center line is on that side alone.
-pub data Item { kind: Kind, grams: Grams, cell: Cell }
+pub data Item is Json { kind: Kind, grams: Grams, cell: Cell }
 
 pub fn Item.micrograms(self) -> Int { @grams.units * micrograms_per_tenth }
