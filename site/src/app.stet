@@ -1,5 +1,28 @@
+import widgets/tooltips
+import ./views/advice { Advice }
 import ./views/board { Board }
+import ./views/report { Figures, VerdictCard }
+import ./views/top_bar { TopBar }
+import ./workshop
 
 view Page() {
-  <main><Board/></main>
+  <div>
+    <TopBar/>
+    <Bench/>
+    <tooltips.Tooltips/>
+  </div>
+}
+
+view Bench() {
+  <main class="bench">
+    <div class="table-top"><Board/></div>
+    <aside class="results" aria-label="Balance" tabindex="-1">
+      <VerdictCard figures={workshop.figures}/>
+      <Advice/>
+      <section>
+        <h2 class="caption">"Figures, measured from the nose"</h2>
+        <Figures figures={workshop.figures}/>
+      </section>
+    </aside>
+  </main>
 }

@@ -1,0 +1,15 @@
+.bench {
+  display: grid;
+  grid-template:
+    "tools board results" auto
+    "tools lists results" 1fr
+    / 13rem minmax(0, 1fr) 19rem;
+  align-items: start;
+  gap: 1rem 1.1rem;
+  max-width: 110rem;
+  margin-inline: auto;
+  padding: 1rem;
+}
+
+.table-top { grid-area: board; }
+.results { grid-area: results; display: grid; gap: 1.25rem; outline: none; }

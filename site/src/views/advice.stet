@@ -1,0 +1,67 @@
+// The ways to bring the balance into range, each with a button that carries it out.
+import ../rules/ballast
+import ../rules/battery { Move }
+import ../rules/grid { Cell }
+import ../rules/items { Item }
+import ../rules/weight { weigh_items }
+import ../workshop
+import ./wording { grams_text }
+
+live needs_help = workshop.figures.verdict is :unstable | :tail_heavy | :nose_heavy
+pub live new_ballast = if @needs_help { ballast.suggest(workshop.glider) } else { none }
+pub live battery_move = if @needs_help { battery.suggest(workshop.glider) } else { none }
+
+pub view Advice() {
+  if not @needs_help { return }
+
+  <section class="advice">
+    <h2 class="caption">"To close the gap"</h2>
+    if @new_ballast is some(weights) { <BallastFix weights={weights}/> }
+    if @battery_move is some(move) { <BatteryFix move={move}/> }
+    if @new_ballast is none and @battery_move is none {
+      <p>
+        "No ballast on this model would reach your range. Try a longer "
+        if workshop.figures.verdict == :nose_heavy { "tail" } else { "nose" }
+        " or a wider range."
+      </p>
+    }
+  </section>
+}
+
+view BallastFix(weights: List<Item>) {
+  present = weigh_items(workshop.glider.items.filter(item => item.kind == :ballast)).micrograms
+
+  <div class="fix ballast-fix">
+    <p>
+      if weights.first() is some(first) {
+        place = workshop.figures.place(Cell { ..first.cell, column: 0 })
+        if weights.size == 1 {
+          <strong>"{first.grams} g of ballast"</strong>
+          {place}
+        } else {
+          <strong>"{first.grams} g on each side"</strong>
+          "{place}, {first.cell.column.abs() * workshop.figures.cell_mm} mm out"
+        }
+        if present > 0 { ", in place of the {grams_text(present)} it has" }
+      } else {
+        <strong>"No ballast"</strong>
+        "It balances without the {grams_text(present)} it has"
+      }
+    </p>
+    <button class="primary" on.click={workshop.set(ballast.with_ballast(workshop.glider, weights))}>
+      if weights.is_empty() { "Take it off" } else if present > 0 { "Swap it" } else { "Add it" }
+    </button>
+  </div>
+}
+
+view BatteryFix(move: Move) {
+  <div class="fix battery-fix">
+    <p>
+      <strong>
+        if @new_ballast is none { "Move the battery" } else { "Or move the battery" }
+      </strong>
+      "to {workshop.figures.place(move.to)}"
+    </p>
+    <button on.click={workshop.set(battery.with_move(workshop.glider, move))}>"Move it"</button>
+  </div>
+}

@@ -1,0 +1,61 @@
+import test_tabs { css, open_tab }
+import ../helpers { figure, open_plank, open_with, verdict }
+import ../rules/design { Design, Margin }
+import ../rules/sketches { Patch, at, item, plank_tail, plank_wing, sketch }
+
+with test_tabs
+
+test "the suggested ballast balances the glider, and can be undone, redone and reloaded" {
+  tab = open_plank([])
+  expect tab.texts(css(".fix p")) == ["3.9 g of ballast 5 mm from the nose"]
+  tab.click("Add it")
+  expect verdict(tab) == "Balanced" and figure(tab, "Total weight") == "11.5 g"
+  expect tab.count(css(".fix")) == 0
+  tab.click("Undo")
+  expect verdict(tab) == "Unstable" and tab.is_disabled("Undo")
+  tab.click("Redo")
+  tab.reload()
+  expect verdict(tab) == "Balanced"
+}
+
+test "moving the battery balances it with no more weight" {
+  tab = open_plank([item(:battery, 8.0, 20)])
+  expect tab.texts(css(".battery-fix p")) == ["Or move the battery to 65 mm from the nose"]
+  tab.click("Move it")
+  expect verdict(tab) == "Balanced" and figure(tab, "Total weight") == "15.6 g"
+}
+
+test "too much ballast is swapped for less" {
+  tab = open_plank([item(:ballast, 9.0, 0)])
+  expect tab.texts(css(".fix p"))
+    == ["3.9 g of ballast 5 mm from the nose, in place of the 9.0 g it has"]
+  tab.click("Swap it")
+  expect verdict(tab) == "Balanced" and figure(tab, "Total weight") == "11.5 g"
+}
+
+test "ballast that does harm is taken off" {
+  tab = open_plank([item(:motor, 4.0, 0), item(:ballast, 9.0, 0)])
+  tab.click("Take it off")
+  expect verdict(tab) == "Balanced" and figure(tab, "Total weight") == "11.6 g"
+}
+
+test "a pair of weights is described as a pair" {
+  booms = Patch { part: :body, sheet: :thin_balsa, from: at(0, 6), to: at(39, 6) }
+  tab = open_with(sketch([plank_wing, plank_tail, booms]))
+  expect tab.texts(css(".fix p")) == ["1.9 g on each side 5 mm from the nose, 60 mm out"]
+}
+
+test "the page says so when no ballast would do" {
+  tab = open_with(Design { ..sketch([plank_wing]), margin: Margin { low: 26, high: 30 } })
+  expect tab.has_text(css(".advice"), "Try a longer nose") and tab.count(css(".fix")) == 0
+}
+
+test "a second tab follows the first, and can't undo its work" {
+  first = open_plank([item(:battery, 8.0, 20)])
+  second = open_tab("/")
+  second.click("Move it")
+  second.click("Undo")
+  first.click("Add it")
+  expect verdict(second) == "Balanced"
+  expect second.is_disabled("Undo") and second.is_disabled("Redo")
+}

@@ -1,0 +1,45 @@
+// The verdict, and the figures behind it.
+import icons { Icon }
+import ../rules/survey { Survey }
+import ./flight { Flight }
+import ./wording { explanation, grams_text, headline }
+
+pub view VerdictCard(figures: Survey) {
+  <section class="verdict tone-{figures.verdict.name}">
+    <h2 aria-live="polite">
+      match figures.verdict {
+        :balanced => <Icon name={icons.circle_check}/>
+        :no_wing => <Icon name={icons.paintbrush}/>
+        else => <Icon name={icons.triangle_alert}/>
+      }
+      {headline(figures.verdict)}
+    </h2>
+    <p>{explanation(figures)}</p>
+    <Flight verdict={figures.verdict}/>
+  </section>
+}
+
+pub view Figures(figures: Survey) {
+  <dl class="figures">
+    <Figure label="Total weight">{grams_text(figures.load.micrograms)}</Figure>
+    if figures.target is some(target) and figures.load.center() is some(center) {
+      (front, back) = (figures.from_nose(F64(target.front)), figures.from_nose(F64(target.back)))
+      <Figure label="Balances at">"{figures.from_nose(center)} mm"</Figure>
+      <Figure label="Aim for">"{front} to {back} mm"</Figure>
+      <Figure label="Neutral point">"{figures.from_nose(F64(target.neutral))} mm"</Figure>
+    }
+    if figures.margin() is some(margin) {
+      <Figure label="Stability margin">"{margin.to_fixed(1)}%"</Figure>
+    }
+    if figures.wing_area() is some(area) and figures.wing_loading() is some(loading) {
+      span = (2 * figures.reach + 1) * figures.cell_mm
+      <Figure label="Span × length">"{span} × {figures.from_nose(F64(figures.end))} mm"</Figure>
+      <Figure label="Wing area">"{area.to_fixed(1)} dm²"</Figure>
+      <Figure label="Wing loading">"{loading.to_fixed(1)} g/dm²"</Figure>
+    }
+  </dl>
+}
+
+view Figure(label: Str, children: view()) {
+  <div><dt>{label}</dt><dd>children()</dd></div>
+}

@@ -1,0 +1,34 @@
+import icons { Icon }
+import ../workshop
+import ./plan { BalanceSymbol }
+
+pub view TopBar() {
+  <header class="top-bar">
+    <h1>
+      <svg viewBox="-1.1 -1.1 2.2 2.2" aria-hidden="true">
+        <BalanceSymbol y={0.0} radius={1.0}/>
+      </svg>
+      "Foam Glider Balance"
+    </h1>
+    <div class="actions">
+      <button
+        class="ghost icon"
+        aria-label="Undo"
+        data-tip="Undo"
+        disabled={not workshop.can_undo}
+        on.click={workshop.step_back()}
+      >
+        <Icon name={icons.undo_2}/>
+      </button>
+      <button
+        class="ghost icon"
+        aria-label="Redo"
+        data-tip="Redo"
+        disabled={not workshop.can_redo}
+        on.click={workshop.step_forward()}
+      >
+        <Icon name={icons.redo_2}/>
+      </button>
+    </div>
+  </header>
+}

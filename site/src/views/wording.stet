@@ -1,0 +1,30 @@
+import ../rules/balance { Verdict }
+import ../rules/survey { Survey }
+
+pub table headline(verdict: Verdict) -> Str {
+  :no_wing    => "No wing yet"
+  :unstable   => "Unstable"
+  :tail_heavy => "Tail-heavy"
+  :balanced   => "Balanced"
+  :nose_heavy => "Nose-heavy"
+}
+
+pub fn explanation(figures: Survey) -> Text {
+  (some(target), some(center)) = (figures.target, figures.load.center())
+    else return "Paint a wing to see where the glider ought to balance."
+
+  match figures.verdict {
+    :unstable => "It balances {gap(figures, center, target.neutral)} behind the neutral point, so it will tumble."
+    :tail_heavy =>
+      "It balances {gap(figures, center, target.back)} behind your range, so it will tend to stall."
+    :nose_heavy => "It balances {gap(figures, center, target.front)} ahead of your range, so it will tend to dive."
+    else => "It balances inside your range, so it should glide steadily."
+  }
+}
+
+fn gap(figures: Survey, center: F64, station: Int) -> Text {
+  millimeters = figures.millimeters((center - F64(station)).abs())
+  if millimeters < 1.0 { "less than 1 mm" } else { "{millimeters.to_fixed(0)} mm" }
+}
+
+pub fn grams_text(micrograms: Int) -> Text { "{survey.grams(micrograms).to_fixed(1)} g" }
