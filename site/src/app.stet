@@ -2,6 +2,7 @@ import widgets/tooltips
 import ./views/advice { Advice }
 import ./views/board { Board }
 import ./views/report { Figures, VerdictCard }
+import ./views/toolbox { Toolbox }
 import ./views/top_bar { TopBar }
 import ./workshop
 
@@ -15,6 +16,7 @@ view Page() {
 
 view Bench() {
   <main class="bench">
+    <aside class="toolbox" aria-label="Tools"><Toolbox/></aside>
     <div class="table-top"><Board/></div>
     <aside class="results" aria-label="Balance" tabindex="-1">
       <VerdictCard figures={workshop.figures}/>

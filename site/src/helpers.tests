@@ -1,6 +1,7 @@
 import json
 import test_tabs { BrowserTab, css, open_blank_tab }
 import ./rules/design { Design }
+import ./rules/grid { Cell }
 import ./rules/items { Item }
 import ./rules/saved { SavedGlider }
 import ./rules/sketches { plank }
@@ -18,4 +19,20 @@ pub fn verdict(tab: BrowserTab) -> Text { tab.texts(css(".verdict h2")).join("")
 
 pub fn figure(tab: BrowserTab, label: Str) -> Text? {
   tab.texts(css(".figures dd"))[try tab.texts(css(".figures dt")).find(label)]
+}
+
+pub fn point_at(tab: BrowserTab, cell: Cell) {
+  tab.point_at(css("#board"), F64(cell.column), F64(cell.row) + 0.5)
+}
+
+// Drags the pointer without letting go.
+pub fn hold(tab: BrowserTab, from: Cell, to: Cell) {
+  point_at(tab, from)
+  tab.pointer_down()
+  point_at(tab, to)
+}
+
+pub fn drag(tab: BrowserTab, from: Cell, to: Cell) {
+  hold(tab, from, to)
+  tab.pointer_up()
 }

@@ -2,6 +2,8 @@
 import storage
 import extra/undo
 import ./rules/design { Design }
+import ./rules/gesture { Gesture }
+import ./rules/grid { Cell }
 import ./rules/samples { Sample }
 import ./rules/saved { SavedGlider }
 import ./rules/survey { Survey }
@@ -9,18 +11,24 @@ import ./rules/survey { Survey }
 live stored =
   storage.slot("glider", SavedGlider(Sample.trainer.build()), on.outside_change: take_stored())
 
-pub var glider: Design = @stored.value.restore()
+var kept: Design = @stored.value.restore()
 var history = undo.History<Design>.new(max_steps: 200)
 
+// A gesture shows at once, but isn't kept until it ends. So one that's interrupted leaves no trace.
+var under_way: Gesture? = none
+
+pub live glider: Design = @under_way?.applied_to(@kept) else @kept
 pub live figures = Survey(@glider)
+pub live is_mid_gesture = @under_way is not none
 pub live can_undo = @history.can_undo()
 pub live can_redo = @history.can_redo()
 
 // Makes a change as one step that can be undone.
-pub fn set(next: Design) {
-  if next == @glider { return }
-  @history.record(@glider)
-  @glider = next
+pub fn set(take next: Design) {
+  cancel_gesture()
+  if next == @kept { return }
+  @history.record(@kept)
+  @kept = next
   store()
 }
 
@@ -30,18 +38,31 @@ pub fn change(make_change: fn(edit Design)) {
   set(next)
 }
 
+pub fn begin_gesture(begun: Gesture) { @under_way = begun }
+
+pub fn continue_gesture(cell: Cell) {
+  if edit @under_way is some(begun) { begun.move_to(cell) }
+}
+
+pub fn finish_gesture() { set(@glider) }
+
+pub fn cancel_gesture() { @under_way = none }
+
 pub fn step_back() {
-  if @history.undo(edit @glider) { store() }
+  if @is_mid_gesture { return cancel_gesture() }
+  if @history.undo(edit @kept) { store() }
 }
 
 pub fn step_forward() {
-  if @history.redo(edit @glider) { store() }
+  cancel_gesture()
+  if @history.redo(edit @kept) { store() }
 }
 
-fn store() { @stored.set(SavedGlider(@glider)) }
+fn store() { @stored.set(SavedGlider(@kept)) }
 
 // Another tab has changed the glider, and an Undo here mustn't erase its work.
 fn take_stored() {
-  @glider = @stored.value.restore()
+  cancel_gesture()
+  @kept = @stored.value.restore()
   @history.clear()
 }

@@ -16,6 +16,8 @@ pub table Tool | label: Str {
 // `reach` is how many cells the brush covers on each side of its middle.
 pub data Paint { tool: Tool, part: Part, sheet: Sheet, reach: Int }
 
+pub fn Paint.has_width(self) -> Bool { @tool is :brush | :line | :erase }
+
 // `path` has each cell that the pointer has been reported in.
 pub data Stroke { paint: Paint, path: List<Cell> } where not path.is_empty()
 

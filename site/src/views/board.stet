@@ -1,7 +1,13 @@
+// The mat as something to paint on.
+import ../rules/grid { Cell }
+import ../rules/outline { svg_path, trace_edges }
+import ../rules/shapes
+import ../rules/stroke { Stroke }
 import ../workshop
 import ./marks { Marks }
 import ./mat { Mat }
 import ./plan { Plan }
+import ./toolbox
 
 // The part of the mat that shows, in cells.
 const left = -50.0
@@ -9,10 +15,74 @@ const top = -4.0
 const width = 100.0
 const height = 68.0
 
+var cursor: Cell? = none
+
+// The pointer that's making the gesture. A second finger is ignored.
+var holder: Int? = none
+
+// The row and column under the pointer, which may be off the grid.
+fn place_of(event: PointerEvent) -> (Int, Int) {
+  x = left + event.x / event.width * width
+  y = top + event.y / event.height * height
+  (y.floor().to_int() else -1, (x + 0.5).floor().to_int() else 0)
+}
+
+fn press(event: PointerEvent) {
+  if event.button != 0 or (workshop.is_mid_gesture and @holder is not none) { return }
+  (row, column) = place_of(event)
+  cell = grid.cell_at(row, column) else return
+  @holder = event.id
+  begin_at(cell)
+}
+
+fn begin_at(cell: Cell) {
+  @cursor = cell
+  workshop.begin_gesture(:paint(Stroke { paint: toolbox.paint, path: [cell] }))
+}
+
+fn move(event: PointerEvent) {
+  (row, column) = place_of(event)
+  if @holder == event.id {
+    move_cursor(grid.nearest_cell(row, column))
+  } else if not workshop.is_mid_gesture {
+    @cursor = grid.cell_at(row, column)
+  }
+}
+
+fn move_cursor(cell: Cell) {
+  if @cursor == cell { return }
+  @cursor = cell
+  workshop.continue_gesture(cell)
+}
+
+fn release(event: PointerEvent, keeps: Bool) {
+  if @holder != event.id { return }
+  @holder = none
+  if keeps { workshop.finish_gesture() } else { workshop.cancel_gesture() }
+}
+
 pub view Board() {
-  <svg id="board" viewBox="{left} {top} {width} {height}" role="img" aria-label="Cutting mat">
+  <svg
+    id="board"
+    viewBox="{left} {top} {width} {height}"
+    role="img"
+    aria-label="Cutting mat"
+    on.pointerdown={press(event)}
+    on.pointermove={move(event)}
+    on.pointerup={release(event, keeps: true)}
+    on.pointercancel={release(event, keeps: false)}
+    on.pointerleave={if not workshop.is_mid_gesture { @cursor = none }}
+  >
     <Mat cell_mm={workshop.glider.airframe.cell_mm}/>
     <Plan frame={workshop.glider.airframe}/>
     <Marks figures={workshop.figures}/>
+    if @cursor is some(cell) { <BrushOutline cell={cell}/> }
   </svg>
+}
+
+view BrushOutline(cell: Cell) {
+  reach = if toolbox.paint.has_width() { toolbox.paint.reach } else { 0 }
+  covered = shapes.dab(cell, reach) + shapes.dab(cell.mirrored(), reach)
+
+  <path class="brush" d={svg_path(trace_edges(covered))}/>
 }

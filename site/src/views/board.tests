@@ -1,0 +1,67 @@
+import test_tabs { css }
+import ../helpers { drag, figure, hold, open_plank, open_with, verdict }
+import ../rules/design { Design }
+import ../rules/sketches { at }
+
+with test_tabs
+
+test "painting half of the plank gives all of it" {
+  tab = open_with(Design {})
+  tab.click("Box")
+  drag(tab, at(10, 0), at(19, 20))
+  expect verdict(tab) == "Unstable"
+  expect tab.attribute(css(".part-wing .edge"), "d") == "M20.5 10L20.5 20L-20.5 20L-20.5 10Z"
+
+  tab.click("Tail")
+  drag(tab, at(39, -7), at(36, 0))
+  tab.click("Body")
+  tab.click("Balsa 3 mm")
+  drag(tab, at(0, 0), at(39, 0))
+  expect figure(tab, "Total weight") == "7.6 g"
+  expect figure(tab, "Balances at") == "185 mm" and figure(tab, "Neutral point") == "135 mm"
+}
+
+test "a stroke across the center line, even made twice, is weighed once and undone at once" {
+  tab = open_with(Design {})
+  tab.click("Plywood 1.5 mm")
+  tab.type("Width", "2")
+  for _ in 0..2 { drag(tab, at(10, -8), at(10, 8)) }
+
+  // That's 21 by 5 cells, at 0.105 g each.
+  expect figure(tab, "Total weight") == "11.0 g"
+  tab.click("Undo")
+  expect figure(tab, "Total weight") == "0.0 g" and tab.is_disabled("Undo")
+}
+
+test "a stroke that leaves the mat stops at its edge" {
+  tab = open_with(Design {})
+  tab.click("Box")
+  hold(tab, at(50, 0), at(51, 1))
+  tab.point_at(css("#board"), 60.0, 70.0)
+  tab.pointer_up()
+  expect figure(tab, "Span × length") == "810 × 100 mm"
+}
+
+test "the eraser takes only the chosen part" {
+  tab = open_plank([])
+  tab.click("Body")
+  tab.click("Erase")
+  drag(tab, at(0, 0), at(39, 0))
+  expect figure(tab, "Total weight") == "5.6 g" and figure(tab, "Neutral point") == "35 mm"
+}
+
+test "an interrupted touch leaves no paint" {
+  tab = open_with(Design {})
+  tab.finger_down(css("#board"), 0.0, 10.5)
+  tab.finger_move(css("#board"), 20.0, 10.5)
+  expect verdict(tab) == "Unstable"
+  tab.cancel_touch()
+  expect verdict(tab) == "No wing yet" and tab.is_disabled("Undo")
+}
+
+test "a whole part can be changed to another sheet" {
+  tab = open_plank([])
+  tab.click("Foam 6 mm")
+  tab.click("Use for the whole wing")
+  expect figure(tab, "Total weight") == "10.8 g"
+}
