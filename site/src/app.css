@@ -14,3 +14,4 @@
 .table-top { grid-area: board; }
 .results { grid-area: results; display: grid; gap: 1.25rem; outline: none; }
 .toolbox { grid-area: tools; display: grid; grid-template-columns: minmax(0, 1fr); gap: 1.1rem; }
+.lists { grid-area: lists; display: grid; grid-template-columns: minmax(0, 1fr); gap: 1.5rem; }

@@ -1,6 +1,7 @@
 import widgets/tooltips
 import ./views/advice { Advice }
 import ./views/board { Board }
+import ./views/item_list { ItemList }
 import ./views/report { Figures, VerdictCard }
 import ./views/toolbox { Toolbox }
 import ./views/top_bar { TopBar }
@@ -26,5 +27,6 @@ view Bench() {
         <Figures figures={workshop.figures}/>
       </section>
     </aside>
+    <div class="lists"><ItemList/></div>
   </main>
 }

@@ -1,6 +1,7 @@
 import json { Json }
 import ./airframe { Airframe }
-import ./items { Item }
+import ./grid { Cell }
+import ./items { Item, Kind }
 
 // This keeps the largest moment well below 2^53, past which a browser has no exact integers.
 pub const most_items = 40
@@ -19,4 +20,30 @@ pub data Design {
   airframe: Airframe = Airframe {},
   items: List<Item> = [],
   margin: Margin = Margin { low: 8, high: 15 },
+}
+
+// The position of the item that a press on `cell` would pick up.
+pub fn Design.item_near(self, cell: Cell) -> Size? {
+  exact = @items.find_last_where(item => item.cell == cell)
+  if exact is not none {
+    exact
+  } else {
+    @items.find_last_where(item => item.cell.steps_to(cell) <= 1)
+  }
+}
+
+pub fn Design.has_room(self) -> Bool { @items.size < most_items }
+
+// Puts a new item on the model and clear of the others if it can, near the center line and the
+// nose.
+pub fn Design.add_item(edit self, kind: Kind) {
+  if not @has_room() { return }
+
+  spots = grid.all_cells()
+  best = spots.min_by(spot => {
+    is_crowded = @items.any(item => item.cell.steps_to(spot) <= 3)
+    (not @airframe.covers(spot), is_crowded, spot.column.abs())
+  })
+
+  @items.push(Item { kind, grams: kind.usual_grams, cell: best else panic("the board has cells") })
 }

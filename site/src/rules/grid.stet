@@ -28,6 +28,11 @@ pub fn nearest_cell(row: Int, column: Int) -> Cell {
 // A cell on the center line is its own mirror image.
 pub fn Cell.mirrored(self) -> Cell { Cell { row: @row, column: -@column } }
 
+// How many moves a king would need.
+pub fn Cell.steps_to(self, other: Cell) -> Int {
+  max((@row - other.row).abs(), (@column - other.column).abs())
+}
+
 // The station of the middle of a row.
 pub fn station_of(row: Row) -> Int { row * stations_per_cell + stations_per_cell / 2 }
 

@@ -7,6 +7,7 @@ import ../workshop
 import ./marks { Marks }
 import ./mat { Mat }
 import ./plan { Plan }
+import ./tokens { Ghosts, Tokens }
 import ./toolbox
 
 // The part of the mat that shows, in cells.
@@ -16,6 +17,7 @@ const width = 100.0
 const height = 68.0
 
 var cursor: Cell? = none
+live is_over_item = @cursor is some(cell) and workshop.glider.item_near(cell) is not none
 
 // The pointer that's making the gesture. A second finger is ignored.
 var holder: Int? = none
@@ -37,7 +39,10 @@ fn press(event: PointerEvent) {
 
 fn begin_at(cell: Cell) {
   @cursor = cell
-  workshop.begin_gesture(:paint(Stroke { paint: toolbox.paint, path: [cell] }))
+  workshop.begin_gesture(match workshop.glider.item_near(cell) {
+    some(index) => :carry(index, workshop.glider.items[index].cell)
+    none => :paint(Stroke { paint: toolbox.paint, path: [cell] })
+  })
 }
 
 fn move(event: PointerEvent) {
@@ -64,6 +69,7 @@ fn release(event: PointerEvent, keeps: Bool) {
 pub view Board() {
   <svg
     id="board"
+    class.over-item={@is_over_item}
     viewBox="{left} {top} {width} {height}"
     role="img"
     aria-label="Cutting mat"
@@ -76,7 +82,9 @@ pub view Board() {
     <Mat cell_mm={workshop.glider.airframe.cell_mm}/>
     <Plan frame={workshop.glider.airframe}/>
     <Marks figures={workshop.figures}/>
-    if @cursor is some(cell) { <BrushOutline cell={cell}/> }
+    <Ghosts/>
+    <Tokens placed={workshop.glider.items}/>
+    if @cursor is some(cell) and not @is_over_item { <BrushOutline cell={cell}/> }
   </svg>
 }
 

@@ -1,0 +1,56 @@
+import test_tabs { css }
+import ../helpers { drag, figure, open_plank, verdict }
+import ../rules/sketches { at, item }
+
+with test_tabs
+
+test "a battery is added, dragged, weighed and removed" {
+  tab = open_plank([])
+  tab.click("Add battery")
+  expect tab.texts(css(".items tbody tr")) == ["Battery 5 mm from the nose"]
+  expect verdict(tab) == "Nose-heavy"
+
+  drag(tab, at(0, 0), at(6, 0))
+  expect tab.texts(css(".items tbody tr")) == ["Battery 65 mm from the nose"]
+  expect verdict(tab) == "Balanced" and figure(tab, "Total weight") == "15.6 g"
+
+  tab.type("Grams of Battery", "2.5")
+  tab.press("enter")
+  expect verdict(tab) == "Unstable" and figure(tab, "Total weight") == "10.1 g"
+  tab.click("Remove Battery")
+  expect figure(tab, "Total weight") == "7.6 g"
+}
+
+test "a weight that makes no sense changes nothing" {
+  tab = open_plank([item(:battery, 8.0, 6)])
+  tab.type("Grams of Battery", each("", "0", "-4", "heavy", "1001"))
+  tab.press("enter")
+  expect figure(tab, "Total weight") == "15.6 g" and tab.is_disabled("Undo")
+}
+
+test "a double click removes one item, and the other keeps its own weight" {
+  tab = open_plank([item(:servo, 3.7, 15, column: -5), item(:servo, 9.0, 15, column: 5)])
+  tab.double_click("Remove Servo 1")
+  expect tab.texts(css(".items tbody tr")) == ["Servo 155 mm from the nose, 50 mm right"]
+  expect tab.value("Grams of Servo") == "9.0"
+}
+
+test "the suggestions are drawn where the advice puts them" {
+  tab = open_plank([item(:battery, 8.0, 20)])
+
+  // 15.56 g × (195.1 − 123.8) mm ÷ (123.8 − 5) mm is 9.33 g.
+  expect tab.texts(css(".suggested text")) == ["9.3 g here", "Battery here"]
+  expect tab.attribute(css(".suggested .kind-ballast"), "transform")
+    == "translate(0 0.5) scale(0.125)"
+  expect tab.attribute(css(".suggested .kind-battery"), "transform")
+    == "translate(0 6.5) scale(0.125)"
+  expect tab.attribute(css(".token .kind-battery"), "transform") == "translate(0 20.5) scale(0.125)"
+}
+
+test "a full list takes no more items, but still takes its ballast" {
+  tab = open_plank(List.filled(40, item(:fin, 0.1, 30)))
+  expect tab.is_disabled("Add servo")
+  tab.click("Add it")
+  tab.reload()
+  expect verdict(tab) == "Balanced" and tab.count(css(".items tbody tr")) == 41
+}

@@ -1,0 +1,60 @@
+// The items on the mat, and faint ones where the page suggests that they go.
+import icons { Icon }
+import ../rules/grid { Cell }
+import ../rules/items { Item, Kind }
+import ../rules/outline { center_of }
+import ./advice
+
+pub view KindIcon(kind: Kind) {
+  match kind {
+    :battery => <Icon name={icons.battery_full}/>
+    :receiver => <Icon name={icons.radio}/>
+    :servo => <Icon name={icons.settings}/>
+    :motor => <Icon name={icons.fan}/>
+    :fin => <Icon name={icons.triangle_right}/>
+    :ballast => <Icon name={icons.weight}/>
+  }
+}
+
+pub view Tokens(placed: List<Item>) {
+  for i, item in placed key i {
+    <g class="token">
+      <title>"{item.kind.label}, {item.grams} g"</title><Token kind={item.kind} cell={item.cell}/>
+    </g>
+  }
+}
+
+pub view Ghosts() {
+  if advice.new_ballast is some(weights) {
+    for i, item in weights key i {
+      <Ghost kind={:ballast} cell={item.cell} label="{item.grams} g here"/>
+    }
+  }
+  if advice.battery_move is some(move) {
+    <Ghost kind={:battery} cell={move.to} label="Battery here"/>
+  }
+}
+
+view Ghost(kind: Kind, cell: Cell, label: Str) {
+  at = center_of(cell)
+
+  // The two suggestions can share a cell, so their labels go on opposite sides.
+  is_left = kind == :battery or cell.column < 0
+
+  <g class="suggested">
+    <Token kind={kind} cell={cell}/>
+    <text class.left={is_left} x={at.x + (if is_left { -2.4 } else { 2.4 })} y={at.y + 0.5}>
+      {label}
+    </text>
+  </g>
+}
+
+// An icon is 1em across, so the token is drawn large and then scaled down to three cells.
+view Token(kind: Kind, cell: Cell) {
+  at = center_of(cell)
+
+  <g class="face kind-{kind.name}" transform="translate({at.x} {at.y}) scale(0.125)">
+    <rect x="-12" y="-12" width="24" height="24" rx="6"/>
+    <g transform="translate(-8 -8)"><KindIcon kind={kind}/></g>
+  </g>
+}
