@@ -56,7 +56,7 @@ fn trainer() -> Design {
   frame.tail.paint_all(panel(rib(0, 49, 55), rib(12, 52, 55)), :thin_foam)
   frame.body.paint_all(stick(0, 4, 55) + stick(1, 5, 33), :thick_balsa)
   frame.body.plies = 2
-  gear = [usual(:battery, 24), usual(:receiver, 15), usual(:fin, 52)]
+  gear = [usual(:battery, 31), usual(:receiver, 18), usual(:fin, 52)]
   Design { name: "Sparrow", airframe: frame, items: gear }
 }
 

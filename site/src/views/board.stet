@@ -81,9 +81,9 @@ pub view Board() {
   >
     <Mat cell_mm={workshop.glider.airframe.cell_mm}/>
     <Plan frame={workshop.glider.airframe}/>
-    <Marks figures={workshop.figures}/>
     <Ghosts/>
     <Tokens placed={workshop.glider.items}/>
+    <Marks figures={workshop.figures}/>
     if @cursor is some(cell) and not @is_over_item { <BrushOutline cell={cell}/> }
   </svg>
 }

@@ -7,12 +7,12 @@ import ./advice
 
 pub view KindIcon(kind: Kind) {
   match kind {
-    :battery => <Icon name={icons.battery_full}/>
-    :receiver => <Icon name={icons.radio}/>
-    :servo => <Icon name={icons.settings}/>
-    :motor => <Icon name={icons.fan}/>
-    :fin => <Icon name={icons.triangle_right}/>
-    :ballast => <Icon name={icons.weight}/>
+    :battery => <Icon name={icons.battery_full} width="16" height="16"/>
+    :receiver => <Icon name={icons.radio} width="16" height="16"/>
+    :servo => <Icon name={icons.settings} width="16" height="16"/>
+    :motor => <Icon name={icons.fan} width="16" height="16"/>
+    :fin => <Icon name={icons.triangle_right} width="16" height="16"/>
+    :ballast => <Icon name={icons.weight} width="16" height="16"/>
   }
 }
 
@@ -49,7 +49,7 @@ view Ghost(kind: Kind, cell: Cell, label: Str) {
   </g>
 }
 
-// An icon is 1em across, so the token is drawn large and then scaled down to three cells.
+// The token is drawn at the size of its icon, and then scaled down to three cells.
 view Token(kind: Kind, cell: Cell) {
   at = center_of(cell)
 
