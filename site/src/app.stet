@@ -3,6 +3,8 @@ import ./views/advice { Advice }
 import ./views/board { Board }
 import ./views/item_list { ItemList }
 import ./views/report { Figures, VerdictCard }
+import ./views/settings { BuildSettings, RangeChoice }
+import ./views/sheet_list { SheetList }
 import ./views/toolbox { Toolbox }
 import ./views/top_bar { TopBar }
 import ./workshop
@@ -17,16 +19,17 @@ view Page() {
 
 view Bench() {
   <main class="bench">
-    <aside class="toolbox" aria-label="Tools"><Toolbox/></aside>
+    <aside class="toolbox" aria-label="Tools"><Toolbox/><BuildSettings/></aside>
     <div class="table-top"><Board/></div>
     <aside class="results" aria-label="Balance" tabindex="-1">
       <VerdictCard figures={workshop.figures}/>
+      <RangeChoice/>
       <Advice/>
       <section>
         <h2 class="caption">"Figures, measured from the nose"</h2>
         <Figures figures={workshop.figures}/>
       </section>
     </aside>
-    <div class="lists"><ItemList/></div>
+    <div class="lists"><ItemList/><SheetList frame={workshop.glider.airframe}/></div>
   </main>
 }

@@ -1,0 +1,69 @@
+// The design's own settings: its range, its scale and how many layers each part has.
+import widgets/range_slider { Range }
+import ../rules/airframe { CellSize, Part }
+import ../rules/design { Margin, least_margin, most_margin }
+import ../rules/layer { Plies }
+import ../workshop
+
+live margin = workshop.glider.margin
+
+pub view RangeChoice() {
+  var thumbs = Range { low: @margin.low, high: @margin.high }
+
+  // The margin also changes at an Undo, or when another glider is opened.
+  task follow {
+    restart on @margin
+
+    @thumbs = Range { low: @margin.low, high: @margin.high }
+  }
+
+  // The thumbs can meet, but no builder could hit a range of no width.
+  fn keep() {
+    low = min(@thumbs.low, most_margin - 1)
+    high = max(@thumbs.high, low + 1)
+    @thumbs = Range { low, high }
+    workshop.change(it => it.margin = Margin { low, high })
+  }
+
+  <section>
+    <h2 class="caption">"Your range: {@thumbs.low}% to {@thumbs.high}% margin"</h2>
+    <range_slider.Slider
+      aria-label="Stability margin"
+      low_label="Least margin"
+      high_label="Most margin"
+      min={least_margin}
+      max={most_margin}
+      value={edit @thumbs}
+      on.change={keep()}
+    />
+    <p class="ends"><span>"Lively"</span><span>"Steady"</span></p>
+  </section>
+}
+
+pub view BuildSettings() {
+  frame = workshop.glider.airframe
+
+  <section>
+    <h2 class="caption">"Build"</h2>
+    <label>
+      "Cell size"
+      <select value={frame.cell_mm} on.change={set_cell_size(value)}>
+        for size in 5..=20 { <option value="{size}">"{size} mm"</option> }
+      </select>
+    </label>
+    for part in Part.all {
+      <label>
+        "{part.label} layers"
+        <select value={frame.layer(part).plies} on.change={set_plies(part, value)}>
+          for plies in 1..=6 { <option value="{plies}">"{plies}"</option> }
+        </select>
+      </label>
+    }
+  </section>
+}
+
+fn set_cell_size(size: CellSize) { workshop.change(it => it.airframe.cell_mm = size) }
+
+fn set_plies(part: Part, plies: Plies) {
+  workshop.change(it => it.airframe.layer(part).plies = plies)
+}

@@ -1,0 +1,38 @@
+import fields
+import extra/data_table
+import ../rules/airframe { Airframe }
+import ../rules/cut_list { Cut, cuts }
+import ../rules/survey
+
+data SheetRow { part: Text, sheet: Text, area: Text, grams: Text }
+pub SheetRow is fields.Fields
+
+fn row_for(cut: Cut) -> SheetRow {
+  SheetRow {
+    part: cut.part.label,
+    sheet: cut.sheet.label,
+    area: (F64(cut.square_mm) / 100.0).to_fixed(0),
+    grams: survey.grams(cut.micrograms).to_fixed(1),
+  }
+}
+
+pub view SheetList(frame: Airframe) {
+  live rows = cuts(frame).map(row_for)
+  live columns = [
+    data_table.column("part", "Part", sortable: false),
+    data_table.column("sheet", "Sheet", sortable: false),
+    data_table.column("area", "cm²", sortable: false, numeric: true),
+    data_table.column("grams", "Grams", sortable: false, numeric: true),
+  ]
+  live listing = data_table.table(@rows, row => row.part + row.sheet, @columns)
+
+  <section class="cuts">
+    <h2 class="caption">"Foam and balsa"</h2>
+    <data_table.Table
+      table={@listing}
+      label="Sheets"
+      cards={false}
+      empty="Nothing is painted yet."
+    />
+  </section>
+}
