@@ -2,7 +2,7 @@ import widgets/tooltips
 import ./views/advice { Advice }
 import ./views/board { Board }
 import ./views/item_list { ItemList }
-import ./views/report { Figures, VerdictCard }
+import ./views/report { Cautions, Figures, VerdictCard }
 import ./views/settings { BuildSettings, RangeChoice }
 import ./views/sheet_list { SheetList }
 import ./views/toolbox { Toolbox }
@@ -25,6 +25,7 @@ view Bench() {
       <VerdictCard figures={workshop.figures}/>
       <RangeChoice/>
       <Advice/>
+      <Cautions glider={workshop.glider}/>
       <section>
         <h2 class="caption">"Figures, measured from the nose"</h2>
         <Figures figures={workshop.figures}/>

@@ -11,3 +11,6 @@
 .figures { display: grid; grid-template-columns: repeat(auto-fill, minmax(8rem, 1fr)); gap: 0.55rem 1rem; margin: 0; }
 dt { font-size: 0.78rem; font-weight: 400; color: var(--muted-foreground); }
 dd { margin: 0; font-size: 1rem; font-weight: 600; font-variant-numeric: tabular-nums; }
+
+.caution { display: flex; gap: 0.5rem; margin: 0; color: light-dark(#925600, #f3bb5b); }
+.caution :global(svg) { flex: none; margin-top: 0.15rem; }

@@ -1,5 +1,7 @@
 // The verdict, and the figures behind it.
 import icons { Icon }
+import ../rules/cautions { cautions_for }
+import ../rules/design { Design }
 import ../rules/survey { Survey }
 import ./flight { Flight }
 import ./wording { explanation, grams_text, headline }
@@ -17,6 +19,12 @@ pub view VerdictCard(figures: Survey) {
     <p>{explanation(figures)}</p>
     <Flight verdict={figures.verdict}/>
   </section>
+}
+
+pub view Cautions(glider: Design) {
+  for caution in cautions_for(glider) {
+    <p class="caution"><Icon name={icons.info}/>{caution.text}</p>
+  }
 }
 
 pub view Figures(figures: Survey) {

@@ -44,3 +44,9 @@ test "an empty mat asks for a wing" {
   expect tab.texts(css(".figures div")) == ["Total weight 0.0 g"]
   expect tab.count(css(".marks text")) == 0
 }
+
+test "an item that's off the model is weighed, and pointed out" {
+  tab = open_plank([item(:servo, 3.7, 50)])
+  expect tab.has_text(css(".caution"), "An item is off the model.")
+  expect tab.texts(css(".figures dd"))[0] == "11.3 g"
+}

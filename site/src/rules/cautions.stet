@@ -1,0 +1,41 @@
+// Things about a design that the verdict doesn't cover, or that make its estimate less sure.
+import ./design { Design }
+import ./lift
+import ./shapes
+import ./weight { weigh }
+
+pub table Caution  | text: Str {
+  adrift           | "An item is off the model. It's still weighed where it lies."
+  lopsided         | "One side is heavier than the other, so the glider will turn."
+  in_pieces        | "Some painted cells don't touch the rest. They're weighed as if they did."
+  wing_behind_wing | "One piece of wing lies behind another. If it's the tail, erase it and paint it as Tail, or the glider will seem more stable than it is."
+  wide_body        | "The body is large enough to lift, which the estimate leaves out."
+}
+
+pub fn cautions_for(design: Design) -> List<Caution> {
+  Caution.all.filter(caution => caution.applies_to(design))
+}
+
+fn Caution.applies_to(self, design: Design) -> Bool {
+  frame = design.airframe
+  match self {
+    :adrift => design.items.any(item => not frame.covers(item.cell))
+    :lopsided => is_lopsided(design)
+    :in_pieces => {
+      cells = frame.cells()
+      cells.first() is some(first)
+        and shapes.region(first, cell => frame.covers(cell)).size < cells.size
+    }
+    :wing_behind_wing => {
+      columns = lift.wing_strips(frame).map(strip => strip.column)
+      Set.of(columns).size < columns.size
+    }
+    :wide_body => 0 < frame.wing.cells().size < 3 * frame.body.cells().size
+  }
+}
+
+// Whether the balance is over a millimeter from the center line.
+fn is_lopsided(design: Design) -> Bool {
+  moment = design.items.sum(item => item.micrograms() * item.cell.column * design.airframe.cell_mm)
+  moment.abs() > weigh(design).micrograms
+}
