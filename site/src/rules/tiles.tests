@@ -1,0 +1,34 @@
+import ./airframe { CellSize }
+import ./sketches { Patch, at, plank, sketch }
+
+expect tiles_for(Airframe {}, :tail, 100) == []
+expect tiles_for(plank().airframe, :wing, 124).map(tile => tile.left) == [-255, -85, 85]
+expect tiles_for(plank().airframe, :body, 124).map(tile => tile.top) == [-5, 200]
+
+test "no paper is spent on the gap between two booms" {
+  frame = sketch([Patch { part: :body, from: at(0, 20), to: at(9, 20) }]).airframe
+  expect tiles_for(frame, :body, none).map(tile => tile.column) == [1, 3]
+}
+
+test "every corner of every cell is on a tile, and so is the mark" (
+  patches: List<Patch>,
+  cell_mm: CellSize,
+  mark: u8,
+) {
+  frame = Airframe { ..sketch(patches).airframe, cell_mm }
+  tiles = tiles_for(frame, :wing, Int(mark))
+  expect is_printed(tiles, 0.0, F64(mark))
+  for cell in frame.wing.cells() {
+    for (across, down) in [(-0.5, 0.0), (0.5, 0.0), (-0.5, 1.0), (0.5, 1.0)] {
+      expect is_printed(
+        tiles,
+        (F64(cell.column) + across) * F64(cell_mm),
+        (F64(cell.row) + down) * F64(cell_mm),
+      )
+    }
+  }
+}
+
+fn is_printed(tiles: [Tile], x: F64, y: F64) -> Bool {
+  tiles.any(tile => 0.0 <= x - F64(tile.left) <= 170.0 and 0.0 <= y - F64(tile.top) <= 205.0)
+}
