@@ -27,3 +27,5 @@
   text-transform: uppercase;
   color: var(--muted-foreground);
 }
+
+@page { size: portrait; margin: 12mm; }

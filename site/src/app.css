@@ -15,3 +15,4 @@
 .results { grid-area: results; display: grid; gap: 1.25rem; outline: none; }
 .toolbox { grid-area: tools; display: grid; grid-template-columns: minmax(0, 1fr); gap: 1.1rem; }
 .lists { grid-area: lists; display: grid; grid-template-columns: minmax(0, 1fr); gap: 1.5rem; }
+.screen { margin: 0; padding: 0; }

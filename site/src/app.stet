@@ -1,10 +1,13 @@
+import widgets/tabs
 import widgets/tooltips
+import ./screens
 import ./views/advice { Advice }
 import ./views/board { Board }
 import ./views/item_list { ItemList }
 import ./views/report { Cautions, Figures, VerdictCard }
 import ./views/settings { BuildSettings, RangeChoice }
 import ./views/sheet_list { SheetList }
+import ./views/templates { Templates }
 import ./views/toolbox { Toolbox }
 import ./views/top_bar { TopBar }
 import ./workshop
@@ -12,7 +15,12 @@ import ./workshop
 view Page() {
   <div>
     <TopBar/>
-    <Bench/>
+    <tabs.Panel id="screens" class="screen">
+      match screens.current {
+        :design => <Bench/>
+        :templates => <Templates/>
+      }
+    </tabs.Panel>
     <tooltips.Tooltips/>
   </div>
 }

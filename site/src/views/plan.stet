@@ -2,6 +2,7 @@
 import ../rules/airframe { Airframe, Part }
 import ../rules/grid { stations_per_cell }
 import ../rules/layer { Layer }
+import ../rules/materials { Sheet }
 import ../rules/outline { smooth_edges, svg_path }
 
 pub fn y_of(station: F64) -> F64 { station / F64(stations_per_cell) }
@@ -9,26 +10,33 @@ pub fn y_of(station: F64) -> F64 { station / F64(stations_per_cell) }
 pub view Plan(frame: Airframe) {
   for part in [Part.tail, Part.wing, Part.body] {
     <g class="part part-{part.name}">
-      <PaintedLayer id={Int(part)} painted={frame.layer(part)}/>
+      <PartDrawing id={Int(part)} art={Artwork(frame.layer(part))}/>
     </g>
   }
 }
 
-// The commonest sheet fills the outline, and the others are laid over it. Their own smoothed edges
-// can stray outside the outline, so they're clipped to it.
-pub view PaintedLayer(id: Int, painted: Layer) {
-  live edge = svg_path(smooth_edges(painted.cells()))
+// The SVG paths of a part's outline, and of the area of each sheet in it.
+pub data Artwork { edge: Text, areas: List<(Sheet, Text)> }
 
-  <clipPath id="clip-{id}"><path d={@edge}/></clipPath>
+// The commonest sheet fills the outline, and the others are laid over it.
+pub fn Artwork.new(painted: Layer) -> Artwork {
+  edge = svg_path(smooth_edges(painted.cells()))
+  var areas = List<(Sheet, Text)>()
+  for (sheet, cells) in painted.by_sheet() {
+    areas.push((sheet, if areas.is_empty() { edge } else { svg_path(smooth_edges(cells)) }))
+  }
+
+  Artwork { edge, areas }
+}
+
+// A sheet's own smoothed edge can stray outside the outline, so it's clipped. No two drawings on
+// the page may have the same `id`.
+pub view PartDrawing(id: Int, art: Artwork) {
+  <clipPath id="clip-{id}"><path d={art.edge}/></clipPath>
   <g clip-path="url(#clip-{id})">
-    for i, (sheet, cells) in painted.by_sheet() key i {
-      <path
-        class="material {sheet.name}"
-        d={if i == 0 { @edge } else { svg_path(smooth_edges(cells)) }}
-      />
-    }
+    for (sheet, path) in art.areas key sheet.name { <path class="material {sheet.name}" d={path}/> }
   </g>
-  <path class="edge" d={@edge}/>
+  <path class="edge" d={art.edge}/>
 }
 
 // The quartered circle that marks a balance point on any plan.

@@ -1,4 +1,6 @@
 import icons { Icon }
+import widgets/tabs
+import ../screens { Screen }
 import ../workshop
 import ./plan { BalanceSymbol }
 
@@ -10,6 +12,15 @@ pub view TopBar() {
       </svg>
       "Foam Glider Balance"
     </h1>
+    <tabs.Tabs
+      id="screens"
+      aria-label="Screens"
+      items={Screen.all}
+      selected={screens.current}
+      on.select={screens.show(value)}
+    >
+      view label(screen) { {screen.label} }
+    </tabs.Tabs>
     <div class="actions">
       <button
         class="ghost icon"

@@ -1,4 +1,5 @@
 import ../rules/balance { Verdict }
+import ../rules/design { Design }
 import ../rules/survey { Survey }
 
 pub table headline(verdict: Verdict) -> Str {
@@ -28,3 +29,7 @@ fn gap(figures: Survey, center: F64, station: Int) -> Text {
 }
 
 pub fn grams_text(micrograms: Int) -> Text { "{survey.grams(micrograms).to_fixed(1)} g" }
+
+pub fn title(glider: Design) -> Text {
+  if glider.name.is_blank() { "My glider" } else { glider.name.trim() }
+}

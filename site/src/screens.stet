@@ -1,0 +1,18 @@
+import page { Window }
+
+pub table Screen | label: Str {
+  design         | "Design"
+  templates      | "Templates"
+}
+
+pub var current = Screen.design
+
+pub fn show(screen: Screen) { @current = screen }
+
+// The browser's own Print command should give the templates too.
+task show_templates_to_print {
+  loop {
+    await Window.wait_for(["beforeprint"])
+    show(:templates)
+  }
+}

@@ -1,0 +1,87 @@
+// What gets printed: a summary, and then each part at full size.
+import icons { Icon }
+import page { Window }
+import ../rules/airframe { Part }
+import ../workshop
+import ./plan { BalanceSymbol, Plan, y_of }
+import ./report { Cautions, Figures }
+import ./sheet_list { SheetList }
+import ./template_pages { PartPages, tiles_of }
+import ./tokens { Tokens }
+import ./wording { explanation, headline, title }
+
+pub view Templates() {
+  live count = Part.all.sum(part => tiles_of(part).size)
+
+  <main class="templates">
+    if @count == 0 {
+      <p class="empty">"There's nothing to print yet. Paint a glider under Design."</p>
+    } else {
+      <div class="print-bar">
+        <p>
+          "A summary and {@count.with_noun("full-size sheet", "full-size sheets")}, for A4 or Letter."
+        </p>
+        <button class="primary" on.click={Window.print()}>
+          <Icon name={icons.printer}/>"Print"
+        </button>
+      </div>
+      <div class="papers">
+        <Summary/>
+        for part in Part.all { <PartPages part={part}/> }
+      </div>
+    }
+  </main>
+}
+
+view Summary() {
+  figures = workshop.figures
+
+  <article class="paper light summary">
+    <h2>{title(workshop.glider)}</h2>
+    <p class="outcome tone-{figures.verdict.name}">
+      <strong>"{headline(figures.verdict)}. "</strong>
+      {explanation(figures)}
+    </p>
+    <Cautions glider={workshop.glider}/>
+    <Overview/>
+    <Figures figures={figures}/>
+    <SheetList frame={workshop.glider.airframe}/>
+    <ul>
+      for i, item in workshop.glider.items key i {
+        <li>"{item.kind.label}, {item.grams} g: {figures.place(item.cell)}"</li>
+      }
+    </ul>
+    <Instructions/>
+  </article>
+}
+
+view Overview() {
+  figures = workshop.figures
+  (nose, end) = (y_of(F64(figures.nose)), y_of(F64(figures.end)))
+  side = figures.reach + 3
+
+  <svg
+    class="overview"
+    viewBox="{-side} {nose - 2.0} {2 * side} {end - nose + 4.0}"
+    role="img"
+    aria-label="The whole glider"
+  >
+    <Plan frame={workshop.glider.airframe}/>
+    <Tokens placed={workshop.glider.items}/>
+    if figures.target is some(target) {
+      <BalanceSymbol y={y_of(F64(target.middle()))} radius={1.2}/>
+    }
+  </svg>
+}
+
+view Instructions() {
+  <ol>
+    <li>"Print at 100%, and check the 50 mm scale with a ruler."</li>
+    <li>
+      "Join each part's sheets at their dashed lines, and cut along the solid ones. Dotted lines show where the other parts go."
+    </li>
+    <li>
+      "Rest the finished glider on two fingertips at the balance mark, and adjust its ballast until it hangs level. Glue and tape aren't in the estimate."
+    </li>
+  </ol>
+}
