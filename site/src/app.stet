@@ -1,4 +1,5 @@
 import widgets/tabs
+import widgets/toasts
 import widgets/tooltips
 import ./screens
 import ./views/advice { Advice }
@@ -21,6 +22,7 @@ view Page() {
         :templates => <Templates/>
       }
     </tabs.Panel>
+    <toasts.ToastList/>
     <tooltips.Tooltips/>
   </div>
 }

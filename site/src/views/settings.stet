@@ -1,4 +1,4 @@
-// The design's own settings: its range, its scale and how many layers each part has.
+// The design's own settings: its range, name and scale, and how many layers each part has.
 import widgets/range_slider { Range }
 import ../rules/airframe { CellSize, Part }
 import ../rules/design { Margin, least_margin, most_margin }
@@ -46,6 +46,15 @@ pub view BuildSettings() {
   <section>
     <h2 class="caption">"Build"</h2>
     <label>
+      "Name"
+      <input
+        maxlength="40"
+        placeholder="My glider"
+        value={workshop.glider.name}
+        on.change={rename(value)}
+      />
+    </label>
+    <label>
       "Cell size"
       <select value={frame.cell_mm} on.change={set_cell_size(value)}>
         for size in 5..=20 { <option value="{size}">"{size} mm"</option> }
@@ -61,6 +70,8 @@ pub view BuildSettings() {
     }
   </section>
 }
+
+fn rename(name: Str) { workshop.change(it => it.name = name) }
 
 fn set_cell_size(size: CellSize) { workshop.change(it => it.airframe.cell_mm = size) }
 

@@ -2,6 +2,7 @@ import icons { Icon }
 import widgets/tabs
 import ../screens { Screen }
 import ../workshop
+import ./glider_menu { GliderMenu }
 import ./plan { BalanceSymbol }
 
 pub view TopBar() {
@@ -22,6 +23,7 @@ pub view TopBar() {
       view label(screen) { {screen.label} }
     </tabs.Tabs>
     <div class="actions">
+      <GliderMenu/>
       <button
         class="ghost icon"
         aria-label="Undo"
