@@ -5,6 +5,7 @@ import ./screens
 import ./views/advice { Advice }
 import ./views/board { Board }
 import ./views/item_list { ItemList }
+import ./views/keys
 import ./views/report { Cautions, Figures, VerdictCard }
 import ./views/settings { BuildSettings, RangeChoice }
 import ./views/sheet_list { SheetList }
@@ -14,7 +15,7 @@ import ./views/top_bar { TopBar }
 import ./workshop
 
 view Page() {
-  <div>
+  <div on.keydown={keys.press(event)}>
     <TopBar/>
     <tabs.Panel id="screens" class="screen">
       match screens.current {

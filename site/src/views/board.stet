@@ -16,6 +16,8 @@ const top = -4.0
 const width = 100.0
 const height = 68.0
 
+const middle = Cell { row: grid.row_count / 2, column: 0 }
+
 var cursor: Cell? = none
 live is_over_item = @cursor is some(cell) and workshop.glider.item_near(cell) is not none
 
@@ -66,17 +68,36 @@ fn release(event: PointerEvent, keeps: Bool) {
   if keeps { workshop.finish_gesture() } else { workshop.cancel_gesture() }
 }
 
+fn press_key(event: KeyEvent) {
+  cell = @cursor else middle
+  match event.key {
+    "ArrowUp" => move_cursor(grid.nearest_cell(cell.row - 1, cell.column))
+    "ArrowDown" => move_cursor(grid.nearest_cell(cell.row + 1, cell.column))
+    "ArrowLeft" => move_cursor(grid.nearest_cell(cell.row, cell.column - 1))
+    "ArrowRight" => move_cursor(grid.nearest_cell(cell.row, cell.column + 1))
+    " " if event.repeat => {}
+    " " => if workshop.is_mid_gesture { workshop.finish_gesture() } else { begin_at(cell) }
+    else => return
+  }
+
+  event.prevent_default()
+  event.stop_propagation()
+}
+
 pub view Board() {
   <svg
     id="board"
     class.over-item={@is_over_item}
     viewBox="{left} {top} {width} {height}"
-    role="img"
+    role="application"
+    tabindex="0"
     aria-label="Cutting mat"
     on.pointerdown={press(event)}
     on.pointermove={move(event)}
     on.pointerup={release(event, keeps: true)}
     on.pointercancel={release(event, keeps: false)}
+    on.keydown={press_key(event)}
+    on.blur={if @holder is none { workshop.cancel_gesture() }}
     on.pointerleave={if not workshop.is_mid_gesture { @cursor = none }}
   >
     <Mat cell_mm={workshop.glider.airframe.cell_mm}/>

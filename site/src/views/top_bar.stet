@@ -3,6 +3,7 @@ import widgets/tabs
 import ../screens { Screen }
 import ../workshop
 import ./glider_menu { GliderMenu }
+import ./help { HelpButton }
 import ./plan { BalanceSymbol }
 
 pub view TopBar() {
@@ -42,6 +43,7 @@ pub view TopBar() {
       >
         <Icon name={icons.redo_2}/>
       </button>
+      <HelpButton/>
     </div>
   </header>
 }

@@ -1,0 +1,51 @@
+import icons { Icon }
+import widgets/dialog
+import widgets/shortcuts
+import ./keys
+
+pub view HelpButton() {
+  var is_open = false
+
+  <button
+    class="ghost icon"
+    aria-label="How it works"
+    data-tip="How it works"
+    on.click={@is_open = true}
+  >
+    <Icon name={icons.circle_question_mark}/>
+  </button>
+  if @is_open {
+    <dialog.Dialog class="help" aria-label="Help" on.close={@is_open = false}>
+      <header>
+        <h2>"How it works"</h2>
+        <button on.click={@is_open = false}>"Close"</button>
+      </header>
+      <Explanation/>
+      <h3>"Keys"</h3>
+      <p>
+        "On the mat, the arrow keys move the cursor. Space begins a stroke or picks up an item, and a second Space ends that."
+      </p>
+      <shortcuts.Sheet commands={keys.commands}/>
+    </dialog.Dialog>
+  }
+}
+
+view Explanation() {
+  <p>
+    <strong>"The balance point "</strong>
+    "comes from weighing every painted cell and item. The wing, tail and body are separate pieces, so where they overlap, each is weighed."
+  </p>
+  <p>
+    <strong>"The neutral point "</strong>
+    "is where the extra lift acts when the nose rises. A glider that balances behind it is unstable. "
+    "It's estimated from strips of the wing and tail, each lifting a quarter of the way back, with less from whichever flies in the other's wake."
+  </p>
+  <p>
+    <strong>"The stability margin "</strong>
+    "is the gap between those two, as a share of the wing's mean chord. Try 8% to 15% with a tail, and 4% to 9% without."
+  </p>
+  <p>
+    <strong>"It's only an estimate. "</strong>
+    "It leaves out glue, tape and the body's lift, and your sheets may weigh more or less. You'll still need a fin and a little up elevator, so make the first throw over long grass."
+  </p>
+}

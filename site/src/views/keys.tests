@@ -1,0 +1,51 @@
+import test_tabs { css }
+import ../helpers { figure, hold, open_plank, open_with, point_at, verdict }
+import ../rules/design { Design }
+import ../rules/sketches { at, item }
+
+with test_tabs
+
+test "a wing can be painted with the keys alone" {
+  tab = open_with(Design {})
+  tab.focus(css("#board"))
+  for key in ["x", "space", "down", "right", "right", "space"] { tab.press(key) }
+
+  expect figure(tab, "Span × length") == "50 × 20 mm"
+  tab.press("ctrl+z")
+  expect verdict(tab) == "No wing yet"
+}
+
+test "an item is carried by the keys, and goes back if the focus leaves first" {
+  tab = open_plank([item(:battery, 8.0, 30)])
+  tab.focus(css("#board"))
+  for key in ["space", "up", "space", "space", "up"] { tab.press(key) }
+
+  expect tab.texts(css(".items tbody tr")) == ["Battery 285 mm from the nose"]
+  tab.focus("Name")
+  expect tab.texts(css(".items tbody tr")) == ["Battery 295 mm from the nose"]
+}
+
+test "Escape or Undo in the middle of a stroke gives up that stroke alone" {
+  tab = open_plank([])
+  tab.click("Add it")
+  hold(tab, at(50, 0), at(50, 30))
+  expect figure(tab, "Total weight") != "11.5 g"
+  tab.press(each("escape", "ctrl+z"))
+  point_at(tab, at(55, 30))
+  tab.pointer_up()
+  expect figure(tab, "Total weight") == "11.5 g"
+}
+
+test "typing a name doesn't change the tool" {
+  tab = open_plank([])
+  tab.type("Name", "kite")
+  expect tab.attribute("Brush", "aria-pressed") == "true"
+}
+
+test "the help lists the keys, and closes" {
+  tab = open_plank([])
+  tab.click("How it works")
+  expect tab.is_visible("Paint the tail")
+  tab.press("escape")
+  expect not tab.is_visible("Paint the tail")
+}
