@@ -54,13 +54,13 @@ view TileDrawing(id: Int, part: Part, tile: Tile) {
     role="img"
     aria-label="{part.label} template"
   >
-    <rect class="join" x={tile.left} y={tile.top} width={tile_width} height={tile_height}/>
     <g transform="scale({workshop.figures.cell_mm})">
       <PartDrawing id={id} art={@drawings[Int(part)]}/>
       for other in Part.all {
         if other != part { <path class="neighbor" d={@drawings[Int(other)].edge}/> }
       }
     </g>
+    <rect class="join" x={tile.left} y={tile.top} width={tile_width} height={tile_height}/>
     <ItemMarks/>
     <BalanceMark left={tile.left}/>
   </svg>
