@@ -16,3 +16,11 @@
 .toolbox { grid-area: tools; display: grid; grid-template-columns: minmax(0, 1fr); gap: 1.1rem; }
 .lists { grid-area: lists; display: grid; grid-template-columns: minmax(0, 1fr); gap: 1.5rem; }
 .screen { margin: 0; padding: 0; }
+
+@media (width < 68rem) {
+  .bench { grid-template: "tools board" auto "tools results" auto "lists lists" 1fr / 13rem minmax(0, 1fr); }
+}
+
+@media (width < 44rem) {
+  .bench { grid-template: "board" "tools" "results" "lists" / minmax(0, 1fr); padding: 0.6rem; }
+}

@@ -1,7 +1,7 @@
 #board {
   display: block;
   width: 100%;
-  border-radius: var(--radius);
+  outline-offset: -3px;
   background: var(--mat);
   cursor: crosshair;
   touch-action: none;
@@ -9,3 +9,21 @@
 }
 
 .brush { fill: #ffb02033; stroke: #f59e0b; stroke-width: 0.16; pointer-events: none; }
+#board.grabs { cursor: grab; }
+
+.frame { position: relative; overflow: hidden; border-radius: var(--radius); background: var(--mat); }
+
+.flag {
+  position: absolute;
+  inset: 0.5rem auto auto 0.5rem;
+  padding: 0.1rem 0.6rem;
+  border-radius: 1rem;
+  background: var(--tone);
+  color: var(--background);
+  font-size: 0.8rem;
+  pointer-events: none;
+}
+
+.hint { display: flex; align-items: center; justify-content: space-between; gap: 1rem; margin-top: 0.4rem; }
+.hint p { margin: 0; color: var(--muted-foreground); }
+.hint button { flex: none; }

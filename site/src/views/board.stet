@@ -1,14 +1,17 @@
 // The mat as something to paint on.
+import icons { Icon }
+import extra/zoomable { Zoomable }
 import ../rules/grid { Cell }
 import ../rules/outline { svg_path, trace_edges }
 import ../rules/shapes
-import ../rules/stroke { Stroke }
+import ../rules/stroke { Paint, Stroke }
 import ../workshop
 import ./marks { Marks }
 import ./mat { Mat }
 import ./plan { Plan }
 import ./tokens { Ghosts, Tokens }
 import ./toolbox
+import ./wording { headline }
 
 // The part of the mat that shows, in cells.
 const left = -50.0
@@ -32,6 +35,10 @@ fn place_of(event: PointerEvent) -> (Int, Int) {
 }
 
 fn press(event: PointerEvent) {
+  if toolbox.is_panning { return }
+
+  // The frame round the mat would take this press as the start of a pan.
+  event.stop_propagation()
   if event.button != 0 or (workshop.is_mid_gesture and @holder is not none) { return }
   (row, column) = place_of(event)
   cell = grid.cell_at(row, column) else return
@@ -84,10 +91,43 @@ fn press_key(event: KeyEvent) {
   event.stop_propagation()
 }
 
+fn hint(paint: Paint) -> Text {
+  part = paint.part.name
+  match paint.tool {
+    :brush => "Paint the {part} on either half, and the other follows. Drag an item to move it."
+    :line => "Drag from end to end for a straight edge of the {part}."
+    :box => "Drag from corner to corner for a panel of the {part}."
+    :fill => "Press inside an outline of the {part} to fill it."
+    :erase => "Drag to erase the {part}. The other parts stay as they are."
+  }
+}
+
 pub view Board() {
+  verdict = workshop.figures.verdict
+
+  <div class="frame">
+    <Zoomable label="View of the mat" most={4.0}><Surface/></Zoomable>
+    <strong class="flag tone-{verdict.name}">{headline(verdict)}</strong>
+  </div>
+  <div class="hint">
+    <p>
+      if toolbox.is_panning {
+        "Zoom in, and then drag to look around."
+      } else {
+        "{hint(toolbox.paint)}"
+      }
+    </p>
+    <button class="small" aria-pressed={toolbox.is_panning} on.click={toolbox.toggle_panning()}>
+      <Icon name={icons.hand}/>
+      "Pan"
+    </button>
+  </div>
+}
+
+view Surface() {
   <svg
     id="board"
-    class.over-item={@is_over_item}
+    class.grabs={@is_over_item or toolbox.is_panning}
     viewBox="{left} {top} {width} {height}"
     role="application"
     tabindex="0"
@@ -98,6 +138,7 @@ pub view Board() {
     on.pointercancel={release(event, keeps: false)}
     on.keydown={press_key(event)}
     on.blur={if @holder is none { workshop.cancel_gesture() }}
+    on.dblclick={if not toolbox.is_panning { event.stop_propagation() }}
     on.pointerleave={if not workshop.is_mid_gesture { @cursor = none }}
   >
     <Mat cell_mm={workshop.glider.airframe.cell_mm}/>
@@ -105,7 +146,9 @@ pub view Board() {
     <Ghosts/>
     <Tokens placed={workshop.glider.items}/>
     <Marks figures={workshop.figures}/>
-    if @cursor is some(cell) and not @is_over_item { <BrushOutline cell={cell}/> }
+    if @cursor is some(cell) and not @is_over_item and not toolbox.is_panning {
+      <BrushOutline cell={cell}/>
+    }
   </svg>
 }
 

@@ -1,4 +1,4 @@
-import test_tabs { css }
+import test_tabs { css, wait }
 import ../helpers { drag, figure, hold, open_plank, open_with, verdict }
 import ../rules/design { Design }
 import ../rules/sketches { at }
@@ -64,4 +64,38 @@ test "a whole part can be changed to another sheet" {
   tab.click("Foam 6 mm")
   tab.click("Use for the whole wing")
   expect figure(tab, "Total weight") == "10.8 g"
+}
+
+test "zoomed in, paint still lands under the pointer, and a pan paints nothing" {
+  tab = open_with(Design {})
+  tab.click("Zoom in")
+  wait(1s)
+  before = tab.bounding_box(css("#board"))
+  tab.click("Pan")
+  drag(tab, at(30, 0), at(33, 5))
+  wait(1s)
+  expect tab.bounding_box(css("#board")).x > before.x and verdict(tab) == "No wing yet"
+
+  tab.click("Box")
+  drag(tab, at(25, 0), at(29, 8))
+  expect tab.attribute(css(".part-wing .edge"), "d") == "M8.5 25L8.5 30L-8.5 30L-8.5 25Z"
+}
+
+test "a double click paints, and doesn't zoom" {
+  tab = open_with(Design {})
+  before = tab.bounding_box(css("#board"))
+  tab.double_click(css("#board"))
+  wait(1s)
+  expect tab.bounding_box(css("#board")) == before and verdict(tab) == "Unstable"
+}
+
+test "a second finger doesn't disturb a stroke" {
+  tab = open_with(Design {})
+  tab.finger_down(css("#board"), 0.0, 10.5)
+  tab.finger_down(css("#board"), -20.0, 40.5, finger: 2)
+  tab.finger_move(css("#board"), -30.0, 45.5, finger: 2)
+  tab.finger_up(finger: 2)
+  tab.finger_move(css("#board"), 9.0, 10.5)
+  tab.finger_up()
+  expect figure(tab, "Span × length") == "210 × 30 mm"
 }

@@ -7,7 +7,15 @@ import ../workshop
 
 pub var paint = Paint { tool: :brush, part: :wing, sheet: :thin_foam, reach: 1 }
 
-pub fn choose_tool(tool: Tool) { @paint.tool = tool }
+// While this is on, a drag moves the view and paints nothing.
+pub var is_panning = false
+
+pub fn toggle_panning() { @is_panning = not @is_panning }
+
+pub fn choose_tool(tool: Tool) {
+  @paint.tool = tool
+  @is_panning = false
+}
 
 // More of a part is most likely to be wanted in the sheet that it's mostly made of.
 pub fn choose_part(part: Part) {
@@ -47,7 +55,11 @@ view ToolChoice() {
     <h2 class="caption">"Tool"</h2>
     <div class="choices tools">
       for tool in Tool.all {
-        <button class="plain" aria-pressed={@paint.tool == tool} on.click={choose_tool(tool)}>
+        <button
+          class="plain"
+          aria-pressed={@paint.tool == tool and not @is_panning}
+          on.click={choose_tool(tool)}
+        >
           match tool {
             :brush => <Icon name={icons.paintbrush}/>
             :line => <Icon name={icons.slash}/>
