@@ -22,5 +22,12 @@
 }
 
 @media (width < 44rem) {
-  .bench { grid-template: "board" "tools" "results" "lists" / minmax(0, 1fr); padding: 0.6rem; }
+  .bench { grid-template: "board" "results" "tools" "lists" / minmax(0, 1fr); padding: 0.6rem; }
+}
+
+/* On an upright phone the mat stays in sight, and the controls scroll under it. */
+@media (width < 44rem) and (height > 36rem) {
+  .bench { display: flex; flex-direction: column; align-items: stretch; padding-top: 0; }
+  .table-top { position: sticky; top: 0; z-index: 5; order: -2; padding-block: 0.5rem; background: var(--background); }
+  .results { order: -1; }
 }

@@ -27,3 +27,13 @@
 .hint { display: flex; align-items: center; justify-content: space-between; gap: 1rem; margin-top: 0.4rem; }
 .hint p { margin: 0; color: var(--muted-foreground); }
 .hint button { flex: none; }
+
+/* The zoom buttons stand in the margin, clear of the cells. */
+.frame :global(div:has(> button)) { flex-direction: column; }
+
+/* Under the brush the other parts fade, so that none hides the one that's being painted. */
+#board :global(.part) { transition: opacity 0.2s; }
+
+.painting-wing:has(.brush) :global(.part:not(.part-wing)),
+.painting-tail:has(.brush) :global(.part:not(.part-tail)),
+.painting-body:has(.brush) :global(.part:not(.part-body)) { opacity: 0.55; }

@@ -127,6 +127,7 @@ pub view Board() {
 view Surface() {
   <svg
     id="board"
+    class="painting-{toolbox.paint.part.name}"
     class.grabs={@is_over_item or toolbox.is_panning}
     viewBox="{left} {top} {width} {height}"
     role="application"
