@@ -1,4 +1,7 @@
-import test_tabs { css, open_tab }
+import test_tabs { css, open_blank_tab, open_tab }
+import ./helpers { figure, open_with }
+import ./rules/airframe { Part }
+import ./rules/sketches { Patch, at, item, sketch }
 
 with test_tabs
 
@@ -15,4 +18,32 @@ test "both screens fit a phone and a tablet" {
   expect not tab.overflows_horizontally(css("html"))
   tab.click("Templates")
   expect not tab.overflows_horizontally(css("html"))
+}
+
+test "the heaviest design that there can be is weighed exactly, and can be printed" {
+  set_time_limit(120s)
+  var design =
+    sketch(Part.all.map(part => Patch { part, sheet: :plywood, from: at(0, 0), to: at(59, 40) }))
+  design.airframe.cell_mm = 20
+  for part in Part.all { design.airframe.layer(part).plies = 6 }
+  design.items = List.filled(40, item(:battery, 1000.0, 59, column: 40))
+    + List.filled(2, item(:ballast, 1000.0, 59))
+
+  // That's 18 layers of 4,860 cells at 0.42 g, and 42 kg of items.
+  tab = open_with(design)
+  expect figure(tab, "Total weight") == "78741.6 g" and tab.texts(css(".flag")) == ["Unstable"]
+  tab.click("Templates")
+  expect tab.count(css(".stamp")) == 180
+}
+
+test "a stored glider that can't be read gives way to the sample" {
+  tab = open_blank_tab()
+  tab.store(:local, "glider", "damaged")
+  tab.visit("/")
+  expect tab.value("Name") == "Sparrow"
+}
+
+test "the page survives random use" {
+  set_time_limit(120s)
+  open_tab("/").run_random_steps(80)
 }
