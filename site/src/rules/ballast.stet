@@ -31,6 +31,9 @@ pub fn suggest(design: Design) -> List<Item>? {
   target = try target_for(design.airframe, design.margin)
   bare = bare_load(design)
   weights = try lightest(bare, target, design.airframe)
+
+  // Weighing the glider again with the weights on gives the load that was checked, and the same
+  // target.
   prove if with_ballast(design, weights) returns weighted {
     weighted.airframe == design.airframe and weighted.margin == design.margin
   }

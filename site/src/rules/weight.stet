@@ -85,8 +85,5 @@ proof fn halves_match(half: HalfRow, reach: Int) {
   require 0 <= reach <= last_column
   claim tip_to_tip(half, reach) == density(half[0]) + 2 * half[1..reach + 1].sum(density)
 
-  if reach > 0 {
-    halves_match(half, reach - 1)
-    prove range_list(-reach, reach + 1) == [-reach] + range_list(1 - reach, reach) + [reach]
-  }
+  if reach > 0 { halves_match(half, reach - 1) }
 }
