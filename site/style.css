@@ -29,3 +29,7 @@
 }
 
 @page { size: portrait; margin: 12mm; }
+
+@media print {
+  html, body { background: white; }
+}
