@@ -94,7 +94,7 @@ fn twin_boom() -> Design {
   frame.body.paint_all(panel(rib(0, 7, 32), rib(2, 9, 30)) + stick(9, 21, 52), :thick_balsa)
   frame.body.plies = 3
   gear = [
-    Item { ..usual(:battery, 19), grams: 75.0 },
+    Item { ..usual(:battery, 11), grams: 75.0 },
     usual(:fin, 50, column: -9),
     usual(:fin, 50, column: 9),
   ]

@@ -10,6 +10,7 @@
 
 .brush { fill: #ffb02033; stroke: #f59e0b; stroke-width: 0.16; pointer-events: none; }
 #board.grabs { cursor: grab; }
+#board:focus:not(:focus-visible) { outline: none; }
 
 .frame { position: relative; overflow: hidden; border-radius: var(--radius); background: var(--mat); }
 
