@@ -31,3 +31,9 @@ test "the cell size and the layers change the weights and distances" {
     == ["Wing Foam 3 mm 1640 19.7", "Tail Foam 3 mm 240 2.9", "Body Balsa 3 mm 480 23.0"]
   expect figure(tab, "Total weight") == "45.6 g" and figure(tab, "Neutral point") == "271 mm"
 }
+
+test "the mat's scale follows the cell size" {
+  tab = open_plank([])
+  tab.type("Cell size", "7 mm")
+  expect tab.texts(css("#board text"))[..5] == ["280", "210", "140", "70", "mm"]
+}

@@ -42,3 +42,14 @@ test "an empty mat has nothing to print" {
   tab.click("Templates")
   expect tab.has_text(css(".templates"), "nothing to print") and tab.count(css(".paper")) == 0
 }
+
+test "a sheet gives its part's own layers and sheet, and the range round the mark" {
+  tab = open_plank([])
+  tab.type("Cell size", "5 mm")
+  tab.type("Body layers", "3")
+  tab.click("Templates")
+  expect tab.texts(css(".template-body footer strong")) == ["Cut 3"]
+  expect tab.texts(css(".template-body .key")) == ["Balsa 3 mm"]
+  expect tab.attribute(css(".template-body .balance-mark rect"), "y") == "60.16"
+  expect tab.attribute(css(".template-body .balance-mark line"), each("y1", "y2")) == "61.91"
+}
