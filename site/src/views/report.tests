@@ -28,6 +28,7 @@ test "each verdict says how far off the balance is" {
   )
   tab = open_plank([nose])
   expect verdict(tab) == title and tab.has_text(css(".verdict p"), detail)
+  expect tab.texts(css(".flag")) == [title]
 }
 
 test "the marks on the mat are where the figures say" {

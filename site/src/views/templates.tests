@@ -1,7 +1,8 @@
 import test_tabs { css }
 import ../helpers { open_plank, open_with }
+import ../rules/cautions { Caution }
 import ../rules/design { Design }
-import ../rules/sketches { item }
+import ../rules/sketches { Patch, at, item, plank_body, plank_tail, plank_wing, sketch }
 
 with test_tabs
 
@@ -13,6 +14,55 @@ test "every sheet of an unstable glider says so" {
   expect tab.is_visible("A summary and 6 full-size sheets, for A4 or Letter.")
   expect tab.texts(css(".stamp")) == List.filled(6, "Unstable: not ready to fly")
   expect tab.has_text(css(".outcome"), "Unstable.")
+}
+
+test "every sheet of a tail-heavy or nose-heavy glider is stamped too" {
+  (nose, title) = each((item(:motor, 3.0, 0), "Tail-heavy"), (item(:motor, 5.0, 0), "Nose-heavy"))
+  tab = open_plank([nose])
+  tab.set_printing(true)
+  expect tab.texts(css(".stamp")) == List.filled(6, "{title}: not ready to fly")
+  expect tab.texts(css(".outcome strong")) == ["{title}."]
+}
+
+test "a glider with no wing is stamped, and has no balance mark to trust" {
+  tab = open_with(sketch([plank_tail, plank_body]))
+  tab.click("Templates")
+  expect tab.texts(css(".stamp")) == List.filled(3, "No wing yet: not ready to fly")
+  expect tab.count(css(".paper .balance-symbol")) == 0
+}
+
+test "the summary's balance mark is in the middle of the range, like the one on each sheet" {
+  // The range is from 120.32 to 127.32 mm. The neutral point is at 135 mm, and it balances at 185.
+  tab = open_plank([])
+  tab.click("Templates")
+  expect tab.attribute(css(".overview .balance-symbol"), "transform")
+    == "translate(0 12.382) scale(1.2)"
+  expect tab.attribute(css(".template-tail .balance-symbol"), "transform")
+    == "translate(0 123.82) scale(4)"
+}
+
+test "the summary gives the figures, the sheets and the reason for the verdict" {
+  tab = open_plank([item(:motor, 2.0, 0)])
+  tab.click("Templates")
+  expect tab.texts(css(".outcome"))
+    == ["Unstable. It balances 12 mm behind the neutral point, so it will tumble."]
+  expect tab.texts(css(".summary .figures dd"))[..4]
+    == ["9.6 g", "147 mm", "120 to 127 mm", "135 mm"]
+  expect tab.texts(css(".summary .cuts tbody tr"))
+    == ["Wing Foam 3 mm 410 4.9", "Tail Foam 3 mm 60 0.7", "Body Balsa 3 mm 40 1.9"]
+  expect tab.count(css(".summary .caution")) == 0
+}
+
+test "every caution shows beside the mat, and is printed on the summary" {
+  // The tail is painted as wing, and a wide body stops short of it.
+  painted =
+    sketch([plank_wing, Patch { ..plank_tail, part: :wing }, Patch { ..plank_body, to: at(30, 3) }])
+  tab = open_with(Design { ..painted, items: [item(:servo, 3.7, 50, column: 9)] })
+  all = Caution.all.map(caution => "{caution.text}")
+  expect tab.texts(css(".results .caution")) == all
+  tab.set_printing(true)
+  expect tab.texts(css(".summary .caution")) == all
+  expect tab.has_text(css(".summary"), "the glider will seem more stable than it is")
 }
 
 test "a balanced glider's sheets have its ballast and no warning" {
