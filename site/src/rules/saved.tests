@@ -1,4 +1,4 @@
-import ./sketches { Patch, item, plank, sketch }
+import ./sketches { Patch, at, item, plank, sketch }
 
 test "a glider reads back as it was saved" (
   name: Text,
@@ -12,6 +12,25 @@ test "a glider reads back as it was saved" (
   design.airframe.cell_mm = cell_mm
   design.airframe.tail.plies = plies
   expect json.decode<SavedGlider>(json.encode(SavedGlider(design))).restore() == design
+}
+
+// A round trip wouldn't notice two letters that were swapped, which would reweigh old gliders.
+test "a file that's already been saved keeps its meaning" {
+  text = """
+    \{"name":"Old","cell_mm":7,"margin":\{"low":4,"high":9},
+    "items":[\{"kind":"servo","grams":3.7,"cell":\{"row":2,"column":-1}}],
+    "wing":\{"plies":1,"rows":["","fFP.bBW"]},
+    "tail":\{"plies":2,"rows":["f"]},
+    "body":\{"plies":3,"rows":[]}}
+    """
+  design = json.decode<SavedGlider>(text).restore()
+  frame = design.airframe
+  expect List.filled_by(7, column => frame.wing.at(at(1, column))?.name else "bare")
+    == ["thin_foam", "thick_foam", "foam_board", "bare", "thin_balsa", "thick_balsa", "plywood"]
+  expect frame.tail.cells() == [at(0, 0)] and frame.body.cells() == []
+  expect [frame.cell_mm, frame.wing.plies, frame.tail.plies, frame.body.plies] == [7, 1, 2, 3]
+  expect design.items == [item(:servo, 3.7, 2, column: -1)]
+  expect design.name == "Old" and design.margin == Margin { low: 4, high: 9 }
 }
 
 test "a file with a value that's out of range is refused" {

@@ -21,6 +21,17 @@ test "a battery is added, dragged, weighed and removed" {
   expect figure(tab, "Total weight") == "7.6 g"
 }
 
+test "each kind of item starts at its usual weight, on the model and clear of the others" {
+  tab = open_plank([])
+  for kind in Kind.all { tab.click("Add {kind.name}") }
+
+  expect Kind.all.map(kind => tab.value("Grams of {kind.label}"))
+    == ["8.0", "2.0", "3.7", "7.0", "0.8", "1.0"]
+  expect tab.texts(css(".items tbody .wrap"))
+    == [5, 45, 85, 125, 165, 205].map(mm => "{mm} mm from the nose")
+  expect figure(tab, "Total weight") == "30.1 g"
+}
+
 test "a weight that makes no sense changes nothing" {
   tab = open_plank([item(:battery, 8.0, 6)])
   tab.type("Grams of Battery", each("", "0", "-4", "heavy", "1001"))
