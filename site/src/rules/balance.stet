@@ -33,7 +33,7 @@ pub fn Target.new(neutral: Int, chord: Chord, margin: Margin) -> Target {
 // Returns none if there's no wing.
 pub fn target_for(airframe: Airframe, margin: Margin) -> Target? {
   wing = try lift.surface(lift.wing_strips(airframe))
-  neutral = lift.neutral_station(wing, lift.surface(lift.tail_strips(airframe)))
+  neutral = lift.neutral_station(wing, lift.tail_strips(airframe))
   Target(neutral.round().to_int_clamped(0, row_count * stations_per_cell), wing.mean_chord, margin)
 }
 

@@ -1,4 +1,4 @@
-import ./sketches { item, plank, plank_body, plank_tail, plank_wing, sketch }
+import ./sketches { Patch, at, item, plank, plank_body, plank_tail, plank_wing, sketch }
 
 expect verdict(Design {}) == :no_wing
 expect verdict(sketch([plank_body, plank_tail])) == :no_wing
@@ -21,4 +21,16 @@ test "more weight on the nose takes the plank through each verdict" {
   ]
   expect noses.map(nose => verdict(Design { ..plank(), items: [nose] }))
     == [:unstable, :tail_heavy, :balanced, :nose_heavy]
+}
+
+test "a tail doesn't hide the instability that a canard brings" {
+  painted = sketch([
+    Patch { part: :tail, from: at(0, 0), to: at(3, 7) },
+    Patch { part: :wing, from: at(23, 0), to: at(32, 20) },
+    Patch { part: :tail, from: at(49, 0), to: at(52, 7) },
+    Patch { ..plank_body, to: at(52, 0) },
+  ])
+
+  // It balances at 244 mm, which would suit the wing alone. The neutral point is at 219 mm.
+  expect verdict(Design { ..painted, items: [item(:ballast, 1.1, 0)] }) == :unstable
 }

@@ -67,11 +67,26 @@ fn share_kept(front: Surface, rear: Surface) -> F64 {
   in_wake * wake_efficiency * (1.0 - downwash) + (1.0 - in_wake)
 }
 
-// The station at which the surfaces' gains in lift balance. The tail may be in front, as a canard.
-pub fn neutral_station(wing: Surface, tail: Surface?) -> F64 {
-  other = tail else return wing.lift_station
-  (front, rear) = if other.lift_station < wing.lift_station { (other, wing) } else { (wing, other) }
-  front_gain = front.lift_gain()
-  rear_gain = rear.lift_gain() * share_kept(front, rear)
-  (front_gain * front.lift_station + rear_gain * rear.lift_station) / (front_gain + rear_gain)
+// What's painted as tail may be ahead of the wing, as a canard, or behind it, or both. Taken as one
+// surface, a canard and a tail would seem to cancel out, though the canard does far more.
+fn front_to_back(wing: Surface, tail: [Strip]) -> List<Surface> {
+  canard = surface(tail.filter(strip => F64(strip.lift_station()) < wing.lift_station))
+  rear = surface(tail.filter(strip => F64(strip.lift_station()) >= wing.lift_station))
+  [canard, some(wing), rear].filter_map(found => found)
+}
+
+// The station at which the surfaces' gains in lift balance. Each flies in the wake of all that are
+// ahead of it.
+pub fn neutral_station(wing: Surface, tail: [Strip]) -> F64 {
+  surfaces = front_to_back(wing, tail)
+  var total = 0.0, moment = 0.0
+  for i, rear in surfaces {
+    var gain = rear.lift_gain()
+    for front in surfaces[..i] { gain *= share_kept(front, rear) }
+
+    total += gain
+    moment += gain * (rear.lift_station - wing.lift_station)
+  }
+
+  wing.lift_station + moment / total
 }

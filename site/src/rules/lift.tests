@@ -2,7 +2,7 @@ import ./sketches { Patch, at, plank_body, plank_tail, plank_wing, sketch }
 
 fn neutral(patches: [Patch]) -> F64? {
   frame = sketch(patches).airframe
-  neutral_station(try surface(wing_strips(frame)), surface(tail_strips(frame))).round()
+  neutral_station(try surface(wing_strips(frame)), tail_strips(frame)).round()
 }
 
 expect neutral([plank_tail, plank_body]) is none
@@ -21,6 +21,15 @@ test "a tail moves the neutral point back" {
 test "a canard moves it forward, and shades only the middle of the wing" {
   // The canard gains 39.13, at 1 cell. The wing gains 275.57 × (15/41 × 0.2739 + 26/41) = 202.37.
   expect neutral([plank_wing, Patch { part: :tail, from: at(0, 0), to: at(3, 7) }]) == 10_637.0
+}
+
+test "a canard and a tail are separate surfaces, and the tail is in the wake of both" {
+  canard = Patch { part: :tail, from: at(0, 0), to: at(3, 7) }
+  wing = Patch { part: :wing, from: at(23, 0), to: at(32, 20) }
+  tail = Patch { part: :tail, from: at(49, 0), to: at(52, 7) }
+
+  // They gain 39.13, 202.37 and 12.124 × 0.2739 = 3.32, at 1, 25.5 and 50 cells.
+  expect neutral([canard, wing, tail]) == 21_916.0
 }
 
 test "a tail that's hidden under the wing adds no lift" {
