@@ -35,6 +35,13 @@ pub fn weigh(design: Design) -> Load {
       + weight_of_cells(design.airframe.body, design.airframe.cell_mm)
       + design.items.sum(item => item.grams.units * 100_000)
 
+  // Each of them bears down at the middle of its own row.
+  claim result.moment
+    == moment_of_cells(design.airframe.wing, design.airframe.cell_mm)
+      + moment_of_cells(design.airframe.tail, design.airframe.cell_mm)
+      + moment_of_cells(design.airframe.body, design.airframe.cell_mm)
+      + design.items.sum(item => item.grams.units * 100_000 * (item.cell.row * 1000 + 500))
+
   weigh_airframe(design.airframe).plus(weigh_items(design.items))
 }
 
@@ -54,6 +61,7 @@ pub fn weigh_airframe(airframe: Airframe) -> Load {
 
 pub fn weigh_layer(layer: Layer, cell_mm: CellSize) -> Load {
   claim result.micrograms == weight_of_cells(layer, cell_mm)
+  claim result.moment == moment_of_cells(layer, cell_mm)
 
   var load = Load {}
   for row, half in layer.rows { load = load.plus(load_at(row, row_density(half))) }
@@ -76,9 +84,18 @@ spec fn weight_of_cells(layer: Layer, cell_mm: CellSize) -> Int {
   layer.rows.sum(half => tip_to_tip(half, last_column)) * (cell_mm * cell_mm * layer.plies)
 }
 
+spec fn moment_of_cells(layer: Layer, cell_mm: CellSize) -> Int {
+  range_list(0, layer.rows.size)
+      .sum(row => tip_to_tip(layer.rows[row], last_column) * (row * 1000 + 500))
+    * (cell_mm * cell_mm * layer.plies)
+}
+
 // Visits each column once, from `reach` on the left to `reach` on the right.
 spec fn tip_to_tip(half: HalfRow, reach: Int) -> Int {
-  range_list(-reach, reach + 1).sum(column => density(half.get(column.abs()) else none))
+  range_list(-reach, reach + 1).sum(column => match half.get(column.abs()) {
+    some(some(sheet)) => Int(sheet.grams_per_m2)
+    else => 0
+  })
 }
 
 proof fn halves_match(half: HalfRow, reach: Int) {
