@@ -2,7 +2,7 @@
 // division by weight, so that they're exact.
 import ./airframe { Airframe }
 import ./design { Design, Margin }
-import ./grid { row_count, stations_per_cell }
+import ./grid { Cell, row_count, stations_per_cell }
 import ./lift
 import ./weight { Load, weigh }
 
@@ -30,8 +30,20 @@ pub fn Target.new(neutral: Int, chord: Chord, margin: Margin) -> Target {
   Target { front, back, neutral, chord }
 }
 
-// Returns none if there's no wing.
 pub fn target_for(airframe: Airframe, margin: Margin) -> Target? {
+  // One cell of wing is enough for an estimate.
+  claim (result is not none) == any cell: Cell { airframe.wing.has(cell) }
+
+  // The range is every station whose margin is within the chosen one.
+  claim if result is some(target) {
+    every station: Int {
+      (target.front <= station <= target.back)
+        == (margin.low * target.chord
+          <= 100 * (target.neutral - station)
+          <= margin.high * target.chord)
+    }
+  }
+
   wing = try lift.surface(lift.wing_strips(airframe))
   neutral = lift.neutral_station(wing, lift.tail_strips(airframe))
   Target(neutral.round().to_int_clamped(0, row_count * stations_per_cell), wing.mean_chord, margin)
@@ -54,6 +66,9 @@ pub fn Target.judge(self, load: Load) -> Verdict {
   claim (result == :unstable) == (load.moment >= @neutral * load.micrograms)
   claim (result == :balanced)
     == (load.micrograms > 0 and @front * load.micrograms <= load.moment <= @back * load.micrograms)
+  claim (result == :tail_heavy)
+    == (@back * load.micrograms < load.moment < @neutral * load.micrograms)
+  claim result != :no_wing
 
   if load.moment >= @neutral * load.micrograms { return :unstable }
   if @holds(load) { return :balanced }
@@ -68,6 +83,23 @@ pub fn verdict(design: Design) -> Verdict {
     none => result == :no_wing
   }
 
+  // Only a glider with no wing at all goes unjudged.
+  claim (result == :no_wing) == every cell: Cell { not design.airframe.wing.has(cell) }
+
+  // Nobody is told to fly a glider that's less or more stable than they chose.
+  claim if result == :balanced {
+    target_for(design.airframe, design.margin) is some(target)
+      and has_margin(weigh(design), target, design.margin)
+  }
+
   found = target_for(design.airframe, design.margin) else return :no_wing
   found.judge(weigh(design))
+}
+
+// Whether the load balances from `low` to `high` percent of the chord ahead of the neutral point.
+// This doesn't look at the target's own range.
+pub spec fn has_margin(load: Load, target: Target, margin: Margin) -> Bool {
+  ahead = target.neutral * load.micrograms - load.moment
+  chord = target.chord * load.micrograms
+  load.micrograms > 0 and margin.low * chord <= 100 * ahead <= margin.high * chord
 }

@@ -7,6 +7,16 @@ expect verdict(sketch([plank_wing])) == :unstable
 expect target_for(plank().airframe, Margin { low: 8, high: 15 })
   == Target { front: 12_032, back: 12_732, neutral: 13_532, chord: 10_000 }
 
+test "the range is the one that was chosen, for a wing of one cell or of the whole board" {
+  margin = Margin { low: 2, high: 30 }
+  speck = sketch([Patch { part: :wing, from: at(59, 40), to: at(59, 40) }])
+  slab = sketch([Patch { part: :wing, from: at(0, 0), to: at(59, 40) }])
+  expect target_for(speck.airframe, margin)
+    == Target { front: 58_950, back: 59_230, neutral: 59_250, chord: 1000 }
+  expect target_for(slab.airframe, margin)
+    == Target { front: -3000, back: 13_800, neutral: 15_000, chord: 60_000 }
+}
+
 test "the range includes its ends, and the neutral point itself is unstable" {
   target = Target(20_000, 10_000, Margin { low: 5, high: 15 })
   stations = [18_499, 18_500, 19_500, 19_501, 19_999, 20_000]

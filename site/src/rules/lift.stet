@@ -6,18 +6,31 @@ import ./grid { Cell, Column, Row, last_column, row_count, stations_per_cell }
 const wake_efficiency = 0.9
 
 // An unbroken run of cells in one column, from a leading edge back to a trailing edge.
-pub data Strip { column: Column, front: Row, chord: Int }
+pub data Strip { column: Column, front: Row, chord: Int } where 1 <= chord <= row_count - front
 
 // A thin sheet's lift acts a quarter of the way back.
 pub fn Strip.lift_station(self) -> Int {
   @front * stations_per_cell + @chord * stations_per_cell / 4
 }
 
+spec fn Strip.has(self, cell: Cell) -> Bool {
+  cell.column == @column and @front <= cell.row < @front + @chord
+}
+
 // `area` and `span` are in cells, and `mean_chord` and `lift_station` are in stations. A gap in the
 // surface isn't part of its span.
 pub data Surface { area: Int, span: Int, mean_chord: Int, lift_station: F64 }
 
-pub fn wing_strips(airframe: Airframe) -> List<Strip> { strips(cell => airframe.wing.has(cell)) }
+pub fn wing_strips(airframe: Airframe) -> List<Strip> {
+  claim result.is_empty() == every cell: Cell { not airframe.wing.has(cell) }
+
+  found = strips(cell => airframe.wing.has(cell))
+  prove if found.first() is some(strip) {
+    strip.has(Cell { row: strip.front, column: strip.column })
+  }
+
+  found
+}
 
 // The air meets only one sheet where the tail lies under the wing, so that's counted as wing.
 pub fn tail_strips(airframe: Airframe) -> List<Strip> {
@@ -25,10 +38,29 @@ pub fn tail_strips(airframe: Airframe) -> List<Strip> {
 }
 
 fn strips(is_painted: fn(Cell) -> Bool) -> List<Strip> {
+  // The strips are the painted cells, and no others.
+  claim every cell: Cell {
+    is_painted(cell) == any strip in result { strip.has(cell) }
+  }
+
   var found = List<Strip>()
-  for column in -last_column..=last_column {
+  for column in -last_column..last_column + 1 {
+    invariant every cell: Cell {
+      (cell.column < column and is_painted(cell)) == any strip in found { strip.has(cell) }
+    }
+
     var chord = 0
-    for row in 0..=row_count {
+    for row in 0..row_count + 1 {
+      invariant 0 <= chord <= row and (row <= row_count or chord == 0)
+      invariant every cell: Cell {
+        if cell.column == column and row - chord <= cell.row < row { is_painted(cell) }
+      }
+
+      invariant every cell: Cell {
+        ((cell.column, cell.row) < (column, row - chord) and is_painted(cell))
+          == any strip in found { strip.has(cell) }
+      }
+
       if row < row_count and is_painted(Cell { row, column }) {
         chord += 1
       } else if chord > 0 {

@@ -19,6 +19,10 @@ pub data Survey {
 }
 
 pub fn Survey.new(design: Design) -> Survey {
+  // The page draws from these, so the claims about them carry over to it.
+  claim result.verdict == balance.verdict(design) and result.load == weight.weigh(design)
+  claim result.target == balance.target_for(design.airframe, design.margin)
+
   cells = design.airframe.cells()
   Survey {
     cell_mm: design.airframe.cell_mm,
