@@ -15,6 +15,10 @@ pub fn open_with(design: Design) -> BrowserTab {
 
 pub fn open_plank(items: [Item]) -> BrowserTab { open_with(Design { ..plank(), items }) }
 
+pub fn stored_design(tab: BrowserTab) -> Design? {
+  json.try_decode<SavedGlider>(try tab.stored(:local, "glider"))?.restore()
+}
+
 pub fn verdict(tab: BrowserTab) -> Text { tab.texts(css(".verdict h2")).join("") }
 
 pub fn figure(tab: BrowserTab, label: Str) -> Text? {

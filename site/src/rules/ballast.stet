@@ -8,6 +8,13 @@ import ./items { Grams, Item, Tenths, micrograms_per_tenth, most_tenths }
 import ./weight { Load, weigh, weigh_airframe, weigh_items }
 
 pub fn with_ballast(design: Design, weights: [Item]) -> Design {
+  // Only the ballast changes. Every other item keeps its kind, weight, place and order.
+  claim identical(result, Design { ..design, items: result.items })
+  claim if weights.all(item => item.kind == :ballast) {
+    result.items.filter(item => item.kind != :ballast) == design.items.filter(item => item.kind != :ballast)
+      and result.items.filter(item => item.kind == :ballast) == weights
+  }
+
   Design { ..design, items: equipment(design) + weights }
 }
 

@@ -2,12 +2,20 @@
 import ./balance { Target, target_for, verdict }
 import ./design { Design }
 import ./grid { Cell }
+import ./items { Item }
 import ./weight { Load, load_at, weigh }
 
 // `index` is the battery's position among the design's items.
 pub data Move { index: Size, to: Cell }
 
 pub fn with_move(design: Design, move: Move) -> Design {
+  // Only that item's place changes.
+  claim identical(result, Design { ..design, items: result.items })
+  claim result.items.size == design.items.size
+  claim every i, item in design.items {
+    result.items[i] == if i == move.index { Item { ..item, cell: move.to } } else { item }
+  }
+
   var moved = design
   moved.items[move.index].cell = move.to
   moved

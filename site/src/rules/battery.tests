@@ -1,4 +1,3 @@
-import ./items { Item }
 import ./sketches { Patch, at, item, plank, plank_body, plank_tail, plank_wing, sketch }
 
 expect suggest(plank()) is none

@@ -1,7 +1,7 @@
 import test_tabs { css, open_tab }
-import ../helpers { figure, open_plank, open_with, verdict }
+import ../helpers { figure, open_plank, open_with, stored_design, verdict }
 import ../rules/design { Design, Margin }
-import ../rules/sketches { Patch, at, item, plank_tail, plank_wing, sketch }
+import ../rules/sketches { Patch, at, item, plank, plank_tail, plank_wing, sketch }
 
 with test_tabs
 
@@ -39,6 +39,28 @@ test "ballast that does harm is taken off" {
   expect verdict(tab) == "Balanced" and figure(tab, "Total weight") == "11.6 g"
 }
 
+test "taking either suggestion leaves everything else as it was" {
+  (servo, small, fin) =
+    (item(:servo, 3.7, 15, column: -5), item(:battery, 1.0, 12), item(:fin, 0.8, 38))
+  (old_ballast, large) = (item(:ballast, 2.0, 3), item(:battery, 20.0, 20))
+  design = Design {
+    ..plank(),
+    name: "Plank",
+    margin: Margin { low: 5, high: 20 },
+    items: [servo, old_ballast, small, large, fin],
+  }
+
+  tab = open_with(design)
+
+  // Without ballast, it's 33.06 g with a moment of 6502.1 g mm, and the range's middle is 122.8 mm.
+  (button, items) = each(
+    ("Swap it", [servo, small, large, fin, item(:ballast, 20.7, 0)]),
+    ("Move it", [servo, old_ballast, small, item(:battery, 20.0, 9), fin]),
+  )
+  tab.click(button)
+  expect stored_design(tab) == Design { ..design, items }
+}
+
 test "a pair of weights is described as a pair" {
   booms = Patch { part: :body, sheet: :thin_balsa, from: at(0, 6), to: at(39, 6) }
   tab = open_with(sketch([plank_wing, plank_tail, booms]))
@@ -48,6 +70,12 @@ test "a pair of weights is described as a pair" {
 test "the page says so when no ballast would do" {
   tab = open_with(Design { ..sketch([plank_wing]), margin: Margin { low: 26, high: 30 } })
   expect tab.has_text(css(".advice"), "Try a longer nose") and tab.count(css(".fix")) == 0
+}
+
+test "a heavy nose that no ballast would lift asks for a longer tail" {
+  // 6 kg × (120 − 5) mm ÷ (395 − 120) mm is 2.5 kg, and a pair of weights is at most 2.
+  tab = open_plank(List.filled(6, item(:motor, 1000.0, 0)))
+  expect tab.has_text(css(".advice"), "Try a longer tail") and tab.count(css(".fix")) == 0
 }
 
 test "a second tab follows the first, and can't undo its work" {
