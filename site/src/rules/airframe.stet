@@ -29,11 +29,16 @@ pub fn Airframe.layer(self, part: Part) -> edit Layer {
 
 // Whether there's anything at `cell` to put a weight on.
 pub fn Airframe.covers(self, cell: Cell) -> Bool {
+  claim result == any part: Part { @layer(part).at(cell) is not none }
+
   @wing.has(cell) or @tail.has(cell) or @body.has(cell)
 }
 
 pub fn Airframe.cells(self) -> List<Cell> {
   claim every cell in result { @covers(cell) }
+  claim every cell: Cell {
+    if @covers(cell) { result.has(cell) }
+  }
 
   grid.all_cells().filter(cell => @covers(cell))
 }

@@ -7,11 +7,14 @@ import ./grid { Cell }
 import ./items { Grams, Item, Tenths, micrograms_per_tenth, most_tenths }
 import ./weight { Load, weigh, weigh_airframe, weigh_items }
 
+part proofs/ballast
+
 pub fn with_ballast(design: Design, weights: [Item]) -> Design {
   // Only the ballast changes. Every other item keeps its kind, weight, place and order.
   claim identical(result, Design { ..design, items: result.items })
   claim if weights.all(item => item.kind == :ballast) {
-    result.items.filter(item => item.kind != :ballast) == design.items.filter(item => item.kind != :ballast)
+    result.items.filter(item => item.kind != :ballast)
+        == design.items.filter(item => item.kind != :ballast)
       and result.items.filter(item => item.kind == :ballast) == weights
   }
 
@@ -35,32 +38,51 @@ pub fn suggest(design: Design) -> List<Item>? {
   // The ballast never makes one wing heavier than the other.
   claim if result is some(weights) { weights.sum(it => it.grams.units * it.cell.column) == 0 }
 
+  // A saved glider has room for a pair beyond its other items, and no more.
+  claim if result is some(weights) { weights.size <= 2 }
+
+  // It gives up only if the glider can't be balanced bare, or by one weight or a pair on any cell.
+  claim if result is none { is_unbalanced_with(design, []) }
+  claim if result is none {
+    every cell: Cell {
+      every grams: Grams {
+        if design.airframe.covers(cell) { is_unbalanced_with(design, weights_at(cell, grams)) }
+      }
+    }
+  }
+
+  // A glider that's balanced without ballast is never told to carry any.
+  claim if result is some([_, ..]) { is_unbalanced_with(design, []) }
+
   target = try target_for(design.airframe, design.margin)
   bare = bare_load(design)
-  weights = try lightest(bare, target, design.airframe)
+  weights = lightest(bare, target, design.airframe) else {
+    prove every cell: Cell {
+      every grams: Grams {
+        if not would_balance(bare, target, cell, grams) {
+          is_unbalanced_with(design, weights_at(cell, grams))
+        }
+      }
+    } by {
+      foresees_refusal(design, target, bare, cell, grams)
+    }
 
-  // Weighing the glider again with the weights on gives the load that was checked, and the same
-  // target.
-  prove if with_ballast(design, weights) returns weighted {
-    weighted.airframe == design.airframe and weighted.margin == design.margin
+    return none
   }
 
-  prove if with_ballast(design, weights) returns weighted {
-    if weigh(weighted) returns load { load == bare.plus(weigh_items(weights)) }
-  }
-
-  prove if with_ballast(design, weights) returns weighted {
-    if weigh(weighted) returns load { target.holds(load) }
-  }
-
-  prove if with_ballast(design, weights) returns weighted {
-    target_for(weighted.airframe, weighted.margin) == target
-  }
-
+  proof foresees_verdict(design, weights, target, bare)
   weights
 }
 
+spec fn is_unbalanced_with(design: Design, weights: [Item]) -> Bool {
+  if with_ballast(design, weights) returns weighted {
+    if verdict(weighted) returns outcome { outcome != :balanced }
+  }
+}
+
 fn bare_load(design: Design) -> Load {
+  claim result.micrograms >= 0
+
   weigh_airframe(design.airframe).plus(weigh_items(equipment(design)))
 }
 
@@ -71,6 +93,16 @@ fn lightest(bare: Load, target: Target, airframe: Airframe) -> List<Item>? {
   }
 
   claim if result is some(weights) { weights.sum(it => it.grams.units * it.cell.column) == 0 }
+
+  claim if result is none and bare.micrograms >= 0 {
+    not target.holds(bare) and every cell: Cell {
+      every grams: Grams {
+        not (airframe.covers(cell) and would_balance(bare, target, cell, grams))
+      }
+    }
+  }
+
+  claim if target.holds(bare) { result == some([]) }
 
   if is_balanced_by([], bare, target) { return some([]) }
 
@@ -84,7 +116,17 @@ fn is_balanced_by(weights: [Item], bare: Load, target: Target) -> Bool {
 }
 
 // Off the center line, ballast goes on in pairs.
+fn copies_at(cell: Cell) -> Int {
+  if cell.column == 0 { 1 } else { 2 }
+}
+
 fn weights_at(cell: Cell, grams: Grams) -> List<Item> {
+  claim result.map(it => it.cell.column)
+    == if cell.column == 0 { [0] } else { [cell.column, -cell.column] }
+  claim every it in result {
+    it.kind == :ballast and it.grams == grams and it.cell.row == cell.row
+  }
+
   item = Item { kind: :ballast, grams, cell }
   if cell.column == 0 { [item] } else { [item, Item { ..item, cell: cell.mirrored() }] }
 }
@@ -99,16 +141,76 @@ fn cost(cell: Cell, needed: Grams?) -> (Int, Int) {
 // What each weight at `cell` should weigh, if any weight there would do.
 fn grams_needed(bare: Load, target: Target, cell: Cell) -> Grams? {
   claim if result is some(needed) { is_balanced_by(weights_at(cell, needed), bare, target) }
-
-  ideal = try ideal_tenths(bare, target, cell)
-
-  // On a very light glider, the nearest tenth of a gram can miss the range where the other doesn't.
-  for tenths in [ideal.round(), ideal.floor(), ideal.ceil()] {
-    grams: Grams = Tenths.units(tenths.to_int_clamped(1, most_tenths))
-    if is_balanced_by(weights_at(cell, grams), bare, target) { return grams }
+  claim if result is none and bare.micrograms >= 0 {
+    every grams: Grams { not would_balance(bare, target, cell, grams) }
   }
 
-  none
+  if ideal_tenths(bare, target, cell) is some(tenths) {
+    ideal: Grams = Tenths.units(tenths.round().to_int_clamped(1, most_tenths))
+    if is_balanced_by(weights_at(cell, ideal), bare, target) { return ideal }
+  }
+
+  // On a very light glider, the nearest tenth of a gram can miss the range where another doesn't.
+  least = try least_grams(bare, target, cell)
+  if is_balanced_by(weights_at(cell, least), bare, target) { least } else { none }
+}
+
+// The least weight that brings the balance as far as the range. If that overshoots, so would any
+// more.
+fn least_grams(bare: Load, target: Target, cell: Cell) -> Grams? {
+  claim if bare.micrograms >= 0 {
+    every grams: Grams {
+      if would_balance(bare, target, cell, grams) {
+        result is some(least) and would_balance(bare, target, cell, least)
+      }
+    }
+  }
+
+  station = grid.station_of(cell.row)
+  (shortfall, arm) = if bare.moment > target.back * bare.micrograms {
+    (bare.moment - target.back * bare.micrograms, target.back - station)
+  } else {
+    (target.front * bare.micrograms - bare.moment, station - target.front)
+  }
+
+  if shortfall <= 0 { return 0.1 }
+  if arm <= 0 { return none }
+  tenths = shortfall.ceil_div(arm * copies_at(cell) * micrograms_per_tenth)
+  if tenths > most_tenths { return none }
+
+  least: Grams = Tenths.units(tenths)
+  prove every grams: Grams {
+    if bare.micrograms >= 0 and would_balance(bare, target, cell, grams) {
+      would_balance(bare, target, cell, least)
+    }
+  } by {
+    spec each_tenth = if cell.column == 0 { 100_000 } else { 200_000 }
+    prove shortfall <= arm * each_tenth * tenths
+    prove shortfall <= arm * each_tenth * grams.units
+    prove tenths <= grams.units
+    less_falls_short(
+      bare.moment - target.back * bare.micrograms,
+      station - target.back,
+      tenths * each_tenth,
+      grams.units * each_tenth,
+    )
+    less_falls_short(
+      target.front * bare.micrograms - bare.moment,
+      target.front - station,
+      tenths * each_tenth,
+      grams.units * each_tenth,
+    )
+    prove target.front * bare.micrograms <= target.back * bare.micrograms
+  }
+
+  least
+}
+
+// Whether `grams` at `cell`, and as much at its mirror image, would put the balance in the range.
+spec fn would_balance(bare: Load, target: Target, cell: Cell, grams: Grams) -> Bool {
+  added = grams.units * (if cell.column == 0 { 100_000 } else { 200_000 })
+  total = bare.micrograms + added
+  target.front * total <= bare.moment + added * (cell.row * 1000 + 500) <= target.back * total
 }
 
 // A weight can pull the balance no further than its own station. So this aims for the middle of as
@@ -121,5 +223,5 @@ fn ideal_tenths(bare: Load, target: Target, cell: Cell) -> F64? {
 
   micrograms = F64(bare.micrograms) * (center - aim) / (aim - station)
   if micrograms <= 0.0 { return none }
-  micrograms / F64(micrograms_per_tenth) / (if cell.column == 0 { 1.0 } else { 2.0 })
+  micrograms / F64(micrograms_per_tenth) / F64(copies_at(cell))
 }

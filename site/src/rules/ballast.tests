@@ -1,5 +1,6 @@
+import ./airframe { CellSize }
 import ./design { Margin }
-import ./sketches { Patch, at, item, plank, plank_tail, plank_wing, sketch }
+import ./sketches { Patch, at, item, plank, plank_body, plank_tail, plank_wing, sketch }
 
 expect suggest(Design {}) is none
 
@@ -56,4 +57,80 @@ test "a cell is only given up on if no weight there would do" (
   for tenths in 1..=most_tenths {
     expect not target.holds(bare.plus(weight.load_at(cell.row, copies * tenths * 100_000)))
   }
+}
+
+test "a speck of a glider gets the weight that works, though another is nearer the ideal" {
+  var design = sketch([Patch { part: :wing, from: at(0, 0), to: at(11, 1) }])
+  design.airframe.cell_mm = 5
+  design.margin = Margin { low: 5, high: 9 }
+
+  // The range is from 9.6 to 12 mm. It balances at 12.1 mm with 0.2 g, and at 9.8 mm with 0.3 g.
+  expect suggest(design) == some([item(:ballast, 0.3, 0)])
+}
+
+test "ballast moves back a row if every weight on the nose would skip over a narrow range" {
+  // The range is from 126.32 to 127.32 mm. On the nose, 2.8 g gives 127.38 and 2.9 g gives 126.30.
+  design = Design { ..plank(), items: [item(:motor, 0.8, 1)], margin: Margin { low: 8, high: 9 } }
+  expect suggest(design) == some([item(:ballast, 3.1, 1)])
+}
+
+// Tries every weight, alone on the center line or in a pair beside it, in each row that has a cell.
+fn can_be_balanced(design: Design) -> Bool {
+  target = target_for(design.airframe, design.margin) else return false
+  bare = weigh(Design { ..design, items: design.items.filter(it => it.kind != :ballast) })
+  for (row, is_centered) in Set.of(
+    design.airframe.cells().map(cell => (cell.row, cell.column == 0))
+  ) {
+    for tenths in 0..=10_000 {
+      added = tenths * (if is_centered { 100_000 } else { 200_000 })
+      (total, moment) = (bare.micrograms + added, bare.moment + added * (row * 1000 + 500))
+      if target.front * total <= moment <= target.back * total { return true }
+    }
+  }
+
+  false
+}
+
+type Gear = List<Item> where it.size <= 6
+
+test "a suggestion is made just when trying every weight would find one" (
+  base: u8,
+  patches: List<Patch>,
+  gear: Gear,
+  margin: Margin,
+  cell_mm: CellSize,
+) {
+  parts = [plank_wing, plank_tail, plank_body][..base % 4]
+  var design = Design { ..sketch(parts + patches), items: gear, margin }
+  design.airframe.cell_mm = cell_mm
+  found = suggest(design)
+  expect (found is not none) == can_be_balanced(design)
+  if found is some(weights) { expect verdict(with_ballast(design, weights)) == :balanced }
+}
+
+type Light = Grams where it <= 50.0
+
+test "the plank's ballast is the lightest, and within a tenth of a gram of the range's middle" (
+  grams: Light,
+  row: grid.Row,
+  margin: Margin,
+) {
+  design = Design { ..plank(), items: [item(:motor, grams, row)], margin }
+  if verdict(design) == :balanced { return }
+
+  some([found]) = suggest(design) else panic("one weight on the body would do")
+  target = target_for(design.airframe, margin) else panic("it has a wing")
+  bare = weigh(design)
+  expect found.cell.column == 0
+  for end in [at(0, 0), at(39, 0)] {
+    if grams_needed(bare, target, end) is some(there) { expect found.grams <= there }
+  }
+
+  middle = F64(target.front + target.back) / 2.0
+  misses = [-1, 1].map(step => {
+    load = bare.plus(weight.load_at(found.cell.row, (found.grams.units + step) * 100_000))
+    F64(load.moment) / F64(load.micrograms) - middle
+  })
+
+  expect misses[0] * misses[1] <= 0.0
 }

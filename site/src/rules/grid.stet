@@ -41,6 +41,9 @@ pub fn Cell.index(self) -> Int { @row * column_count + @column + last_column }
 
 // Both sides of the board, a row at a time from the nose.
 pub fn all_cells() -> List<Cell> {
+  claim result.size == cell_count
+  claim every cell: Cell { result[cell.index()] == cell }
+
   List.filled_by(cell_count, i => Cell {
     row: i / column_count,
     column: i % column_count - last_column,

@@ -1,0 +1,47 @@
+part of ballast
+
+// Weighing the glider again with the weights on gives the load that the search judged, and the same
+// target.
+proof fn foresees_verdict(design: Design, weights: [Item], target: Target, bare: Load) {
+  require target_for(design.airframe, design.margin) == target and bare_load(design) == bare
+
+  total = bare.micrograms + weights.sum(item => item.micrograms())
+  moment = bare.moment + weights.sum(item => item.micrograms() * grid.station_of(item.cell.row))
+  claim if with_ballast(design, weights) returns weighted {
+    if verdict(weighted) returns outcome {
+      (outcome == :balanced)
+        == (total > 0 and target.front * total <= moment <= target.back * total)
+    }
+  }
+
+  prove if with_ballast(design, weights) returns weighted {
+    weighted.airframe == design.airframe and weighted.margin == design.margin
+  }
+
+  prove if with_ballast(design, weights) returns weighted {
+    if weigh(weighted) returns load { load.micrograms == total and load.moment == moment }
+  }
+
+  prove if with_ballast(design, weights) returns weighted {
+    target_for(weighted.airframe, weighted.margin) == target
+  }
+}
+
+proof fn foresees_refusal(design: Design, target: Target, bare: Load, cell: Cell, grams: Grams) {
+  require target_for(design.airframe, design.margin) == target and bare_load(design) == bare
+  claim would_balance(bare, target, cell, grams)
+    or is_unbalanced_with(design, weights_at(cell, grams))
+
+  weights = weights_at(cell, grams)
+  added = grams.units * copies_at(cell) * 100_000
+  prove weights.sum(item => item.micrograms()) == added
+  prove weights.sum(item => item.micrograms() * grid.station_of(item.cell.row))
+    == added * (cell.row * 1000 + 500)
+  foresees_verdict(design, weights, target, bare)
+}
+
+// If the balance starts short of an edge of the range, and more weight doesn't take it past, nor
+// does less.
+proof fn less_falls_short(start: Int, arm: Int, less: Int, more: Int) {
+  claim if start <= 0 and 0 <= less <= more and start + more * arm <= 0 { start + less * arm <= 0 }
+}
