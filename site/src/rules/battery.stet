@@ -5,6 +5,8 @@ import ./grid { Cell }
 import ./items { Item }
 import ./weight { Load, load_at, weigh }
 
+part proofs/battery
+
 // `index` is the battery's position among the design's items.
 pub data Move { index: Size, to: Cell }
 
@@ -27,30 +29,98 @@ pub fn suggest(design: Design) -> Move? {
   }
 
   claim if result is some(move) { design.airframe.covers(move.to) }
-  claim if result is some(move) { verdict(with_move(design, move)) == :balanced }
-
-  move = try best_move(design, try target_for(design.airframe, design.margin))
-  is_sound = design.items[move.index].kind == :battery
-    and design.airframe.covers(move.to)
-    and verdict(with_move(design, move)) == :balanced
-  if not is_sound {
-    panic("the search chose a move that doesn't balance the glider")
+  claim if result is some(move) {
+    if verdict(with_move(design, move)) returns outcome { outcome == :balanced }
   }
 
-  move
+  // It's never sent further out along a wing, which would trade one imbalance for another.
+  claim if result is some(move) {
+    move.to.column.abs() <= design.items[move.index].cell.column.abs()
+  }
+
+  // It gives up only if no such move would balance the glider.
+  claim if result is none {
+    every move: Move {
+      if is_allowed(design, move) {
+        if verdict(with_move(design, move)) returns outcome { outcome != :balanced }
+      }
+    }
+  }
+
+  target = try target_for(design.airframe, design.margin)
+  whole = weigh(design)
+  found = best_move(design, whole, target)
+  prove every move: Move {
+    if is_allowed(design, move) {
+      if verdict(with_move(design, move)) returns outcome {
+        (outcome == :balanced) == would_balance(design, whole, target, move)
+      }
+    }
+  } by {
+    foresees_verdict(design, whole, target, move)
+  }
+
+  found
+}
+
+spec fn is_allowed(design: Design, move: Move) -> Bool {
+  design.items.get(move.index) is some(item)
+    and item.kind == :battery
+    and design.airframe.covers(move.to)
+    and move.to.column.abs() <= item.cell.column.abs()
+}
+
+spec fn would_balance(design: Design, whole: Load, target: Target, move: Move) -> Bool {
+  item = design.items.get(move.index) else return false
+  moment = whole.moment + item.grams.units * 100_000 * (move.to.row - item.cell.row) * 1000
+  whole.micrograms > 0
+    and target.front * whole.micrograms <= moment <= target.back * whole.micrograms
 }
 
 // The best move takes the battery least far sideways, and then comes nearest the range's middle.
-// None takes it further out along a wing, which would trade one imbalance for another.
-fn best_move(design: Design, target: Target) -> Move? {
-  whole = weigh(design)
+fn best_move(design: Design, whole: Load, target: Target) -> Move? {
+  claim if result is some(move) {
+    is_allowed(design, move) and would_balance(design, whole, target, move)
+  }
+
+  claim if result is none {
+    every move: Move {
+      not (is_allowed(design, move) and would_balance(design, whole, target, move))
+    }
+  }
+
   spots = design.airframe.cells()
   var scored = List<(Move, (Int, Int))>()
   for index, item in design.items {
+    invariant every entry in scored {
+      is_allowed(design, entry.0) and would_balance(design, whole, target, entry.0)
+    }
+
+    invariant if scored.is_empty() {
+      every move: Move {
+        not (move.index < index
+          and is_allowed(design, move)
+          and would_balance(design, whole, target, move))
+      }
+    }
+
     if item.kind != :battery { continue }
     rest = whole.plus(load_at(item.cell.row, -item.micrograms()))
-    for to in spots {
+    spec was_empty = scored.is_empty()
+    for at, to in spots {
+      invariant every entry in scored {
+        is_allowed(design, entry.0) and would_balance(design, whole, target, entry.0)
+      }
+
+      invariant if scored.is_empty() {
+        was_empty and every tried in spots[..at] {
+          not (is_allowed(design, Move { index, to: tried })
+            and would_balance(design, whole, target, Move { index, to: tried }))
+        }
+      }
+
       load = rest.plus(load_at(to.row, item.micrograms()))
+      prove target.holds(load) == would_balance(design, whole, target, Move { index, to })
       if to.column.abs() > item.cell.column.abs() or not target.holds(load) { continue }
       miss = (load.moment - target.middle() * load.micrograms).abs()
       scored.push((Move { index, to }, ((to.column - item.cell.column).abs(), miss)))

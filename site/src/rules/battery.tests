@@ -26,7 +26,17 @@ test "a battery isn't sent out onto one of two booms" {
   expect suggest(design) is none
 }
 
-test "the search's moves pass their check" (patches: List<Patch>, items: List<Item>) {
+test "a battery on a boom stays on its own side" {
+  booms = Patch { part: :body, sheet: :thin_balsa, from: at(0, 6), to: at(39, 6) }
+  side = each(-6, 6)
+  painted = sketch([plank_wing, plank_tail, booms])
+
+  // It has to be 7.56 g × (184.6 − 123.8) mm ÷ 8 g ahead of 123.8 mm, as on the plank.
+  expect suggest(Design { ..painted, items: [item(:battery, 8.0, 30, column: side)] })
+    == Move { index: 0, to: at(6, side) }
+}
+
+test "a suggested move balances the glider" (patches: List<Patch>, items: List<Item>) {
   painted = sketch([plank_wing, plank_tail, plank_body] + patches)
   design = Design { ..painted, items: items + [item(:battery, 90.0, 30)] }
   if suggest(design) is some(move) { expect verdict(with_move(design, move)) == :balanced }
