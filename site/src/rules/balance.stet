@@ -31,7 +31,8 @@ pub fn Target.new(neutral: Int, chord: Chord, margin: Margin) -> Target {
 }
 
 pub fn target_for(airframe: Airframe, margin: Margin) -> Target? {
-  // One cell of wing is enough for an estimate.
+  // One cell of wing is enough for an estimate, whatever the shape.
+  claim never panics
   claim (result is not none) == any cell: Cell { airframe.wing.has(cell) }
 
   // The range is every station whose margin is within the chosen one.

@@ -1,9 +1,12 @@
 // Estimates the neutral point from strips of the wing and the tail. The body's lift is left out.
 import ./airframe { Airframe }
-import ./grid { Cell, Column, Row, last_column, row_count, stations_per_cell }
+import ./grid { Cell, Column, Row, column_count, last_column, row_count, stations_per_cell }
 
 // A surface in the wake of another meets air that has been slowed.
 const wake_efficiency = 0.9
+
+// This loose bound is enough to show that no sum over the strips overflows.
+const most_strips = column_count * (row_count + 1)
 
 // An unbroken run of cells in one column, from a leading edge back to a trailing edge.
 pub data Strip { column: Column, front: Row, chord: Int } where 1 <= chord <= row_count - front
@@ -20,8 +23,12 @@ spec fn Strip.has(self, cell: Cell) -> Bool {
 // `area` and `span` are in cells, and `mean_chord` and `lift_station` are in stations. A gap in the
 // surface isn't part of its span.
 pub data Surface { area: Int, span: Int, mean_chord: Int, lift_station: F64 }
+  where 0 <= span <= most_strips
+    and mean_chord >= stations_per_cell
+    and mean_chord <= row_count * stations_per_cell
 
 pub fn wing_strips(airframe: Airframe) -> List<Strip> {
+  claim result.size <= most_strips
   claim result.is_empty() == every cell: Cell { not airframe.wing.has(cell) }
 
   found = strips(cell => airframe.wing.has(cell))
@@ -45,12 +52,14 @@ fn strips(is_painted: fn(Cell) -> Bool) -> List<Strip> {
 
   var found = List<Strip>()
   for column in -last_column..last_column + 1 {
+    invariant found.size <= (column + last_column) * (row_count + 1)
     invariant every cell: Cell {
       (cell.column < column and is_painted(cell)) == any strip in found { strip.has(cell) }
     }
 
     var chord = 0
     for row in 0..row_count + 1 {
+      invariant found.size <= (column + last_column) * (row_count + 1) + row
       invariant 0 <= chord <= row and (row <= row_count or chord == 0)
       invariant every cell: Cell {
         if cell.column == column and row - chord <= cell.row < row { is_painted(cell) }
@@ -75,9 +84,14 @@ fn strips(is_painted: fn(Cell) -> Bool) -> List<Strip> {
 
 // Each strip counts for as much as its area.
 pub fn surface(parts: [Strip]) -> Surface? {
+  require parts.size <= most_strips
+  claim never panics
+
   if parts.is_empty() { return none }
 
   area = parts.sum(strip => strip.chord)
+  proof sum_le(parts, strip => strip.chord, strip => strip.chord * strip.chord)
+  prove parts.sum(strip => strip.chord * strip.chord) <= row_count * area
   Surface {
     area,
     span: Set.of(parts.map(strip => strip.column)).size,
