@@ -32,6 +32,12 @@ test "twin booms get a weight each, and none hangs in the air between them" {
     == some([item(:ballast, 1.9, 0, column: -6), item(:ballast, 1.9, 0, column: 6)])
 }
 
+test "of pairs that weigh the same, the one nearest the center line is chosen" {
+  booms = Patch { part: :body, sheet: :thin_foam, from: at(0, 6), to: at(39, 7) }
+  expect suggest(sketch([plank_wing, plank_tail, booms]))
+    == some([item(:ballast, 1.9, 0, column: -6), item(:ballast, 1.9, 0, column: 6)])
+}
+
 test "nothing is suggested if the range is ahead of the whole model" {
   design = Design { ..sketch([plank_wing]), margin: Margin { low: 26, high: 30 } }
   expect suggest(design) is none

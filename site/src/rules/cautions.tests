@@ -11,3 +11,16 @@ expect cautions_for(sketch([plank_wing, plank_body, Patch { ..plank_tail, part: 
   == [:wing_behind_wing]
 
 expect cautions_for(sketch([plank_wing, Patch { ..plank_body, to: at(39, 2) }])) == [:wide_body]
+
+test "one stray item is pointed out among others" {
+  expect cautions_for(Design { ..plank(), items: [item(:servo, 3.7, 15), item(:fin, 0.8, 40)] })
+    == [:adrift]
+}
+
+test "a glider is lopsided once it balances over a millimeter to either side" {
+  // 0.8 g × 10 mm ÷ 8.36 g is 0.96 mm, and 0.9 g × 10 mm ÷ 8.46 g is 1.06 mm.
+  column = each(-1, 1)
+  expect cautions_for(Design { ..plank(), items: [item(:fin, 0.8, 15, column: column)] }) == []
+  expect cautions_for(Design { ..plank(), items: [item(:fin, 0.9, 15, column: column)] })
+    == [:lopsided]
+}

@@ -37,6 +37,14 @@ pub fn Design.has_room(self) -> Bool { @items.size < most_items }
 // Puts a new item on the model and clear of the others if it can, near the center line and the
 // nose.
 pub fn Design.add_item(edit self, kind: Kind) {
+  claim if old @items.size >= most_items {
+    identical(self, old self)
+  } else {
+    @items.size == old @items.size + 1
+  }
+
+  claim @items[..old @items.size] == old @items
+
   if not @has_room() { return }
 
   spots = grid.all_cells()

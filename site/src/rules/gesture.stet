@@ -1,5 +1,6 @@
 import ./design { Design }
 import ./grid { Cell }
+import ./items { Item }
 import ./stroke { Stroke }
 
 // A change that's under way, from a press until its release.
@@ -13,6 +14,16 @@ pub fn Gesture.move_to(edit self, cell: Cell) {
 }
 
 pub fn Gesture.applied_to(self, design: Design) -> Design {
+  // Painting leaves the items alone, and carrying one moves just that one.
+  claim match self {
+    :paint(_) => identical(result, Design { ..design, airframe: result.airframe })
+    :carry(carried, to) => identical(result, Design { ..design, items: result.items })
+      and result.items.size == design.items.size
+      and every i, item in design.items {
+        result.items[i] == if i == carried { Item { ..item, cell: to } } else { item }
+      }
+  }
+
   var changed = design
   match self {
     :paint(drawn) => drawn.apply(edit changed.airframe)

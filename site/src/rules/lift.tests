@@ -32,6 +32,28 @@ test "a canard and a tail are separate surfaces, and the tail is in the wake of 
   expect neutral([canard, wing, tail]) == 21_916.0
 }
 
+test "a tail wholly in the wake of a stubby wing gains nothing, and never less" {
+  stubby = Patch { part: :wing, from: at(10, 0), to: at(19, 7) }
+  expect neutral([stubby, plank_tail]) == 12_500.0
+}
+
+test "a slot adds no span, and a gap in the middle isn't part of it" {
+  halves = Patch { part: :wing, from: at(0, 3), to: at(8, 7) }
+  slot = Patch { part: :wing, sheet: none, from: at(4, 0), to: at(4, 40) }
+
+  // There are 20 strips of 4 cells, which lift 1 and 6 cells back.
+  expect surface(wing_strips(sketch([halves, slot]).airframe))
+    == Surface { area: 80, span: 10, mean_chord: 4000, lift_station: 3500.0 }
+}
+
+// The plank's wing lifts in row 12. A strip that starts in row 13 or later lifts behind that.
+test "a tail never moves the neutral point forward, nor a canard back" (from: Cell, to: Cell) {
+  with_tail = neutral([plank_wing, Patch { part: :tail, from, to }]) else panic("it has a wing")
+  (first, last) = (min(from.row, to.row), max(from.row, to.row))
+  if first >= 13 { expect 12_500.0 <= with_tail <= F64(last + 1) * 1000.0 }
+  if last <= 11 { expect F64(first) * 1000.0 <= with_tail <= 12_500.0 }
+}
+
 test "a tail that's hidden under the wing adds no lift" {
   expect neutral([plank_wing, Patch { part: :tail, from: at(17, 0), to: at(19, 9) }]) == 12_500.0
 }

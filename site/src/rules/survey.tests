@@ -1,4 +1,4 @@
-import ./sketches { at, plank_wing, sketch }
+import ./sketches { Patch, at, plank_wing, sketch }
 
 test "distances are from the model's own nose, at the design's scale" {
   var design = sketch([plank_wing])
@@ -13,3 +13,8 @@ test "distances are from the model's own nose, at the design's scale" {
 }
 
 expect Survey(Design {}).margin() is none and Survey(Design {}).wing_loading() is none
+
+test "the model's extent takes in a tail that's wider than its wing" {
+  survey = Survey(sketch([plank_wing, Patch { part: :tail, from: at(2, 0), to: at(3, 25) }]))
+  expect (survey.nose, survey.end, survey.reach) == (2000, 20_000, 25)
+}

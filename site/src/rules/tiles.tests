@@ -13,7 +13,7 @@ test "no paper is spent on the gap between two booms" {
 test "every corner of every cell is on a tile, and so is the mark" (
   patches: List<Patch>,
   cell_mm: CellSize,
-  mark: u8,
+  mark: i16,
 ) {
   frame = Airframe { ..sketch(patches).airframe, cell_mm }
   tiles = tiles_for(frame, :wing, Int(mark))
