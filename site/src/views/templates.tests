@@ -50,6 +50,7 @@ test "the summary gives the figures, the sheets and the reason for the verdict" 
     == ["9.6 g", "147 mm", "120 to 127 mm", "135 mm"]
   expect tab.texts(css(".summary .cuts tbody tr"))
     == ["Wing Foam 3 mm 410 4.9", "Tail Foam 3 mm 60 0.7", "Body Balsa 3 mm 40 1.9"]
+  expect tab.attribute(css(".overview .kind-motor"), "transform") == "translate(0 0.5) scale(0.125)"
   expect tab.count(css(".summary .caution")) == 0
 }
 
