@@ -57,12 +57,15 @@ view Summary() {
 
 view Overview() {
   figures = workshop.figures
-  (nose, end) = (y_of(F64(figures.nose)), y_of(F64(figures.end)))
+
+  // The balance mark can be ahead of the nose.
+  front = min(figures.nose, figures.target?.middle() else figures.nose)
+  (top, end) = (y_of(F64(front)), y_of(F64(figures.end)))
   side = figures.reach + 3
 
   <svg
     class="overview"
-    viewBox="{-side} {nose - 2.0} {2 * side} {end - nose + 4.0}"
+    viewBox="{-side} {top - 2.0} {2 * side} {end - top + 4.0}"
     role="img"
     aria-label="The whole glider"
   >

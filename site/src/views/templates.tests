@@ -1,7 +1,7 @@
 import test_tabs { css }
 import ../helpers { open_plank, open_with }
 import ../rules/cautions { Caution }
-import ../rules/design { Design }
+import ../rules/design { Design, Margin }
 import ../rules/sketches { Patch, at, item, plank_body, plank_tail, plank_wing, sketch }
 
 with test_tabs
@@ -39,6 +39,15 @@ test "the summary's balance mark is in the middle of the range, like the one on 
     == "translate(0 12.382) scale(1.2)"
   expect tab.attribute(css(".template-tail .balance-symbol"), "transform")
     == "translate(0 123.82) scale(4)"
+}
+
+test "the summary shows its balance mark even if that's ahead of the nose" {
+  // The wing is 600 mm long and neutral at 150 mm, so the mark is 27 mm ahead of it.
+  slab = sketch([Patch { part: :wing, from: at(0, 0), to: at(59, 3) }])
+  tab = open_with(Design { ..slab, margin: Margin { low: 29, high: 30 } })
+  tab.set_printing(true)
+  expect tab.bounding_box(css(".overview .balance-symbol")).y
+    >= tab.bounding_box(css(".overview")).y
 }
 
 test "the summary gives the figures, the sheets and the reason for the verdict" {
