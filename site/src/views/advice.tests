@@ -65,6 +65,12 @@ test "a pair of weights is described as a pair" {
   booms = Patch { part: :body, sheet: :thin_balsa, from: at(0, 6), to: at(39, 6) }
   tab = open_with(sketch([plank_wing, plank_tail, booms]))
   expect tab.texts(css(".fix p")) == ["1.9 g on each side 5 mm from the nose, 60 mm out"]
+
+  // At twice the scale, it's four times as heavy.
+  tab.type("Cell size", "20 mm")
+  expect tab.texts(css(".fix p")) == ["7.7 g on each side 10 mm from the nose, 120 mm out"]
+  tab.click("Add it")
+  expect verdict(tab) == "Balanced" and figure(tab, "Total weight") == "45.6 g"
 }
 
 test "the page says so when no ballast would do" {

@@ -1,7 +1,7 @@
 import test_tabs { css, wait }
 import ../helpers { drag, figure, hold, open_plank, open_with, verdict }
 import ../rules/design { Design }
-import ../rules/sketches { at }
+import ../rules/sketches { at, item }
 
 with test_tabs
 
@@ -57,6 +57,13 @@ test "an interrupted touch leaves no paint" {
   expect verdict(tab) == "Unstable"
   tab.cancel_touch()
   expect verdict(tab) == "No wing yet" and tab.is_disabled("Undo")
+}
+
+test "the flag goes up as soon as a drag makes the glider unstable" {
+  tab = open_plank([item(:battery, 8.0, 6)])
+  expect tab.texts(css(".flag")) == ["Balanced"]
+  hold(tab, at(6, 0), at(30, 0))
+  expect tab.texts(css(".flag")) == ["Unstable"]
 }
 
 test "a whole part can be changed to another sheet" {

@@ -1,5 +1,5 @@
 import test_tabs { css }
-import ../helpers { drag, figure, open_plank, verdict }
+import ../helpers { drag, figure, open_plank, stored_design, verdict }
 import ../rules/sketches { at, item }
 
 with test_tabs
@@ -30,6 +30,17 @@ test "each kind of item starts at its usual weight, on the model and clear of th
   expect tab.texts(css(".items tbody .wrap"))
     == [5, 45, 85, 125, 165, 205].map(mm => "{mm} mm from the nose")
   expect figure(tab, "Total weight") == "30.1 g"
+}
+
+test "weighing, dragging or removing an item leaves the others alone" {
+  (servo, fin) = (item(:servo, 3.7, 15), item(:fin, 0.8, 38))
+  tab = open_plank([servo, item(:battery, 8.0, 25), fin])
+  tab.type("Grams of Battery", "12.5")
+  tab.press("enter")
+  drag(tab, at(25, 0), at(12, -4))
+  expect stored_design(tab)?.items == some([servo, item(:battery, 12.5, 12, column: -4), fin])
+  tab.click("Remove Battery")
+  expect stored_design(tab)?.items == some([servo, fin])
 }
 
 test "a weight that makes no sense changes nothing" {

@@ -37,6 +37,9 @@ test "the marks on the mat are where the figures say" {
   expect tab.attribute(css(".range rect"), "height")?.to_float()?.to_fixed(3) == "0.700"
   expect tab.attribute(css(".neutral line"), "y1") == "13.532"
   expect tab.attribute(css(".actual .halo"), "y1")?.to_float()?.to_fixed(2) == "18.46"
+  expect tab.attribute(css(".actual .balance-symbol"), "transform")
+      ?.starts_with("translate(0 18.46")
+    == true
 }
 
 test "an empty mat asks for a wing" {

@@ -32,6 +32,14 @@ test "the cell size and the layers change the weights and distances" {
   expect figure(tab, "Total weight") == "45.6 g" and figure(tab, "Neutral point") == "271 mm"
 }
 
+test "each part's layers weigh on that part alone" {
+  (label, total) =
+    each(("Wing layers", "12.5 g"), ("Tail layers", "8.3 g"), ("Body layers", "9.5 g"))
+  tab = open_plank([])
+  tab.type(label, "2")
+  expect figure(tab, "Total weight") == total
+}
+
 test "the mat's scale follows the cell size" {
   tab = open_plank([])
   tab.type("Cell size", "7 mm")
