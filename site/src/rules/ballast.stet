@@ -186,7 +186,8 @@ fn least_grams(bare: Load, target: Target, cell: Cell) -> Grams? {
   } by {
     spec each_tenth = if cell.column == 0 { 100_000 } else { 200_000 }
     prove shortfall <= arm * each_tenth * tenths
-    prove shortfall <= arm * each_tenth * grams.units
+
+    // It reaches the near edge, and is no heavier than a weight that stops short of the far one.
     prove tenths <= grams.units
     less_falls_short(
       bare.moment - target.back * bare.micrograms,
@@ -200,7 +201,6 @@ fn least_grams(bare: Load, target: Target, cell: Cell) -> Grams? {
       tenths * each_tenth,
       grams.units * each_tenth,
     )
-    prove target.front * bare.micrograms <= target.back * bare.micrograms
   }
 
   least

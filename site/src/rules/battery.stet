@@ -108,10 +108,6 @@ fn best_move(design: Design, whole: Load, target: Target) -> Move? {
     rest = whole.plus(load_at(item.cell.row, -item.micrograms()))
     spec was_empty = scored.is_empty()
     for at, to in spots {
-      invariant every entry in scored {
-        is_allowed(design, entry.0) and would_balance(design, whole, target, entry.0)
-      }
-
       invariant if scored.is_empty() {
         was_empty and every tried in spots[..at] {
           not (is_allowed(design, Move { index, to: tried })
@@ -120,7 +116,6 @@ fn best_move(design: Design, whole: Load, target: Target) -> Move? {
       }
 
       load = rest.plus(load_at(to.row, item.micrograms()))
-      prove target.holds(load) == would_balance(design, whole, target, Move { index, to })
       if to.column.abs() > item.cell.column.abs() or not target.holds(load) { continue }
       miss = (load.moment - target.middle() * load.micrograms).abs()
       scored.push((Move { index, to }, ((to.column - item.cell.column).abs(), miss)))
