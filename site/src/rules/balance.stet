@@ -93,6 +93,15 @@ pub fn verdict(design: Design) -> Verdict {
       and has_margin(weigh(design), target, design.margin)
   }
 
+  // And any glider that balances in the range is called balanced.
+  claim if target_for(design.airframe, design.margin) is some(target) {
+    load = weigh(design)
+    if load.micrograms > 0
+        and target.front * load.micrograms <= load.moment <= target.back * load.micrograms {
+      result == :balanced
+    }
+  }
+
   found = target_for(design.airframe, design.margin) else return :no_wing
   found.judge(weigh(design))
 }
