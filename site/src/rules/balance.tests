@@ -44,3 +44,19 @@ test "a tail doesn't hide the instability that a canard brings" {
   // It balances at 244 mm, which would suit the wing alone. The neutral point is at 219 mm.
   expect verdict(Design { ..painted, items: [item(:ballast, 1.1, 0)] }) == :unstable
 }
+
+test "a tail that's painted as wing doesn't make the glider seem stable" {
+  // It balances at 147 mm, and the plank's neutral point is at 135 mm.
+  painted = sketch([plank_wing, Patch { ..plank_tail, part: :wing }, plank_body])
+  expect verdict(Design { ..painted, items: [item(:ballast, 2.0, 0)] }) == :unstable
+}
+
+test "elevons that are painted as tail don't make a flying wing seem stable" {
+  painted = sketch([
+    Patch { part: :wing, from: at(10, 0), to: at(14, 40) },
+    Patch { part: :tail, from: at(15, 0), to: at(17, 40) },
+  ])
+
+  // It's one sheet with a chord of 80 mm, which is neutral at 120 mm. It balances at 121 mm.
+  expect verdict(Design { ..painted, items: [item(:ballast, 9.0, 10)] }) == :unstable
+}
