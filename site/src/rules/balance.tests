@@ -1,3 +1,4 @@
+import ./layer { Layer }
 import ./sketches { Patch, at, item, plank, plank_body, plank_tail, plank_wing, sketch }
 
 expect verdict(Design {}) == :no_wing
@@ -59,4 +60,14 @@ test "elevons that are painted as tail don't make a flying wing seem stable" {
 
   // It's one sheet with a chord of 80 mm, which is neutral at 120 mm. It balances at 121 mm.
   expect verdict(Design { ..painted, items: [item(:ballast, 9.0, 10)] }) == :unstable
+}
+
+test "the neutral point follows the outline, whichever of it is painted as wing or tail" (
+  patches: List<Patch>,
+) {
+  frame = sketch([plank_tail] + patches + [plank_wing]).airframe
+  var all_wing = Airframe { ..frame, tail: Layer() }
+  all_wing.wing.paint_all(frame.tail.cells(), :thin_foam)
+  margin = Design {}.margin
+  expect target_for(frame, margin)?.neutral == target_for(all_wing, margin)?.neutral
 }
