@@ -46,7 +46,7 @@ pub fn target_for(airframe: Airframe, margin: Margin) -> Target? {
   }
 
   wing = try lift.surface(lift.wing_strips(airframe))
-  neutral = lift.neutral_station(wing, lift.tail_strips(airframe))
+  neutral = lift.neutral_station(lift.surfaces(lift.outline_strips(airframe)))
   Target(neutral.round().to_int_clamped(0, row_count * stations_per_cell), wing.mean_chord, margin)
 }
 

@@ -1,6 +1,7 @@
 // Estimates the neutral point from strips of the wing and the tail. The body's lift is left out.
 import ./airframe { Airframe }
 import ./grid { Cell, Column, Row, column_count, last_column, row_count, stations_per_cell }
+import ./layer { Layer }
 
 // A surface in the wake of another meets air that has been slowed.
 const wake_efficiency = 0.9
@@ -27,21 +28,32 @@ pub data Surface { area: Int, span: Int, mean_chord: Int, lift_station: F64 }
     and mean_chord >= stations_per_cell
     and mean_chord <= row_count * stations_per_cell
 
+// The air meets one outline, whichever of it is painted as wing and whichever as tail.
+pub fn outline_strips(airframe: Airframe) -> List<Strip> {
+  claim result.size <= most_strips
+  claim every cell: Cell {
+    (airframe.wing.has(cell) or airframe.tail.has(cell)) == any strip in result { strip.has(cell) }
+  }
+
+  strips(cell => airframe.wing.has(cell) or airframe.tail.has(cell))
+}
+
+// Tail that joins the wing's front or back edge, as an elevon does, is part of the wing's strip.
 pub fn wing_strips(airframe: Airframe) -> List<Strip> {
   claim result.size <= most_strips
   claim result.is_empty() == every cell: Cell { not airframe.wing.has(cell) }
 
-  found = strips(cell => airframe.wing.has(cell))
-  prove if found.first() is some(strip) {
-    strip.has(Cell { row: strip.front, column: strip.column })
-  }
-
-  found
+  outline_strips(airframe).filter(strip => strip.crosses(airframe.wing))
 }
 
-// The air meets only one sheet where the tail lies under the wing, so that's counted as wing.
-pub fn tail_strips(airframe: Airframe) -> List<Strip> {
-  strips(cell => airframe.tail.has(cell) and not airframe.wing.has(cell))
+fn Strip.crosses(self, painted: Layer) -> Bool {
+  claim result == any cell: Cell { @has(cell) and painted.has(cell) }
+
+  for row in @front..@front + @chord {
+    if painted.has(Cell { row, column: @column }) { return true }
+  }
+
+  false
 }
 
 fn strips(is_painted: fn(Cell) -> Bool) -> List<Strip> {
@@ -113,26 +125,59 @@ fn share_kept(front: Surface, rear: Surface) -> F64 {
   in_wake * wake_efficiency * (1.0 - downwash) + (1.0 - in_wake)
 }
 
-// What's painted as tail may be ahead of the wing, as a canard, or behind it, or both. Taken as one
-// surface, a canard and a tail would seem to cancel out, though the canard does far more.
-fn front_to_back(wing: Surface, tail: [Strip]) -> List<Surface> {
-  canard = surface(tail.filter(strip => F64(strip.lift_station()) < wing.lift_station))
-  rear = surface(tail.filter(strip => F64(strip.lift_station()) >= wing.lift_station))
-  [canard, some(wing), rear].filter_map(found => found)
+// Sorts the strips into surfaces, such as a canard, a wing and a tail. A surface runs out from the
+// center line with at most one strip in each column, and carries on across a gap in its span.
+pub fn surfaces(outline: [Strip]) -> List<Surface> {
+  require outline.size <= most_strips
+  claim never panics
+
+  var halves = List<List<Strip>>()
+  right = outline.filter(strip => strip.column >= 0)
+  for strip in right.sorted_by(strip => (strip.column, -strip.chord)) {
+    match half_continued_by(strip, halves) {
+      some(index) => halves[index].push(strip)
+      none => halves.push([strip])
+    }
+  }
+
+  halves.filter_map(half => surface(outline.filter(strip => half.has(Strip {
+    ..strip,
+    column: strip.column.abs(),
+  }))))
+}
+
+// Of the halves whose tips are inboard of the strip and level with it, the one that comes nearest.
+fn half_continued_by(strip: Strip, halves: [List<Strip>]) -> Size? {
+  claim if result is some(index) { index < halves.size }
+
+  for column in reverse 0..strip.column {
+    found = halves.find_where(
+      half => half.last() is some(tip) and tip.column == column and tip.is_level_with(strip)
+    )
+    if found is not none { return found }
+  }
+
+  none
+}
+
+// Meeting at a corner is enough.
+fn Strip.is_level_with(self, other: Strip) -> Bool {
+  @front <= other.front + other.chord and other.front <= @front + @chord
 }
 
 // The station at which the surfaces' gains in lift balance. Each flies in the wake of all that are
 // ahead of it.
-pub fn neutral_station(wing: Surface, tail: [Strip]) -> F64 {
-  surfaces = front_to_back(wing, tail)
+pub fn neutral_station(lifting: [Surface]) -> F64 {
   var total = 0.0, moment = 0.0
-  for i, rear in surfaces {
+  for rear in lifting {
     var gain = rear.lift_gain()
-    for front in surfaces[..i] { gain *= share_kept(front, rear) }
+    for front in lifting {
+      if front.lift_station < rear.lift_station { gain *= share_kept(front, rear) }
+    }
 
     total += gain
-    moment += gain * (rear.lift_station - wing.lift_station)
+    moment += gain * rear.lift_station
   }
 
-  wing.lift_station + moment / total
+  moment / total
 }

@@ -2,7 +2,8 @@ import ./sketches { Patch, at, plank_body, plank_tail, plank_wing, sketch }
 
 fn neutral(patches: [Patch]) -> F64? {
   frame = sketch(patches).airframe
-  neutral_station(try surface(wing_strips(frame)), tail_strips(frame)).round()
+  if wing_strips(frame).is_empty() { return none }
+  neutral_station(surfaces(outline_strips(frame))).round()
 }
 
 expect neutral([plank_tail, plank_body]) is none
@@ -67,9 +68,40 @@ test "long strips count for more than short ones, and the center strip counts on
     == Surface { area: 12, span: 3, mean_chord: 6000, lift_station: 3500.0 }
 }
 
-test "the strips hold each cell of the wing once" (patches: List<Patch>) {
+test "an elevon is part of the wing's chord, and a tail that stands apart isn't" {
+  elevon = Patch { part: :tail, from: at(20, 0), to: at(21, 20) }
+  expect surface(wing_strips(sketch([plank_wing, elevon, plank_tail]).airframe))
+    == Surface { area: 492, span: 41, mean_chord: 12_000, lift_station: 13_000.0 }
+}
+
+fn areas(patches: [Patch]) -> List<Int> {
+  surfaces(outline_strips(sketch(patches).airframe)).map(found => found.area)
+}
+
+test "a wing is one surface across a gap for a boom" {
+  gap = Patch { part: :wing, sheet: none, from: at(0, 9), to: at(59, 10) }
+  expect areas([plank_wing, gap, plank_tail]) == [370, 60]
+}
+
+test "a glider that's painted in one piece still has a wing and a tail" {
+  // The body's strip goes with the wing.
+  expect areas([plank_wing, plank_tail, plank_body].map(it => Patch { ..it, part: :wing }))
+    == [440, 56]
+}
+
+test "a swept wing stays one surface as it passes the canard and the tail" {
+  steps = List.filled_by(12, i => Patch { part: :wing, from: at(20 + i, i), to: at(20 + i, i) })
+  ends = [15, 28].map(row => Patch { part: :tail, from: at(row, 0), to: at(row + 1, 3) })
+  expect areas(steps + ends) == [14, 14, 23]
+}
+
+test "the strips hold each cell of the wing and tail once, and so do the surfaces" (
+  patches: List<Patch>,
+) {
   frame = sketch(patches).airframe
-  cells = wing_strips(frame)
+  cells = outline_strips(frame)
     .flat_map(strip => List.filled_by(strip.chord, i => at(strip.front + i, strip.column)))
-  expect cells.sorted_by(cell => cell.index()) == frame.wing.cells()
+  expect cells.sorted_by(cell => cell.index())
+    == frame.cells().filter(cell => frame.wing.has(cell) or frame.tail.has(cell))
+  expect areas(patches).sum() == cells.size
 }

@@ -72,7 +72,7 @@ test "every caution shows beside the mat, and is printed on the summary" {
   expect tab.texts(css(".results .caution")) == all
   tab.set_printing(true)
   expect tab.texts(css(".summary .caution")) == all
-  expect tab.has_text(css(".summary"), "the glider will seem more stable than it is")
+  expect tab.has_text(css(".summary"), "it will count in the wing's area and chord")
 }
 
 test "a balanced glider's sheets have its ballast and no warning" {
