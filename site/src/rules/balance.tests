@@ -71,3 +71,13 @@ test "the neutral point follows the outline, whichever of it is painted as wing 
   margin = Design {}.margin
   expect target_for(frame, margin)?.neutral == target_for(all_wing, margin)?.neutral
 }
+
+test "a surface close behind the wing doesn't make the glider seem stable" {
+  painted = sketch([
+    Patch { part: :wing, from: at(10, 0), to: at(14, 40) },
+    Patch { part: :tail, from: at(16, 0), to: at(18, 40) },
+  ])
+
+  // It balances at 125 mm. With its gap filled in, it would be neutral at 122.5 mm.
+  expect verdict(Design { ..painted, items: [item(:ballast, 7.4, 10)] }) == :unstable
+}
