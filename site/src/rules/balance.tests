@@ -1,3 +1,4 @@
+import ./lattice { lattice_neutral }
 import ./layer { Layer }
 import ./sketches { Patch, at, item, plank, plank_body, plank_tail, plank_wing, sketch }
 
@@ -80,4 +81,29 @@ test "a surface close behind the wing doesn't make the glider seem stable" {
 
   // It balances at 125 mm. With its gap filled in, it would be neutral at 122.5 mm.
   expect verdict(Design { ..painted, items: [item(:ballast, 7.4, 10)] }) == :unstable
+}
+
+// Any straight wing of up to 61 by 6 cells, at least four times as wide as it's long, with a tail
+// or a canard that's no larger. That may be anywhere, even touching the wing or under it.
+type WingChord = Int where 3 <= it <= 6
+type Offset = Int where -12 <= it <= 12
+
+test "a straight wing and its tail are never put far behind a vortex lattice's neutral point" (
+  chord: WingChord,
+  tail_chord: u8,
+  reach: u8,
+  tail_reach: u8,
+  offset: Offset,
+) {
+  tip = 30 - Int(reach) % (31 - 2 * chord)
+  tail_front = 25 + offset
+  tail_back = tail_front + chord - 1 - Int(tail_chord) % chord
+  frame = sketch([
+    Patch { part: :wing, from: at(25, 0), to: at(24 + chord, tip) },
+    Patch { part: :tail, from: at(tail_front, 0), to: at(tail_back, tip - Int(tail_reach) % tip) },
+  ]).airframe
+
+  // The usual range's middle, where the mark is printed, is 11.5% of the chord ahead.
+  target = target_for(frame, Design {}.margin) else panic("it has a wing")
+  expect target.margin_at(lattice_neutral(frame.cells())) < 9.0
 }
