@@ -122,7 +122,16 @@ fn Surface.lift_gain(self) -> F64 { F64(@area) * @aspect_ratio() / (@aspect_rati
 fn share_kept(front: Surface, rear: Surface) -> F64 {
   downwash = min(4.0 / (front.aspect_ratio() + 2.0), 1.0)
   in_wake = min(F64(front.span) / F64(rear.span), 1.0)
-  in_wake * wake_efficiency * (1.0 - downwash) + (1.0 - in_wake)
+  kept = min(wake_efficiency * (1.0 - downwash), share_kept_close_up(front, rear))
+  in_wake * kept + (1.0 - in_wake)
+}
+
+// The downwash above is for a surface that's well behind. Close up, the front one takes more of the
+// lift, until two that touch are neutral at a quarter of their joint chord. This is thin-airfoil
+// theory, with one vortex for each.
+fn share_kept_close_up(front: Surface, rear: Surface) -> F64 {
+  arm = rear.lift_station - front.lift_station
+  max(arm - F64(front.mean_chord) / 2.0, 0.0) / (arm + F64(rear.mean_chord) / 2.0)
 }
 
 // Sorts the strips into surfaces, such as a canard, a wing and a tail. A surface runs out from the

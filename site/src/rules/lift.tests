@@ -33,6 +33,13 @@ test "a canard and a tail are separate surfaces, and the tail is in the wake of 
   expect neutral([canard, wing, tail]) == 21_916.0
 }
 
+test "a tail that's close behind the wing keeps less of its gain" {
+  // The wing gains 360.49 at 11.25 cells. The tail gains 226.24 × (5.5 − 2.5) / (5.5 + 1.5) =
+  // 96.96, and is 5.5 cells behind it.
+  wing = Patch { part: :wing, from: at(10, 0), to: at(14, 40) }
+  expect neutral([wing, Patch { part: :tail, from: at(16, 0), to: at(18, 40) }]) == 12_416.0
+}
+
 test "a tail wholly in the wake of a stubby wing gains nothing, and never less" {
   stubby = Patch { part: :wing, from: at(10, 0), to: at(19, 7) }
   expect neutral([stubby, plank_tail]) == 12_500.0
