@@ -24,3 +24,10 @@ test "a glider is lopsided once it balances over a millimeter to either side" {
   expect cautions_for(Design { ..plank(), items: [item(:fin, 0.9, 15, column: column)] })
     == [:lopsided]
 }
+
+test "a small piece of body far ahead of the wing is pointed out" {
+  // Painted as tail, the same plate would move the neutral point forward by 67% of the chord.
+  wing = Patch { part: :wing, from: at(40, 0), to: at(49, 20) }
+  plate = Patch { part: :body, from: at(0, 0), to: at(3, 7) }
+  expect cautions_for(sketch([wing, plate, Patch { ..plank_body, to: at(49, 0) }])) == [:wide_body]
+}
