@@ -1,3 +1,5 @@
+import ./balance { target_for }
+import ./lattice { lattice_neutral }
 import ./samples { Sample }
 import ./sketches { Patch, at, item, plank, plank_body, plank_tail, plank_wing, sketch }
 
@@ -30,4 +32,31 @@ test "a small piece of body far ahead of the wing is pointed out" {
   wing = Patch { part: :wing, from: at(40, 0), to: at(49, 20) }
   plate = Patch { part: :body, from: at(0, 0), to: at(3, 7) }
   expect cautions_for(sketch([wing, plate, Patch { ..plank_body, to: at(49, 0) }])) == [:wide_body]
+}
+
+type PlateRow = Int where 0 <= it < 30
+type PlateLength = Int where 1 <= it <= 12
+type PlateReach = Int where 0 <= it <= 8
+
+test "unless its body is pointed out, a glider that's balanced at its mark is stable" (
+  front: PlateRow,
+  length: PlateLength,
+  reach: PlateReach,
+  has_tail: Bool,
+) {
+  design = sketch([
+    Patch { part: :wing, from: at(30, 0), to: at(35, 15) },
+    Patch {
+      part: :tail,
+      sheet: if has_tail { :thin_foam } else { none },
+      from: at(50, 0),
+      to: at(52, 5),
+    },
+    Patch { part: :body, from: at(front, 0), to: at(52, 0) },
+    Patch { part: :body, from: at(front, 0), to: at(front + length - 1, reach) },
+  ])
+  if cautions_for(design).has(:wide_body) { return }
+
+  target = target_for(design.airframe, design.margin) else panic("it has a wing")
+  expect F64(target.middle()) < lattice_neutral(design.airframe.cells())
 }
