@@ -1,4 +1,5 @@
 // Things about a design that the verdict doesn't cover, or that make its estimate less sure.
+import ./balance { target_for }
 import ./design { Design }
 import ./lift
 import ./shapes
@@ -9,7 +10,7 @@ pub table Caution  | text: Str {
   lopsided         | "One side is heavier than the other, so the glider will turn."
   in_pieces        | "Some painted cells don't touch the rest. They're weighed as if they did."
   wing_behind_wing | "One piece of wing lies behind another. If it's the tail, erase it and paint it as Tail, or it will count in the wing's area and chord."
-  wide_body        | "The body is large enough to lift, which the estimate leaves out."
+  wide_body        | "The body is large enough to lift, which the estimate leaves out. The glider may be unstable even in your range."
 }
 
 pub fn cautions_for(design: Design) -> List<Caution> {
@@ -30,8 +31,15 @@ fn Caution.applies_to(self, design: Design) -> Bool {
       columns = lift.wing_strips(frame).map(strip => strip.column)
       Set.of(columns).size < columns.size
     }
-    :wide_body => 0 < frame.wing.cells().size < 3 * frame.body.cells().size
+    :wide_body =>
+      0 < frame.wing.cells().size < 3 * frame.body.cells().size or is_upset_by_nose(design)
   }
+}
+
+// Whether the nose's lift would bring the neutral point as far forward as the range.
+fn is_upset_by_nose(design: Design) -> Bool {
+  target = target_for(design.airframe, design.margin) else return false
+  lift.neutral_with_nose(design.airframe, target.neutral) <= F64(target.back)
 }
 
 // Whether the balance is over a millimeter from the center line.

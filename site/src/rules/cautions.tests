@@ -1,4 +1,5 @@
 import ./balance { target_for }
+import ./design { Margin }
 import ./lattice { lattice_neutral }
 import ./samples { Sample }
 import ./sketches { Patch, at, item, plank, plank_body, plank_tail, plank_wing, sketch }
@@ -32,6 +33,13 @@ test "a small piece of body far ahead of the wing is pointed out" {
   wing = Patch { part: :wing, from: at(40, 0), to: at(49, 20) }
   plate = Patch { part: :body, from: at(0, 0), to: at(3, 7) }
   expect cautions_for(sketch([wing, plate, Patch { ..plank_body, to: at(49, 0) }])) == [:wide_body]
+}
+
+test "a nose is pointed out once it would use up the least margin" {
+  // The Kite's would move its neutral point by 5.2% of the chord.
+  kite = Sample.twin_boom.build()
+  expect cautions_for(Design { ..kite, margin: Margin { low: 6, high: 15 } }) == []
+  expect cautions_for(Design { ..kite, margin: Margin { low: 5, high: 15 } }) == [:wide_body]
 }
 
 type PlateRow = Int where 0 <= it < 30

@@ -190,3 +190,17 @@ pub fn neutral_station(lifting: [Surface]) -> F64 {
 
   moment / total
 }
+
+// Where the neutral point would be if the bare body that's ahead of `neutral` lifted too, as one
+// more surface.
+pub fn neutral_with_nose(airframe: Airframe, neutral: Int) -> F64 {
+  nose = strips(cell => {
+    is_bare = not airframe.wing.has(cell) and not airframe.tail.has(cell)
+    airframe.body.has(cell) and is_bare and grid.station_of(cell.row) < neutral
+  })
+
+  var lifting = surfaces(outline_strips(airframe))
+  if surface(nose) is some(found) { lifting.push(found) }
+
+  neutral_station(lifting)
+}
