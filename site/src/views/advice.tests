@@ -1,7 +1,7 @@
 import test_tabs { css, open_tab }
 import ../helpers { figure, open_plank, open_with, stored_design, verdict }
 import ../rules/design { Design, Margin }
-import ../rules/sketches { Patch, at, item, plank, plank_tail, plank_wing, sketch }
+import ../rules/sketches { Patch, at, item, plank, plank_body, plank_tail, plank_wing, sketch }
 
 with test_tabs
 
@@ -71,6 +71,20 @@ test "a pair of weights is described as a pair" {
   expect tab.texts(css(".fix p")) == ["7.7 g on each side 10 mm from the nose, 120 mm out"]
   tab.click("Add it")
   expect verdict(tab) == "Balanced" and figure(tab, "Total weight") == "45.6 g"
+}
+
+test "a stray dab of paint carries nothing, and isn't taken for the nose" {
+  short_body = Patch { ..plank_body, from: at(4, 0) }
+  dab = Patch { part: :body, from: at(0, 0), to: at(0, 0) }
+  tab = open_with(Design {
+    ..sketch([plank_wing, plank_tail, short_body, dab]),
+    items: [item(:battery, 4.0, 20)],
+  })
+
+  // The nose is at 40 mm, and 11.38 g × (194.3 − 123.8) mm ÷ (123.8 − 45) mm is 10.2 g. The battery
+  // would have to be on the dab.
+  expect tab.texts(css(".fix p")) == ["10.2 g of ballast 5 mm from the nose"]
+  expect figure(tab, "Aim for") == "80 to 87 mm"
 }
 
 test "the page says so when no ballast would do" {
