@@ -1,0 +1,28 @@
+import ./ballast
+import ./battery
+import ./design { Design }
+import ./shapes
+import ./sketches { Patch, at, item, plank_body, plank_tail, plank_wing, sketch }
+import ./survey { Survey }
+
+// The model that this makes is the plank, with its nose cut back to row 6.
+const stubby = [plank_wing, plank_tail, Patch { ..plank_body, from: at(6, 0) }]
+
+type Dabs = List<Cell> where it.size <= 40
+
+test "whatever is dabbed round a model, its nose and all that's put on it are joined to its wing" (
+  dabs: Dabs,
+  row: grid.Row,
+) {
+  painted = sketch(stubby + dabs.map(dab => Patch { part: :body, from: dab, to: dab }))
+  var design = Design { ..painted, items: [item(:battery, 6.0, row)] }
+  joined = shapes.region(plank_wing.from, cell => painted.airframe.covers(cell))
+
+  expect Survey(design).nose / 1000 == joined.map(cell => cell.row).min()
+  weights = ballast.suggest(design) else panic("some weight on the body would do")
+  expect weights.all(weight => joined.has(weight.cell))
+  if battery.suggest(design) is some(move) { expect joined.has(move.to) }
+
+  design.add_item(:servo)
+  expect joined.has(design.items[1].cell)
+}
