@@ -1,5 +1,6 @@
 import ./grid { Cell }
 import ./layer { Layer }
+import ./shapes
 
 pub table Part | label: Str {
   wing         | "Wing"
@@ -41,4 +42,39 @@ pub fn Airframe.cells(self) -> List<Cell> {
   }
 
   grid.all_cells().filter(cell => @covers(cell))
+}
+
+// The largest piece and its mirror image, without any paint that doesn't touch them. A loose piece
+// is weighed, but nothing that's fixed to it would be on the model.
+pub fn Airframe.main_piece(self) -> Airframe {
+  claim every cell: Cell {
+    if result.covers(cell) { @covers(cell) }
+  }
+
+  var kept = self
+  for cell in @loose_cells() {
+    invariant every other: Cell {
+      if kept.covers(other) { @covers(other) }
+    }
+
+    kept.wing.paint(cell, none)
+    kept.tail.paint(cell, none)
+    kept.body.paint(cell, none)
+  }
+
+  kept
+}
+
+// The cells of the right half that aren't in its largest piece.
+fn Airframe.loose_cells(self) -> List<Cell> {
+  half = @cells().filter(cell => cell.column >= 0)
+  var seen = Set<Cell>(), largest = Set<Cell>()
+  for start in half {
+    if seen.has(start) { continue }
+    piece = shapes.region(start, cell => cell.column >= 0 and @covers(cell))
+    for cell in piece { seen.add(cell) }
+    if piece.size > largest.size { largest = Set.of(piece) }
+  }
+
+  half.filter(cell => not largest.has(cell))
 }

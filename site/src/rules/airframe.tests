@@ -5,7 +5,13 @@ import ./shapes
 import ./sketches { Patch, at, item, plank_body, plank_tail, plank_wing, sketch }
 import ./survey { Survey }
 
-// The model that this makes is the plank, with its nose cut back to row 6.
+test "the main piece is the largest, with its mirror image even if the two don't touch" {
+  halves = Patch { ..plank_wing, from: at(10, 3) }
+  frame = sketch([Patch { ..plank_body, to: at(5, 0) }, halves, plank_tail]).airframe
+  expect frame.main_piece() == sketch([halves]).airframe
+}
+
+// This is the plank, with its nose cut back to row 6.
 const stubby = [plank_wing, plank_tail, Patch { ..plank_body, from: at(6, 0) }]
 
 type Dabs = List<Cell> where it.size <= 40

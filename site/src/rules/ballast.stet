@@ -29,6 +29,11 @@ pub fn suggest(design: Design) -> List<Item>? {
     every item in weights { item.kind == :ballast and design.airframe.covers(item.cell) }
   }
 
+  // None of it is on a loose piece.
+  claim if result is some(weights) {
+    every item in weights { design.airframe.main_piece().covers(item.cell) }
+  }
+
   claim if result is some(weights) {
     if with_ballast(design, weights) returns weighted {
       if verdict(weighted) returns outcome { outcome == :balanced }
@@ -41,12 +46,15 @@ pub fn suggest(design: Design) -> List<Item>? {
   // A saved glider has room for a pair beyond its other items, and no more.
   claim if result is some(weights) { weights.size <= 2 }
 
-  // It gives up only if the glider can't be balanced bare, or by one weight or a pair on any cell.
+  // It gives up only if the glider can't be balanced bare, or by one weight or a pair on any cell
+  // of its main piece.
   claim if result is none { is_unbalanced_with(design, []) }
   claim if result is none {
     every cell: Cell {
       every grams: Grams {
-        if design.airframe.covers(cell) { is_unbalanced_with(design, weights_at(cell, grams)) }
+        if design.airframe.main_piece().covers(cell) {
+          is_unbalanced_with(design, weights_at(cell, grams))
+        }
       }
     }
   }
@@ -56,7 +64,7 @@ pub fn suggest(design: Design) -> List<Item>? {
 
   target = try target_for(design.airframe, design.margin)
   bare = bare_load(design)
-  weights = lightest(bare, target, design.airframe) else {
+  weights = lightest(bare, target, design.airframe.main_piece()) else {
     prove every cell: Cell {
       every grams: Grams {
         if not would_balance(bare, target, cell, grams) {

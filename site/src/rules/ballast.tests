@@ -85,7 +85,7 @@ fn can_be_balanced(design: Design) -> Bool {
   target = target_for(design.airframe, design.margin) else return false
   bare = weigh(Design { ..design, items: design.items.filter(it => it.kind != :ballast) })
   for (row, is_centered) in Set.of(
-    design.airframe.cells().map(cell => (cell.row, cell.column == 0))
+    design.airframe.main_piece().cells().map(cell => (cell.row, cell.column == 0))
   ) {
     for tenths in 0..=10_000 {
       added = tenths * (if is_centered { 100_000 } else { 200_000 })

@@ -28,7 +28,10 @@ pub fn suggest(design: Design) -> Move? {
     move.index < design.items.size and design.items[move.index].kind == :battery
   }
 
-  claim if result is some(move) { design.airframe.covers(move.to) }
+  claim if result is some(move) {
+    design.airframe.covers(move.to) and design.airframe.main_piece().covers(move.to)
+  }
+
   claim if result is some(move) {
     if verdict(with_move(design, move)) returns outcome { outcome == :balanced }
   }
@@ -66,7 +69,7 @@ pub fn suggest(design: Design) -> Move? {
 spec fn is_allowed(design: Design, move: Move) -> Bool {
   design.items.get(move.index) is some(item)
     and item.kind == :battery
-    and design.airframe.covers(move.to)
+    and design.airframe.main_piece().covers(move.to)
     and move.to.column.abs() <= item.cell.column.abs()
 }
 
@@ -89,7 +92,7 @@ fn best_move(design: Design, whole: Load, target: Target) -> Move? {
     }
   }
 
-  spots = design.airframe.cells()
+  spots = design.airframe.main_piece().cells()
   var scored = List<(Move, (Int, Int))>()
   for index, item in design.items {
     invariant every entry in scored {

@@ -8,7 +8,7 @@ import ./weight { weigh }
 pub table Caution  | text: Str {
   adrift           | "An item is off the model. It's still weighed where it lies."
   lopsided         | "One side is heavier than the other, so the glider will turn."
-  in_pieces        | "Some painted cells don't touch the rest. They're weighed as if they did."
+  in_pieces        | "Some painted cells don't touch the rest. They're weighed, but nothing is suggested on them, and the nose is that of the largest piece."
   wing_behind_wing | "One piece of wing lies behind another. If it's the tail, erase it and paint it as Tail, or it will count in the wing's area and chord."
   wide_body        | "The body is large enough to lift, which the estimate leaves out. The glider may be unstable even in your range."
 }

@@ -47,10 +47,10 @@ pub fn Design.add_item(edit self, kind: Kind) {
 
   if not @has_room() { return }
 
-  spots = grid.all_cells()
+  (spots, model) = (grid.all_cells(), @airframe.main_piece())
   best = spots.min_by(spot => {
     is_crowded = @items.any(item => item.cell.steps_to(spot) <= 3)
-    (not @airframe.covers(spot), is_crowded, spot.column.abs())
+    (not model.covers(spot), is_crowded, spot.column.abs())
   })
 
   @items.push(Item { kind, grams: kind.usual_grams, cell: best else panic("the board has cells") })

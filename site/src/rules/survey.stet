@@ -5,11 +5,12 @@ import ./grid { Cell, stations_per_cell }
 import ./lift { Surface }
 import ./weight { Load }
 
-// `nose` and `end` are the stations of the model's front and back edges, and `reach` is its
-// outermost column.
+// `nose` is the station of the main piece's front edge. `front` and `end` are those of all that's
+// painted, and `reach` is its outermost column.
 pub data Survey {
   cell_mm: Int,
   nose: Int,
+  front: Int,
   end: Int,
   reach: Int,
   load: Load,
@@ -26,7 +27,8 @@ pub fn Survey.new(design: Design) -> Survey {
   cells = design.airframe.cells()
   Survey {
     cell_mm: design.airframe.cell_mm,
-    nose: (cells.first()?.row else 0) * stations_per_cell,
+    nose: (design.airframe.main_piece().cells().first()?.row else 0) * stations_per_cell,
+    front: (cells.first()?.row else 0) * stations_per_cell,
     end: ((cells.last()?.row else 0) + 1) * stations_per_cell,
     reach: cells.max_by(cell => cell.column)?.column else 0,
     load: weight.weigh(design),
@@ -56,6 +58,10 @@ pub fn Survey.place(self, cell: Cell) -> Text {
 
 // The static margin, in percent of the wing's mean chord.
 pub fn Survey.margin(self) -> F64? { (try @target).margin_at(try @load.center()) }
+
+// Both are in millimeters.
+pub fn Survey.span(self) -> Int { (2 * @reach + 1) * @cell_mm }
+pub fn Survey.length(self) -> Int { (@end - @front) / stations_per_cell * @cell_mm }
 
 // In square decimeters, as modelers give it.
 pub fn Survey.wing_area(self) -> F64? { F64((try @wing).area * @cell_mm * @cell_mm) / 10_000.0 }

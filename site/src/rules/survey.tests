@@ -16,5 +16,6 @@ expect Survey(Design {}).margin() is none and Survey(Design {}).wing_loading() i
 
 test "the model's extent takes in a tail that's wider than its wing" {
   survey = Survey(sketch([plank_wing, Patch { part: :tail, from: at(2, 0), to: at(3, 25) }]))
-  expect (survey.nose, survey.end, survey.reach) == (2000, 20_000, 25)
+  expect (survey.front, survey.end, survey.reach) == (2000, 20_000, 25)
+  expect (survey.span(), survey.length()) == (510, 180)
 }

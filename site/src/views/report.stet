@@ -40,8 +40,7 @@ pub view Figures(figures: Survey) {
       <Figure label="Stability margin">"{margin.to_fixed(1)}%"</Figure>
     }
     if figures.wing_area() is some(area) and figures.wing_loading() is some(loading) {
-      span = (2 * figures.reach + 1) * figures.cell_mm
-      <Figure label="Span × length">"{span} × {figures.from_nose(F64(figures.end))} mm"</Figure>
+      <Figure label="Span × length">"{figures.span()} × {figures.length()} mm"</Figure>
       <Figure label="Wing area">"{area.to_fixed(1)} dm²"</Figure>
       <Figure label="Wing loading">"{loading.to_fixed(1)} g/dm²"</Figure>
     }

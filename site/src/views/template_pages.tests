@@ -36,6 +36,7 @@ test "a balance mark that's ahead of the wing is still on the wing's sheet" {
   var design = sketch([
     Patch { part: :tail, from: at(0, 0), to: at(3, 7) },
     Patch { part: :wing, from: at(40, 0), to: at(49, 20) },
+    Patch { part: :body, from: at(0, 0), to: at(49, 0) },
   ])
   design.airframe.cell_mm = 5
   tab = open_with(design)

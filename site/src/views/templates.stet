@@ -59,7 +59,7 @@ view Overview() {
   figures = workshop.figures
 
   // The balance mark can be ahead of the nose.
-  front = min(figures.nose, figures.target?.middle() else figures.nose)
+  front = min(figures.front, figures.target?.middle() else figures.front)
   (top, end) = (y_of(F64(front)), y_of(F64(figures.end)))
   side = figures.reach + 3
 
