@@ -36,6 +36,12 @@ test "a battery on a boom stays on its own side" {
     == Move { index: 0, to: at(6, side) }
 }
 
+test "a battery that's level with its twin isn't brought in to the center line" {
+  // One on the nose would balance the plank, and leave the other 30 mm out.
+  twins = [item(:battery, 8.0, 15, column: -3), item(:battery, 8.0, 15, column: 3)]
+  expect suggest(Design { ..plank(), items: twins }) is none
+}
+
 test "a suggested move balances the glider" (patches: List<Patch>, items: List<Item>) {
   painted = sketch([plank_wing, plank_tail, plank_body] + patches)
   design = Design { ..painted, items: items + [item(:battery, 90.0, 30)] }
