@@ -41,6 +41,12 @@ pub fn suggest(design: Design) -> Move? {
     move.to.column.abs() <= design.items[move.index].cell.column.abs()
   }
 
+  // Nor is the glider left any heavier on one side than it was.
+  claim if result is some(move) {
+    with_move(design, move).items.sum(item => item.grams.units * item.cell.column).abs()
+      <= design.items.sum(item => item.grams.units * item.cell.column).abs()
+  }
+
   // It gives up only if no such move would balance the glider.
   claim if result is none {
     every move: Move {
