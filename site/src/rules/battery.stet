@@ -77,6 +77,12 @@ spec fn is_allowed(design: Design, move: Move) -> Bool {
     and item.kind == :battery
     and design.airframe.main_piece().covers(move.to)
     and move.to.column.abs() <= item.cell.column.abs()
+    and stays_level(design, item, move.to)
+}
+
+spec fn stays_level(design: Design, moved: Item, to: Cell) -> Bool {
+  before = design.items.sum(item => item.grams.units * item.cell.column)
+  (before + moved.grams.units * (to.column - moved.cell.column)).abs() <= before.abs()
 }
 
 spec fn would_balance(design: Design, whole: Load, target: Target, move: Move) -> Bool {
@@ -99,6 +105,7 @@ fn best_move(design: Design, whole: Load, target: Target) -> Move? {
   }
 
   spots = design.airframe.main_piece().cells()
+  lean = design.items.sum(item => item.grams.units * item.cell.column)
   var scored = List<(Move, (Int, Int))>()
   for index, item in design.items {
     invariant every entry in scored {
@@ -126,8 +133,10 @@ fn best_move(design: Design, whole: Load, target: Target) -> Move? {
 
       load = rest.plus(load_at(to.row, item.micrograms()))
       if to.column.abs() > item.cell.column.abs() or not target.holds(load) { continue }
+      sideways = to.column - item.cell.column
+      if (lean + item.grams.units * sideways).abs() > lean.abs() { continue }
       miss = (load.moment - target.middle() * load.micrograms).abs()
-      scored.push((Move { index, to }, ((to.column - item.cell.column).abs(), miss)))
+      scored.push((Move { index, to }, (sideways.abs(), miss)))
     }
   }
 

@@ -42,6 +42,13 @@ test "a battery that's level with its twin isn't brought in to the center line" 
   expect suggest(Design { ..plank(), items: twins }) is none
 }
 
+test "a battery comes in as far as leaves the glider no more lopsided" {
+  // The servo leans it 16 g cm to the left, and the battery 24 or 32 to the right.
+  (column, to) = each((3, none), (4, some(at(5, 0))))
+  gear = [item(:servo, 4.0, 14, column: -4), item(:battery, 8.0, 15, column: column)]
+  expect suggest(Design { ..plank(), items: gear })?.to == to
+}
+
 test "a suggested move balances the glider" (patches: List<Patch>, items: List<Item>) {
   painted = sketch([plank_wing, plank_tail, plank_body] + patches)
   design = Design { ..painted, items: items + [item(:battery, 90.0, 30)] }
