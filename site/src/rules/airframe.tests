@@ -1,6 +1,7 @@
 import ./ballast
 import ./battery
 import ./design { Design }
+import ./items
 import ./shapes
 import ./sketches { Patch, at, item, plank_body, plank_tail, plank_wing, sketch }
 import ./survey { Survey }
@@ -15,13 +16,15 @@ test "the main piece is the largest, with its mirror image even if the two don't
 const stubby = [plank_wing, plank_tail, Patch { ..plank_body, from: at(6, 0) }]
 
 type Dabs = List<Cell> where it.size <= 40
+type Light = items.Grams where it <= 20.0
 
 test "whatever is dabbed round a model, its nose and all that's put on it are joined to its wing" (
   dabs: Dabs,
   row: grid.Row,
+  grams: Light,
 ) {
   painted = sketch(stubby + dabs.map(dab => Patch { part: :body, from: dab, to: dab }))
-  var design = Design { ..painted, items: [item(:battery, 6.0, row)] }
+  var design = Design { ..painted, items: [item(:battery, grams, row)] }
   joined = shapes.region(plank_wing.from, cell => painted.airframe.covers(cell))
 
   expect Survey(design).nose / 1000 == joined.map(cell => cell.row).min()
