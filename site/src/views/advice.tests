@@ -92,6 +92,13 @@ test "the page says so when no ballast would do" {
   expect tab.has_text(css(".advice"), "Try a longer nose") and tab.count(css(".fix")) == 0
 }
 
+test "ballast that would be replaced doesn't decide which end is too short" {
+  // The weight ahead of the wing makes it nose-heavy, but without that it's unstable.
+  wing = Design { ..sketch([plank_wing]), margin: Margin { low: 26, high: 30 } }
+  tab = open_with(Design { ..wing, items: [item(:ballast, 50.0, 0)] })
+  expect verdict(tab) == "Nose-heavy" and tab.has_text(css(".advice"), "Try a longer nose")
+}
+
 test "a heavy nose that no ballast would lift asks for a longer tail" {
   // 6 kg × (120 − 5) mm ÷ (395 − 120) mm is 2.5 kg, and a pair of weights is at most 2.
   tab = open_plank(List.filled(6, item(:motor, 1000.0, 0)))
