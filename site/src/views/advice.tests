@@ -1,6 +1,8 @@
 import test_tabs { css, open_tab }
 import ../helpers { figure, open_plank, open_with, stored_design, verdict }
 import ../rules/design { Design, Margin }
+import ../rules/grid { Row }
+import ../rules/items { Grams }
 import ../rules/sketches { Patch, at, item, plank, plank_body, plank_tail, plank_wing, sketch }
 
 with test_tabs
@@ -97,6 +99,26 @@ test "ballast that would be replaced doesn't decide which end is too short" {
   wing = Design { ..sketch([plank_wing]), margin: Margin { low: 26, high: 30 } }
   tab = open_with(Design { ..wing, items: [item(:ballast, 50.0, 0)] })
   expect verdict(tab) == "Nose-heavy" and tab.has_text(css(".advice"), "Try a longer nose")
+}
+
+test "the end that's asked for is the one that the range is beyond, whatever ballast is on" (
+  needs_nose: Bool,
+  grams: Grams,
+  row: Row,
+) {
+  design = if needs_nose {
+    Design { ..sketch([plank_wing]), margin: Margin { low: 26, high: 30 } }
+  } else {
+    Design { ..plank(), items: List.filled(6, item(:motor, 1000.0, 0)) }
+  }
+
+  tab = open_with(Design {
+    ..design,
+    items: design.items + List.filled(3, item(:ballast, grams, row)),
+  })
+
+  if verdict(tab) == "Balanced" { return }
+  expect tab.has_text(css(".advice"), if needs_nose { "a longer nose" } else { "a longer tail" })
 }
 
 test "a heavy nose that no ballast would lift asks for a longer tail" {
