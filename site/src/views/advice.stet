@@ -1,4 +1,5 @@
 // The ways to bring the balance into range, each with a button that carries it out.
+import ../rules/balance
 import ../rules/ballast
 import ../rules/battery { Move }
 import ../rules/grid { Cell }
@@ -18,14 +19,19 @@ pub view Advice() {
     <h2 class="caption">"To close the gap"</h2>
     if @new_ballast is some(weights) { <BallastFix weights={weights}/> }
     if @battery_move is some(move) { <BatteryFix move={move}/> }
-    if @new_ballast is none and @battery_move is none {
-      <p>
-        "No ballast on this model would reach your range. Try a longer "
-        if workshop.figures.verdict == :nose_heavy { "tail" } else { "nose" }
-        " or a wider range."
-      </p>
-    }
+    if @new_ballast is none and @battery_move is none { <NoFix/> }
   </section>
+}
+
+view NoFix() {
+  // The search set the glider's own ballast aside, so this does too.
+  bare = balance.verdict(ballast.with_ballast(workshop.glider, []))
+
+  <p>
+    "No weight of 0.1 to 1000 g on this model, or pair of them, would reach your range. Try a longer "
+    if bare == :nose_heavy { "tail" } else { "nose" }
+    " or a wider range."
+  </p>
 }
 
 view BallastFix(weights: List<Item>) {
