@@ -27,6 +27,11 @@ test "moving the battery balances it with no more weight" {
   expect verdict(tab) == "Balanced" and figure(tab, "Total weight") == "15.6 g"
 }
 
+test "of two batteries, the advice names the one to move" {
+  tab = open_plank([item(:battery, 1.0, 12), item(:battery, 8.0, 20)])
+  expect tab.texts(css(".battery-fix p")) == ["Or move Battery 2 to 65 mm from the nose"]
+}
+
 test "too much ballast is swapped for less" {
   tab = open_plank([item(:ballast, 9.0, 0)])
   expect tab.texts(css(".fix p"))
