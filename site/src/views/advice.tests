@@ -32,6 +32,23 @@ test "of two batteries, the advice names the one to move" {
   expect tab.texts(css(".battery-fix p")) == ["Or move Battery 2 to 65 mm from the nose"]
 }
 
+type Count = Int where 0 <= it <= 3
+
+test "the advice names the row of the list that its button changes" (
+  before: Count,
+  after: Count,
+  servos: Count,
+) {
+  spares = List.filled(3, item(:battery, 0.1, 12))
+  gear = List.filled(servos, item(:servo, 0.1, 12)) + spares[..before] + [item(:battery, 8.0, 20)]
+  tab = open_plank(gear + spares[..after])
+  words = tab.texts(css(".battery-fix p"))[0].replace("the battery", "Battery")
+  listed = tab.texts(css(".items tbody tr"))
+  tab.click("Move it")
+  changed = tab.texts(css(".items tbody tr")).filter(row => not listed.has(row))
+  expect changed == [words.replace("Or move ", "").replace(" to ", " ")]
+}
+
 test "too much ballast is swapped for less" {
   tab = open_plank([item(:ballast, 9.0, 0)])
   expect tab.texts(css(".fix p"))
