@@ -6,7 +6,7 @@ import ../rules/grid { Cell }
 import ../rules/items { Item }
 import ../rules/weight { weigh_items }
 import ../workshop
-import ./wording { grams_text }
+import ./wording { grams_text, item_name }
 
 live needs_help = workshop.figures.verdict is :unstable | :tail_heavy | :nose_heavy
 pub live new_ballast = if @needs_help { ballast.suggest(workshop.glider) } else { none }
@@ -61,10 +61,14 @@ view BallastFix(weights: List<Item>) {
 }
 
 view BatteryFix(move: Move) {
+  placed = workshop.glider.items
+  is_alone = placed.count(item => item.kind == :battery) == 1
+  name = if is_alone { "the battery" } else { item_name(placed, move.index) }
+
   <div class="fix battery-fix">
     <p>
       <strong>
-        if @new_ballast is none { "Move the battery" } else { "Or move the battery" }
+        if @new_ballast is none { "Move {name}" } else { "Or move {name}" }
       </strong>
       "to {workshop.figures.place(move.to)}"
     </p>

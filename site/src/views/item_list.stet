@@ -5,23 +5,19 @@ import extra/data_table
 import ../rules/items { Grams, Kind }
 import ../workshop
 import ./tokens { KindIcon }
+import ./wording { item_name }
 
 data ItemRow { index: Int, kind: Kind, name: Text, place: Text, grams: Grams }
 pub ItemRow is fields.Fields
 
 live rows = List.filled_by(workshop.glider.items.size, index => row_for(index))
 
-// Items of the same kind are numbered, so that their fields and buttons can be told apart.
 fn row_for(index: Int) -> ItemRow {
-  placed = workshop.glider.items
-  item = placed[index]
-  number = placed[..index + 1].count(other => other.kind == item.kind)
-  is_alone = placed.count(other => other.kind == item.kind) == 1
-  name = if is_alone { "{item.kind.label}" } else { "{item.kind.label} {number}" }
+  item = workshop.glider.items[index]
   ItemRow {
     index,
     kind: item.kind,
-    name,
+    name: item_name(workshop.glider.items, index),
     place: workshop.figures.place(item.cell),
     grams: item.grams,
   }

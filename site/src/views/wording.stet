@@ -1,5 +1,6 @@
 import ../rules/balance { Verdict }
 import ../rules/design { Design }
+import ../rules/items { Item }
 import ../rules/survey { Survey }
 
 pub table headline(verdict: Verdict) -> Str {
@@ -32,4 +33,11 @@ pub fn grams_text(micrograms: Int) -> Text { "{survey.grams(micrograms).to_fixed
 
 pub fn title(glider: Design) -> Text {
   if glider.name.is_blank() { "My glider" } else { glider.name.trim() }
+}
+
+// Items of the same kind are numbered, so that they can be told apart.
+pub fn item_name(placed: [Item], index: Int) -> Text {
+  kind = placed[index].kind
+  if placed.count(other => other.kind == kind) == 1 { return kind.label }
+  "{kind.label} {placed[..index + 1].count(other => other.kind == kind)}"
 }
