@@ -29,6 +29,22 @@ test "every corner of every cell is on a tile, and so is the mark" (
   }
 }
 
+test "a smoothed edge that slopes past its cells' tiles gets a tile too" {
+  painted = sketch([
+    Patch { part: :wing, from: at(0, 0), to: at(9, 40) },
+    Patch { part: :wing, from: at(0, 0), to: at(10, 8) },
+    Patch { part: :wing, from: at(0, 0), to: at(19, 1) },
+  ])
+
+  // Four tiles meet at (170, 200), in the corner of the step. Its slope goes from (170, 210) to
+  // (240, 200).
+  expect is_printed(
+    tiles_for(Airframe { ..painted.airframe, cell_mm: 20 }, :wing, none),
+    184.0,
+    208.0,
+  )
+}
+
 fn is_printed(tiles: [Tile], x: F64, y: F64) -> Bool {
   tiles.any(tile => 0.0 <= x - F64(tile.left) <= 170.0 and 0.0 <= y - F64(tile.top) <= 205.0)
 }
