@@ -1,4 +1,5 @@
 import ./airframe { CellSize }
+import ./outline { smooth_edges }
 import ./sketches { Patch, at, plank, sketch }
 
 expect tiles_for(Airframe {}, :tail, 100) == []
@@ -43,6 +44,35 @@ test "a smoothed edge that slopes past its cells' tiles gets a tile too" {
     184.0,
     208.0,
   )
+}
+
+type Front = Int where 0 <= it < 20
+type Back = Int where 20 <= it < 60
+type Tip = Int where 10 <= it <= 40
+
+test "all of a tapered wing's cutting line is on a tile, at every scale" (
+  root: (Front, Back),
+  end: (Front, Back),
+  tip: Tip,
+) {
+  frame = sketch(List.filled_by(tip + 1, column => Patch {
+    part: :wing,
+    from: at(root.0 + (end.0 - root.0) * column / tip, column),
+    to: at(root.1 + (end.1 - root.1) * column / tip, column),
+  })).airframe
+
+  corners = smooth_edges(frame.wing.cells())[0]
+
+  for cell_mm in 5..=20 {
+    tiles = tiles_for(Airframe { ..frame, cell_mm }, :wing, none)
+    for i, from in corners {
+      to = corners[(i + 1) % corners.size]
+      for along in [0.0, 0.125, 0.25, 0.5, 0.75, 0.875] {
+        (x, y) = (from.x + (to.x - from.x) * along, from.y + (to.y - from.y) * along)
+        expect is_printed(tiles, x * F64(cell_mm), y * F64(cell_mm))
+      }
+    }
+  }
 }
 
 fn is_printed(tiles: [Tile], x: F64, y: F64) -> Bool {
