@@ -2,6 +2,7 @@
 // center line and from the board's top edge.
 import ./airframe { Airframe, Part }
 import ./grid { Cell }
+import ./outline { Point, smooth_edges }
 
 // With its border and captions, a tile this size fits both A4 and Letter.
 pub const tile_width = 170
@@ -15,7 +16,16 @@ data Area { left: Int, top: Int, right: Int, bottom: Int }
 // The tiles that have something on them. The wing's always include the balance mark, which is
 // `mark` down the center line, even if that's ahead of the wing.
 pub fn tiles_for(frame: Airframe, part: Part, mark: Int?) -> List<Tile> {
-  var wanted = frame.layer(part).cells().map(cell => area_of(cell, frame.cell_mm))
+  cells = frame.layer(part).cells()
+  var wanted = cells.map(cell => area_of(cell, frame.cell_mm))
+
+  // A smoothed edge can stray half a cell outside the cells.
+  for corners in smooth_edges(cells) {
+    for i, from in corners {
+      wanted.push(area_between(from, corners[(i + 1) % corners.size], frame.cell_mm))
+    }
+  }
+
   if part == :wing and mark is some(y) {
     wanted.push(Area { left: -1, top: y - 1, right: 1, bottom: y + 1 })
   }
@@ -48,6 +58,18 @@ fn area_of(cell: Cell, cell_mm: Int) -> Area {
     bottom: (cell.row + 1) * cell_mm,
   }
 }
+
+fn area_between(from: Point, to: Point, cell_mm: Int) -> Area {
+  scale = F64(cell_mm)
+  Area {
+    left: as_int((min(from.x, to.x) * scale).floor()),
+    top: as_int((min(from.y, to.y) * scale).floor()),
+    right: as_int((max(from.x, to.x) * scale).ceil()),
+    bottom: as_int((max(from.y, to.y) * scale).ceil()),
+  }
+}
+
+fn as_int(rounded: F64) -> Int { rounded.to_int() else panic("an outline is on the board") }
 
 fn bounds(areas: [Area]) -> Area? {
   Area {

@@ -1,5 +1,4 @@
 import ./airframe { CellSize }
-import ./outline { smooth_edges }
 import ./sketches { Patch, at, plank, sketch }
 
 expect tiles_for(Airframe {}, :tail, 100) == []
