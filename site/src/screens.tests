@@ -1,6 +1,7 @@
-import test_tabs { css }
-import ./helpers { open_plank }
-import ./rules/sketches { item }
+import test_tabs { BrowserTab, css }
+import ./helpers { hold, open_plank, stored_design }
+import ./rules/design { Design }
+import ./rules/sketches { at, item, plank }
 
 with test_tabs
 
@@ -10,4 +11,48 @@ test "the browser's Print command takes in a weight that's still being typed" {
   tab.set_printing(true)
   expect tab.texts(css(".summary ul li")) == ["Battery, 2.0 g: 65 mm from the nose"]
   expect tab.texts(css(".outcome strong")) == ["Unstable."]
+}
+
+type Unfinished = name | weight | carry_by_keys | stroke_by_pointer
+
+// Returns the design that should be kept if the person goes no further.
+fn begin(tab: BrowserTab, work: Unfinished) -> Design {
+  var design = Design { ..plank(), items: [item(:battery, 8.0, 30)] }
+  match work {
+    :name => {
+      tab.type("Name", "Plank")
+      design.name = "Plank"
+    }
+    :weight => {
+      tab.type("Grams of Battery", "2")
+      design.items[0].grams = 2.0
+    }
+    :carry_by_keys => {
+      tab.focus(css("#board"))
+      for key in ["space", "up"] { tab.press(key) }
+    }
+    :stroke_by_pointer => hold(tab, at(50, 0), at(50, 30))
+  }
+
+  design
+}
+
+test "whatever is under way, what's printed is what's kept, with all that was typed" {
+  tab = open_plank([item(:battery, 8.0, 30)])
+  kept = begin(tab, Unfinished.all[each(0..4)])
+  tab.set_printing(true)
+  expect stored_design(tab) == kept
+  printed = tab.texts(css(".summary"))
+
+  tab.set_printing(false)
+  tab.reload()
+  tab.set_printing(true)
+  expect tab.texts(css(".summary")) == printed
+}
+
+test "whatever is under way, a reload keeps all that was typed" {
+  tab = open_plank([item(:battery, 8.0, 30)])
+  kept = begin(tab, Unfinished.all[each(0..4)])
+  tab.reload()
+  expect stored_design(tab) == kept
 }
