@@ -1,4 +1,5 @@
 import page { Window }
+import ./workshop
 
 pub table Screen | label: Str {
   design         | "Design"
@@ -7,12 +8,29 @@ pub table Screen | label: Str {
 
 pub var current = Screen.design
 
-pub fn show(screen: Screen) { @current = screen }
+pub fn show(screen: Screen) {
+  workshop.cancel_gesture()
+  @current = screen
+}
 
 // The browser's own Print command should give the templates too.
 task show_templates_to_print {
   loop {
     await Window.wait_for(["beforeprint"])
+    finish_typing()
+    await next_draw()
     show(:templates)
   }
+}
+
+task keep_typing_on_leaving {
+  loop {
+    await Window.wait_for(["pagehide"])
+    finish_typing()
+  }
+}
+
+// A field reports its entry when it loses the focus, but not if it's taken away first.
+fn finish_typing() {
+  for (id, _) in Window.find("input[id]:focus", "id") { Window.report_change(id) }
 }

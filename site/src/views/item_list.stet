@@ -77,6 +77,7 @@ view ItemCell(row: ItemRow, field: Str) {
     "name" => <span class="name"><KindIcon kind={row.kind}/>{row.name}</span>
     "place" => "{row.place}"
     "grams" => <input
+      id="grams-{row.index}"
       inputmode="decimal"
       aria-label="Grams of {row.name}"
       value={row.grams}

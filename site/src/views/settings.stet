@@ -48,6 +48,7 @@ pub view BuildSettings() {
     <label>
       "Name"
       <input
+        id="glider-name"
         maxlength="40"
         placeholder="My glider"
         value={workshop.glider.name}
