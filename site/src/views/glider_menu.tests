@@ -1,5 +1,6 @@
 import test_tabs { css }
-import ../helpers { figure, open_plank, verdict }
+import ../helpers { figure, open_plank, stored_design, verdict }
+import ../rules/sketches { plank }
 
 with test_tabs
 
@@ -31,6 +32,16 @@ test "a saved file brings the glider back, and so does Undo" {
   }
 
   expect figure(tab, "Total weight") == "7.6 g" and tab.value("Name") == "Plank"
+}
+
+test "a glider that a sample replaced can be brought back after a reload" {
+  tab = open_plank([])
+  tab.click("New")
+  tab.click("Swift, a flying wing")
+  tab.reload()
+  tab.click("New")
+  tab.click("Back to My glider, 7.6 g")
+  expect stored_design(tab) == plank()
 }
 
 test "a file of something else is refused, and the glider stays" {
