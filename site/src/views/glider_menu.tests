@@ -1,4 +1,4 @@
-import test_tabs { css }
+import test_tabs { BrowserTab, css, open_tab }
 import ../helpers { figure, open_plank, stored_design, verdict }
 import ../rules/sketches { plank }
 
@@ -42,6 +42,37 @@ test "a glider that a sample replaced can be brought back after a reload" {
   tab.click("New")
   tab.click("Back to My glider, 7.6 g")
   expect stored_design(tab) == plank()
+}
+
+type Step = sample(Sample) | empty_mat | open_file | reload | new_tab
+type Steps = List<Step> where it.size <= 6
+
+test "whatever else is opened, in whichever tab, the person's glider can be brought back" (
+  steps: Steps,
+) {
+  var tab = open_plank([])
+  other = json.encode(SavedGlider(Design { name: "Other" }))
+  for step in steps {
+    match step {
+      :sample(sample) => choose(tab, sample.label)
+      :empty_mat => choose(tab, "Empty mat")
+      :open_file => {
+        tab.add_file("other.json", "application/json", other)
+        tab.type(css("input[type=file]"), "other.json")
+      }
+      :reload => tab.reload()
+      :new_tab => tab = open_tab("/")
+    }
+  }
+
+  if stored_design(tab) != plank() { choose(tab, "Back to My glider, 7.6 g") }
+
+  expect stored_design(tab) == plank()
+}
+
+fn choose(tab: BrowserTab, label: Str) {
+  tab.click("New")
+  tab.click(label)
 }
 
 test "a file of something else is refused, and the glider stays" {
