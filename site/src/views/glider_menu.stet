@@ -2,20 +2,28 @@
 import icons { Icon }
 import json
 import page { Files }
+import storage
 import uploads
 import widgets/menus
 import widgets/toasts
 import ../rules/design { Design }
 import ../rules/samples { Sample }
 import ../rules/saved { SavedGlider }
+import ../rules/shelf { Shelf }
+import ../rules/weight { weigh }
 import ../workshop
-import ./wording { title }
+import ./wording { grams_text, title }
 
 // A glider that fills the mat takes about 11 KB.
 const largest_file = 1_000_000
 
+// Undo doesn't outlast a reload, so a glider that's replaced is kept here too.
+live put_aside = storage.slot("put-aside", Shelf {})
+
 fn start(glider: Design) {
-  if glider == workshop.glider { return }
+  replaced = copy workshop.glider
+  if glider == replaced { return }
+  @put_aside.change(it => it.put(replaced))
   workshop.set(glider)
   toasts.show("Undo brings back the glider that you had.")
 }
@@ -41,6 +49,12 @@ pub view GliderMenu() {
     <menus.MenuItem on.click={start(Design {})}>"Empty mat"</menus.MenuItem>
     for sample in Sample.all {
       <menus.MenuItem on.click={start(sample.build())}>{sample.label}</menus.MenuItem>
+    }
+    for i, kept in @put_aside.value.gliders key i {
+      glider = kept.restore()
+      <menus.MenuItem on.click={start(kept.restore())}>
+        "Back to {title(glider)}, {grams_text(weigh(glider).micrograms)}"
+      </menus.MenuItem>
     }
   </menus.Menu>
   <uploads.FileButton

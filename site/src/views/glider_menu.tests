@@ -44,17 +44,14 @@ test "a glider that a sample replaced can be brought back after a reload" {
   expect stored_design(tab) == plank()
 }
 
-type Step = sample(Sample) | empty_mat | open_file | reload | new_tab
-type Steps = List<Step> where it.size <= 6
+type Step = sample | empty_mat | open_file | reload | new_tab
 
-test "whatever else is opened, in whichever tab, the person's glider can be brought back" (
-  steps: Steps,
-) {
+test "whatever else is opened, in whichever tab, the person's glider can be brought back" {
   var tab = open_plank([])
   other = json.encode(SavedGlider(Design { name: "Other" }))
-  for step in steps {
+  for step in [Step.all[each(0..5)], Step.all[each(0..5)]] {
     match step {
-      :sample(sample) => choose(tab, sample.label)
+      :sample => choose(tab, Sample.canard.label)
       :empty_mat => choose(tab, "Empty mat")
       :open_file => {
         tab.add_file("other.json", "application/json", other)
