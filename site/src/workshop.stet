@@ -60,9 +60,11 @@ pub fn step_forward() {
 
 fn store() { @stored.set(SavedGlider(@kept)) }
 
-// Another tab has changed the glider, and an Undo here mustn't erase its work.
+// Another tab has changed the glider, and an Undo here mustn't erase its work. But if the stored
+// copy has been cleared or damaged, this one is all there is.
 fn take_stored() {
+  found = @stored.found else return
   cancel_gesture()
-  @kept = @stored.value.restore()
+  @kept = found.restore()
   @history.clear()
 }
