@@ -10,10 +10,19 @@ test "an open glider stays when the browser's copy is cleared" {
   expect figure(tab, "Total weight") == "7.6 g"
 }
 
-test "only a glider can take an open glider's place, or its Undo" (written: Text?) {
+test "only a glider can take an open glider's place, or its Undo" {
   tab = open_plank([])
   tab.click("Add it")
-  tab.store(:local, "glider", written)
+  good = tab.stored(:local, "glider") else panic("it has been stored")
+  damaged: List<Text?> = [
+    none,
+    "",
+    "null",
+    `{}`,
+    good.first_bytes(99),
+    good.replace("ballast", "anvil"),
+  ]
+  tab.store(:local, "glider", damaged[each(0..6)])
   expect figure(tab, "Total weight") == "11.5 g"
 
   // The next change stores it again.

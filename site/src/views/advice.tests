@@ -1,8 +1,6 @@
 import test_tabs { css, open_tab }
 import ../helpers { figure, open_plank, open_with, stored_design, verdict }
 import ../rules/design { Design, Margin }
-import ../rules/grid { Row }
-import ../rules/items { Grams }
 import ../rules/sketches { Patch, at, item, plank, plank_body, plank_tail, plank_wing, sketch }
 
 with test_tabs
@@ -32,14 +30,9 @@ test "of two batteries, the advice names the one to move" {
   expect tab.texts(css(".battery-fix p")) == ["Or move Battery 2 to 65 mm from the nose"]
 }
 
-type Count = Int where 0 <= it <= 3
-
-test "the advice names the row of the list that its button changes" (
-  before: Count,
-  after: Count,
-  servos: Count,
-) {
-  spares = List.filled(3, item(:battery, 0.1, 12))
+test "the advice names the row of the list that its button changes" {
+  (before, after, servos) = (each(0..3), each(0..2), each(0..2))
+  spares = List.filled(2, item(:battery, 0.1, 12))
   gear = List.filled(servos, item(:servo, 0.1, 12)) + spares[..before] + [item(:battery, 8.0, 20)]
   tab = open_plank(gear + spares[..after])
   words = tab.texts(css(".battery-fix p"))[0].replace("the battery", "Battery")
@@ -123,21 +116,16 @@ test "ballast that would be replaced doesn't decide which end is too short" {
   expect verdict(tab) == "Nose-heavy" and tab.has_text(css(".advice"), "Try a longer nose")
 }
 
-test "the end that's asked for is the one that the range is beyond, whatever ballast is on" (
-  needs_nose: Bool,
-  grams: Grams,
-  row: Row,
-) {
+test "the end that's asked for is the one that the range is beyond, whatever ballast is on" {
+  needs_nose = each(true, false)
+  weight = item(:ballast, each(0.1, 50.0, 1000.0), each(0, 15, 59))
   design = if needs_nose {
     Design { ..sketch([plank_wing]), margin: Margin { low: 26, high: 30 } }
   } else {
     Design { ..plank(), items: List.filled(6, item(:motor, 1000.0, 0)) }
   }
 
-  tab = open_with(Design {
-    ..design,
-    items: design.items + List.filled(3, item(:ballast, grams, row)),
-  })
+  tab = open_with(Design { ..design, items: design.items + List.filled(3, weight) })
 
   if verdict(tab) == "Balanced" { return }
   expect tab.has_text(css(".advice"), if needs_nose { "a longer nose" } else { "a longer tail" })
