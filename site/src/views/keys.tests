@@ -36,6 +36,21 @@ test "Escape or Undo in the middle of a stroke gives up that stroke alone" {
   expect figure(tab, "Total weight") == "11.5 g"
 }
 
+test "the keys paint nothing while Pan is on" {
+  tab = open_with(Design {})
+  tab.click("Pan")
+  tab.focus(css("#board"))
+  for key in ["space", "up", "space"] { tab.press(key) }
+
+  expect verdict(tab) == "No wing yet"
+}
+
+test "the keys' cursor shows which item Space would pick up" {
+  tab = open_plank([item(:battery, 8.0, 30)])
+  tab.press_in(css("#board"), "up")
+  expect tab.attribute(css(".cursor"), "d") == "M2.5 28L2.5 33L-2.5 33L-2.5 28Z"
+}
+
 test "typing a name doesn't change the tool" {
   tab = open_plank([])
   tab.type("Name", "kite")
