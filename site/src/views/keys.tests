@@ -1,7 +1,7 @@
 import test_tabs { css }
-import ../helpers { figure, hold, open_plank, open_with, point_at, verdict }
+import ../helpers { figure, hold, open_plank, open_with, point_at, stored_design, verdict }
 import ../rules/design { Design }
-import ../rules/sketches { at, item }
+import ../rules/sketches { at, item, plank }
 
 with test_tabs
 
@@ -49,6 +49,17 @@ test "the keys' cursor shows which item Space would pick up" {
   tab = open_plank([item(:battery, 8.0, 30)])
   tab.press_in(css("#board"), "up")
   expect tab.attribute(css(".cursor"), "d") == "M2.5 28L2.5 33L-2.5 33L-2.5 28Z"
+}
+
+test "the keys change the glider just when their cursor shows" {
+  design = Design { ..plank(), items: [item(:battery, 8.0, each(10, 28, 29))] }
+  tab = open_with(design)
+  if each(true, false) { tab.click("Pan") }
+  tab.press_in(css("#board"), "up")
+  is_shown = tab.count(css("#board .brush, #board .cursor")) == 1
+  for key in ["space", "right", "space"] { tab.press(key) }
+
+  expect is_shown == (stored_design(tab) != design)
 }
 
 test "typing a name doesn't change the tool" {
