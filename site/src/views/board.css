@@ -8,7 +8,7 @@
   user-select: none;
 }
 
-.brush { fill: #ffb02033; stroke: #f59e0b; stroke-width: 0.16; pointer-events: none; }
+.brush, .cursor { fill: #ffb02033; stroke: #f59e0b; stroke-width: 0.16; pointer-events: none; }
 #board.grabs { cursor: grab; }
 #board:focus:not(:focus-visible) { outline: none; }
 

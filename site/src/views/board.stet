@@ -76,6 +76,9 @@ fn release(event: PointerEvent, keeps: Bool) {
 }
 
 fn press_key(event: KeyEvent) {
+  // The cursor is hidden then, so the keys would paint blind.
+  if toolbox.is_panning { return }
+
   cell = @cursor else middle
   match event.key {
     "ArrowUp" => move_cursor(grid.nearest_cell(cell.row - 1, cell.column))
@@ -147,10 +150,19 @@ view Surface() {
     <Ghosts/>
     <Tokens placed={workshop.glider.items}/>
     <Marks figures={workshop.figures}/>
-    if @cursor is some(cell) and not @is_over_item and not toolbox.is_panning {
-      <BrushOutline cell={cell}/>
-    }
+    if @cursor is some(cell) and not toolbox.is_panning { <Cursor cell={cell}/> }
   </svg>
+}
+
+// Outlines the item that a press would pick up, or else the cells that it would paint.
+view Cursor(cell: Cell) {
+  match workshop.glider.item_near(cell) {
+    some(index) => <path
+      class="cursor"
+      d={svg_path(trace_edges(shapes.dab(workshop.glider.items[index].cell, 2)))}
+    />
+    none => <BrushOutline cell={cell}/>
+  }
 }
 
 view BrushOutline(cell: Cell) {

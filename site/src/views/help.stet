@@ -23,7 +23,7 @@ pub view HelpButton() {
       <Explanation/>
       <h3>"Keys"</h3>
       <p>
-        "On the mat, the arrow keys move the cursor. Space begins a stroke or picks up an item, and a second Space ends that."
+        "On the mat, the arrow keys move the cursor. Space begins a stroke or picks up an item, and a second Space ends that. To pan when zoomed in, press Shift+Tab and then the arrows."
       </p>
       <shortcuts.Sheet commands={keys.commands}/>
     </dialog.Dialog>

@@ -1,4 +1,4 @@
-import test_tabs { css }
+import test_tabs { css, wait }
 import ../helpers { figure, hold, open_plank, open_with, point_at, stored_design, verdict }
 import ../rules/design { Design }
 import ../rules/sketches { at, item, plank }
@@ -43,6 +43,17 @@ test "the keys paint nothing while Pan is on" {
   for key in ["space", "up", "space"] { tab.press(key) }
 
   expect verdict(tab) == "No wing yet"
+}
+
+test "the arrows pan a zoomed mat from its frame, which is the stop before it" {
+  tab = open_with(Design {})
+  tab.click("Zoom in")
+  wait(1s)
+  before = tab.bounding_box(css("#board"))
+  tab.press_in(css("#board"), "shift+tab")
+  tab.press("up")
+  wait(1s)
+  expect tab.bounding_box(css("#board")).y > before.y
 }
 
 test "the keys' cursor shows which item Space would pick up" {
