@@ -67,14 +67,16 @@ pub fn Airframe.main_piece(self) -> Airframe {
 
 // The cells of the right half that aren't in its largest piece.
 fn Airframe.loose_cells(self) -> List<Cell> {
-  half = @cells().filter(cell => cell.column >= 0)
-  var seen = Set<Cell>(), largest = Set<Cell>()
-  for start in half {
-    if seen.has(start) { continue }
+  var is_seen = List.filled(grid.cell_count, false)
+  var pieces = List<List<Cell>>()
+  for start in @cells() {
+    if start.column < 0 or is_seen[start.index()] { continue }
     piece = shapes.region(start, cell => cell.column >= 0 and @covers(cell))
-    for cell in piece { seen.add(cell) }
-    if piece.size > largest.size { largest = Set.of(piece) }
+    for cell in piece { is_seen[cell.index()] = true }
+
+    pieces.push(piece)
   }
 
-  half.filter(cell => not largest.has(cell))
+  if pieces.is_empty() { return [] }
+  pieces.sorted_by(piece => -piece.size)[1..].flat_map(piece => piece)
 }
