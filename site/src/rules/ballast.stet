@@ -40,7 +40,7 @@ pub fn suggest(design: Design) -> List<Item>? {
     }
   }
 
-  // The ballast never makes one wing heavier than the other.
+  // The new ballast is even from side to side. What it replaces may not have been.
   claim if result is some(weights) { weights.sum(it => it.grams.units * it.cell.column) == 0 }
 
   // A saved glider has room for a pair beyond its other items, and no more.

@@ -50,6 +50,13 @@ test "too much ballast is swapped for less" {
   expect verdict(tab) == "Balanced" and figure(tab, "Total weight") == "11.5 g"
 }
 
+test "a tip weight is swapped like any ballast, and the page then says that it's lopsided" {
+  tab = open_plank([item(:servo, 4.0, 15, column: -5), item(:ballast, 1.0, 15, column: 20)])
+  expect tab.count(css(".caution")) == 0
+  tab.click("Swap it")
+  expect tab.has_text(css(".caution"), "One side is heavier")
+}
+
 test "ballast that does harm is taken off" {
   tab = open_plank([item(:motor, 4.0, 0), item(:ballast, 9.0, 0)])
   tab.click("Take it off")
