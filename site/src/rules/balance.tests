@@ -107,3 +107,16 @@ test "a straight wing and its tail are never put far behind a vortex lattice's n
   target = target_for(frame, Design {}.margin) else panic("it has a wing")
   expect target.margin_at(lattice_neutral(frame.cells())) < 9.0
 }
+
+test "lightening holes in the wing don't make the glider nose-heavy" {
+  holes = [3, 8, 13].map(column => Patch {
+    part: :wing,
+    sheet: none,
+    from: at(13, column),
+    to: at(15, column + 2),
+  })
+
+  frame = sketch([plank_wing, plank_tail] + holes).airframe
+  target = target_for(frame, Design {}.margin) else panic("it has a wing")
+  expect target.margin_at(lattice_neutral(frame.cells())).abs() < 5.0
+}
