@@ -90,6 +90,21 @@ test "a wing is one surface across a gap for a boom" {
   expect areas([plank_wing, gap, plank_tail]) == [370, 60]
 }
 
+type HoleSide = Int where 1 <= it <= 5
+type Holes = List<(HoleSide, HoleSide, u8)> where it.size <= 3
+
+test "a wing is one surface, whatever small holes it has" (holes: Holes) {
+  var patches: List<Patch> = [plank_wing, plank_tail], area = 410
+  for i, (length, width, offset) in holes {
+    (row, column) = (11 + Int(offset) % (9 - length), 1 + 6 * i)
+    to = at(row + length - 1, column + width - 1)
+    patches.push(Patch { part: :wing, sheet: none, from: at(row, column), to })
+    area -= 2 * length * width
+  }
+
+  expect areas(patches) == [area, 60]
+}
+
 test "a glider that's painted in one piece still has a wing and a tail" {
   // The body's strip goes with the wing.
   expect areas([plank_wing, plank_tail, plank_body].map(it => Patch { ..it, part: :wing }))
