@@ -6,11 +6,17 @@ import ./layer { Layer }
 // A surface in the wake of another meets air that has been slowed.
 const wake_efficiency = 0.9
 
+// In cells, each way. Anything larger parts one surface from another.
+const largest_hole = 5
+
 // This loose bound is enough to show that no sum over the strips overflows.
 const most_strips = column_count * (row_count + 1)
 
 // An unbroken run of cells in one column, from a leading edge back to a trailing edge.
 pub data Strip { column: Column, front: Row, chord: Int } where 1 <= chord <= row_count - front
+
+// The row after its last.
+fn Strip.end(self) -> Int { @front + @chord }
 
 // A thin sheet's lift acts a quarter of the way back.
 pub fn Strip.lift_station(self) -> Int {
@@ -49,7 +55,7 @@ pub fn wing_strips(airframe: Airframe) -> List<Strip> {
 fn Strip.crosses(self, painted: Layer) -> Bool {
   claim result == any cell: Cell { @has(cell) and painted.has(cell) }
 
-  for row in @front..@front + @chord {
+  for row in @front..@end() {
     if painted.has(Cell { row, column: @column }) { return true }
   }
 
@@ -135,13 +141,14 @@ fn share_kept_close_up(front: Surface, rear: Surface) -> F64 {
 }
 
 // Sorts the strips into surfaces, such as a canard, a wing and a tail. A surface runs out from the
-// center line with at most one strip in each column, and carries on across a gap in its span.
+// center line with one strip in each column, apart from holes, and carries on across a gap in its
+// span.
 pub fn surfaces(outline: [Strip]) -> List<Surface> {
   require outline.size <= most_strips
   claim never panics
 
   var halves = List<List<Strip>>()
-  right = outline.filter(strip => strip.column >= 0)
+  right = bridge_holes(outline).filter(strip => strip.column >= 0)
   for strip in right.sorted_by(strip => (strip.column, -strip.chord)) {
     match half_continued_by(strip, halves) {
       some(index) => halves[index].push(strip)
@@ -149,10 +156,40 @@ pub fn surfaces(outline: [Strip]) -> List<Surface> {
     }
   }
 
-  halves.filter_map(half => surface(outline.filter(strip => half.has(Strip {
-    ..strip,
-    column: strip.column.abs(),
-  }))))
+  halves.filter_map(
+    half => surface(outline.filter(strip => half.any(whole => whole.takes_in(strip))))
+  )
+}
+
+// Whether this strip of the right half includes the start of `other`, or of its mirror image.
+fn Strip.takes_in(self, other: Strip) -> Bool {
+  @column == other.column.abs() and @front <= other.front < @end()
+}
+
+// Joins the strips on each side of a small hole, so that what's behind it isn't taken for a second
+// wing.
+fn bridge_holes(outline: [Strip]) -> List<Strip> {
+  var bridged = List<Strip>()
+  for strip in outline {
+    if edit bridged.last() is some(ahead) and is_hole_between(ahead, strip, outline) {
+      ahead.chord = strip.end() - ahead.front
+    } else {
+      bridged.push(strip)
+    }
+  }
+
+  bridged
+}
+
+fn is_hole_between(ahead: Strip, behind: Strip, outline: [Strip]) -> Bool {
+  claim if result { ahead.end() < behind.front }
+
+  gap = behind.front - ahead.end()
+  if ahead.column != behind.column or gap < 1 or gap > largest_hole { return false }
+
+  sides = outline.filter(side => side.front < ahead.end() and behind.front < side.end())
+  sides.any(side => 0 < ahead.column - side.column <= largest_hole)
+    and sides.any(side => 0 < side.column - ahead.column <= largest_hole)
 }
 
 // Of the halves whose tips are inboard of the strip and level with it, the one that comes nearest.
@@ -171,7 +208,7 @@ fn half_continued_by(strip: Strip, halves: [List<Strip>]) -> Size? {
 
 // Meeting at a corner is enough.
 fn Strip.is_level_with(self, other: Strip) -> Bool {
-  @front <= other.front + other.chord and other.front <= @front + @chord
+  @front <= other.end() and other.front <= @end()
 }
 
 // The station at which the surfaces' gains in lift balance. Each flies in the wake of all that are

@@ -105,6 +105,11 @@ test "a wing is one surface, whatever small holes it has" (holes: Holes) {
   expect areas(patches) == [area, 60]
 }
 
+test "a long slot parts two surfaces, even if it's closed at both ends" {
+  slot = Patch { part: :wing, sheet: none, from: at(15, 0), to: at(15, 18) }
+  expect areas([plank_wing, slot]) == [225, 148]
+}
+
 test "a glider that's painted in one piece still has a wing and a tail" {
   // The body's strip goes with the wing.
   expect areas([plank_wing, plank_tail, plank_body].map(it => Patch { ..it, part: :wing }))
