@@ -36,7 +36,7 @@ view Bench() {
       <VerdictCard figures={workshop.figures}/>
       <RangeChoice/>
       <Advice/>
-      <Cautions glider={workshop.glider}/>
+      <Cautions figures={workshop.figures}/>
       <section>
         <h2 class="caption">"Figures, measured from the nose"</h2>
         <Figures figures={workshop.figures}/>

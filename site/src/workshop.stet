@@ -2,6 +2,7 @@
 import storage
 import extra/undo
 import ./rules/design { Design }
+import ./rules/estimate { Estimate }
 import ./rules/gesture { Gesture }
 import ./rules/grid { Cell }
 import ./rules/samples { Sample }
@@ -18,7 +19,12 @@ var history = undo.History<Design>.new(max_steps: 200)
 var under_way: Gesture? = none
 
 pub live glider: Design = @under_way?.applied_to(@kept) else @kept
-pub live figures = Survey(@glider)
+
+// The estimate reads only this, so that it isn't made again while an item is dragged.
+live frame = @glider.airframe
+pub live estimate = Estimate(@frame)
+
+pub live figures = Survey(@glider, @estimate)
 pub live is_mid_gesture = @under_way is not none
 pub live can_undo = @history.can_undo()
 pub live can_redo = @history.can_redo()

@@ -1,6 +1,7 @@
 import ./ballast
 import ./battery
 import ./design { Design }
+import ./estimate { Estimate }
 import ./items
 import ./shapes
 import ./sketches { Patch, at, item, plank_body, plank_tail, plank_wing, sketch }
@@ -27,10 +28,11 @@ test "whatever is dabbed round a model, its nose and all that's put on it are jo
   var design = Design { ..painted, items: [item(:battery, grams, row)] }
   joined = shapes.region(plank_wing.from, cell => painted.airframe.covers(cell))
 
-  expect Survey(design).nose / 1000 == joined.map(cell => cell.row).min()
-  weights = ballast.suggest(design) else panic("some weight on the body would do")
+  estimate = Estimate(design.airframe)
+  expect Survey(design, estimate).nose / 1000 == joined.map(cell => cell.row).min()
+  weights = ballast.suggest(design, estimate) else panic("some weight on the body would do")
   expect weights.all(weight => joined.has(weight.cell))
-  if battery.suggest(design) is some(move) { expect joined.has(move.to) }
+  if battery.suggest(design, estimate) is some(move) { expect joined.has(move.to) }
 
   design.add_item(:servo)
   expect joined.has(design.items[1].cell)

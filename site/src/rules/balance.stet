@@ -2,7 +2,7 @@
 // division by weight, so that they're exact.
 import ./airframe { Airframe }
 import ./design { Design, Margin }
-import ./grid { Cell, row_count, stations_per_cell }
+import ./grid { Cell, stations_per_cell }
 import ./lift
 import ./weight { Load, weigh }
 
@@ -45,9 +45,12 @@ pub fn target_for(airframe: Airframe, margin: Margin) -> Target? {
     }
   }
 
+  target_at(lift.neutral_point(airframe), airframe, margin)
+}
+
+pub fn target_at(neutral: Int, airframe: Airframe, margin: Margin) -> Target? {
   wing = try lift.surface(lift.wing_strips(airframe))
-  neutral = lift.neutral_station(lift.surfaces(lift.outline_strips(airframe)))
-  Target(neutral.round().to_int_clamped(0, row_count * stations_per_cell), wing.mean_chord, margin)
+  Target(neutral, wing.mean_chord, margin)
 }
 
 pub fn Target.middle(self) -> Int { @front + (@back - @front) / 2 }

@@ -3,6 +3,7 @@
 import ./airframe { Airframe }
 import ./balance { Target, target_for, verdict }
 import ./design { Design }
+import ./estimate { Estimate }
 import ./grid { Cell }
 import ./items { Grams, Item, Tenths, micrograms_per_tenth, most_tenths }
 import ./weight { Load, weigh, weigh_airframe, weigh_items }
@@ -24,7 +25,8 @@ pub fn with_ballast(design: Design, weights: [Item]) -> Design {
 fn equipment(design: Design) -> List<Item> { design.items.filter(item => item.kind != :ballast) }
 
 // Returns no weights if the glider balances without any, and none if no ballast would balance it.
-pub fn suggest(design: Design) -> List<Item>? {
+pub fn suggest(design: Design, estimate: Estimate) -> List<Item>? {
+  require estimate.is_for(design)
   claim if result is some(weights) {
     every item in weights { item.kind == :ballast and design.airframe.covers(item.cell) }
   }
@@ -62,7 +64,7 @@ pub fn suggest(design: Design) -> List<Item>? {
   // A glider that's balanced without ballast is never told to carry any.
   claim if result is some([_, ..]) { is_unbalanced_with(design, []) }
 
-  target = try target_for(design.airframe, design.margin)
+  target = try estimate.target(design)
   bare = bare_load(design)
   weights = lightest(bare, target, design.airframe.main_piece()) else {
     prove every cell: Cell {

@@ -2,51 +2,53 @@ import ./airframe { CellSize }
 import ./design { Margin }
 import ./sketches { Patch, at, item, plank, plank_body, plank_tail, plank_wing, sketch }
 
-expect suggest(Design {}) is none
+fn suggested(design: Design) -> List<Item>? { suggest(design, Estimate(design.airframe)) }
+
+expect suggested(Design {}) is none
 
 test "nose weight brings the plank to the middle of its range" {
   // 7.56 g × (184.6 − 123.8) mm ÷ (123.8 − 5) mm is 3.87 g.
-  expect suggest(plank()) == some([item(:ballast, 3.9, 0)])
+  expect suggested(plank()) == some([item(:ballast, 3.9, 0)])
 }
 
 test "too much ballast is replaced, and isn't canceled with more" {
   design = Design { ..plank(), items: [item(:ballast, 50.0, 0)] }
-  expect suggest(design) == some([item(:ballast, 3.9, 0)])
+  expect suggested(design) == some([item(:ballast, 3.9, 0)])
 }
 
 test "a glider that balances without its ballast needs none" {
   design = Design { ..plank(), items: [item(:ballast, 9.0, 30), item(:motor, 4.0, 0)] }
-  expect suggest(design) == some([])
+  expect suggested(design) == some([])
   expect with_ballast(design, []).items == [item(:motor, 4.0, 0)]
 }
 
 test "a heavy nose gets weight on the tail" {
   // 15.56 g × (123.8 − 92.3) mm ÷ (395 − 123.8) mm is 1.81 g.
   design = Design { ..plank(), items: [item(:battery, 8.0, 0)] }
-  expect suggest(design) == some([item(:ballast, 1.8, 39)])
+  expect suggested(design) == some([item(:ballast, 1.8, 39)])
 }
 
 test "twin booms get a weight each, and none hangs in the air between them" {
   booms = Patch { part: :body, sheet: :thin_balsa, from: at(0, 6), to: at(39, 6) }
-  expect suggest(sketch([plank_wing, plank_tail, booms]))
+  expect suggested(sketch([plank_wing, plank_tail, booms]))
     == some([item(:ballast, 1.9, 0, column: -6), item(:ballast, 1.9, 0, column: 6)])
 }
 
 test "of pairs that weigh the same, the one nearest the center line is chosen" {
   booms = Patch { part: :body, sheet: :thin_foam, from: at(0, 6), to: at(39, 7) }
-  expect suggest(sketch([plank_wing, plank_tail, booms]))
+  expect suggested(sketch([plank_wing, plank_tail, booms]))
     == some([item(:ballast, 1.9, 0, column: -6), item(:ballast, 1.9, 0, column: 6)])
 }
 
 test "nothing is suggested if the range is ahead of the whole model" {
   design = Design { ..sketch([plank_wing]), margin: Margin { low: 26, high: 30 } }
-  expect suggest(design) is none
+  expect suggested(design) is none
 }
 
 test "a nose that reaches only into the back of the range still takes ballast" {
   // The range is from −5 to 7 mm behind the leading edge, and a weight goes at 5 mm.
   design = Design { ..sketch([plank_wing]), margin: Margin { low: 18, high: 30 } }
-  expect suggest(design) == some([item(:ballast, 216.5, 10)])
+  expect suggested(design) == some([item(:ballast, 216.5, 10)])
 }
 
 test "a cell is only given up on if no weight there would do" (
@@ -71,13 +73,13 @@ test "a speck of a glider gets the weight that works, though another is nearer t
   design.margin = Margin { low: 5, high: 9 }
 
   // The range is from 9.6 to 12 mm. It balances at 12.1 mm with 0.2 g, and at 9.8 mm with 0.3 g.
-  expect suggest(design) == some([item(:ballast, 0.3, 0)])
+  expect suggested(design) == some([item(:ballast, 0.3, 0)])
 }
 
 test "ballast moves back a row if every weight on the nose would skip over a narrow range" {
   // The range is from 126.32 to 127.32 mm. On the nose, 2.8 g gives 127.38 and 2.9 g gives 126.30.
   design = Design { ..plank(), items: [item(:motor, 0.8, 1)], margin: Margin { low: 8, high: 9 } }
-  expect suggest(design) == some([item(:ballast, 3.1, 1)])
+  expect suggested(design) == some([item(:ballast, 3.1, 1)])
 }
 
 // Tries every weight, alone on the center line or in a pair beside it, in each row that has a cell.
@@ -109,7 +111,7 @@ test "a suggestion is made just when trying every weight would find one" (
   parts = [plank_wing, plank_tail, plank_body][..base % 4]
   var design = Design { ..sketch(parts + patches), items: gear, margin }
   design.airframe.cell_mm = cell_mm
-  found = suggest(design)
+  found = suggested(design)
   expect (found is not none) == can_be_balanced(design)
   if found is some(weights) { expect verdict(with_ballast(design, weights)) == :balanced }
 }
@@ -124,7 +126,7 @@ test "the plank's ballast is the lightest, and within a tenth of a gram of the r
   design = Design { ..plank(), items: [item(:motor, grams, row)], margin }
   if verdict(design) == :balanced { return }
 
-  some([found]) = suggest(design) else panic("one weight on the body would do")
+  some([found]) = suggested(design) else panic("one weight on the body would do")
   target = target_for(design.airframe, margin) else panic("it has a wing")
   bare = weigh(design)
   expect found.cell.column == 0

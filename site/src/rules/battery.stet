@@ -1,6 +1,7 @@
 // Looks for a place for a battery that balances the glider with no added weight.
 import ./balance { Target, target_for, verdict }
 import ./design { Design }
+import ./estimate { Estimate }
 import ./grid { Cell }
 import ./items { Item }
 import ./weight { Load, load_at, weigh }
@@ -23,7 +24,8 @@ pub fn with_move(design: Design, move: Move) -> Design {
   moved
 }
 
-pub fn suggest(design: Design) -> Move? {
+pub fn suggest(design: Design, estimate: Estimate) -> Move? {
+  require estimate.is_for(design)
   claim if result is some(move) {
     move.index < design.items.size and design.items[move.index].kind == :battery
   }
@@ -56,7 +58,7 @@ pub fn suggest(design: Design) -> Move? {
     }
   }
 
-  target = try target_for(design.airframe, design.margin)
+  target = try estimate.target(design)
   whole = weigh(design)
   found = best_move(design, whole, target)
   prove every move: Move {

@@ -1,6 +1,6 @@
 // Things about a design that the verdict doesn't cover, or that make its estimate less sure.
-import ./balance { target_for }
 import ./design { Design }
+import ./estimate { Estimate }
 import ./lift
 import ./shapes
 import ./weight { weigh }
@@ -13,11 +13,11 @@ pub table Caution  | text: Str {
   wide_body        | "The body is large enough to lift, which the estimate leaves out. The glider may be unstable even in your range."
 }
 
-pub fn cautions_for(design: Design) -> List<Caution> {
-  Caution.all.filter(caution => caution.applies_to(design))
+pub fn cautions_for(design: Design, estimate: Estimate) -> List<Caution> {
+  Caution.all.filter(caution => caution.applies_to(design, estimate))
 }
 
-fn Caution.applies_to(self, design: Design) -> Bool {
+fn Caution.applies_to(self, design: Design, estimate: Estimate) -> Bool {
   frame = design.airframe
   match self {
     :adrift => design.items.any(item => not frame.covers(item.cell))
@@ -31,15 +31,15 @@ fn Caution.applies_to(self, design: Design) -> Bool {
       columns = lift.wing_strips(frame).map(strip => strip.column)
       Set.of(columns).size < columns.size
     }
-    :wide_body =>
-      0 < frame.wing.cells().size < 3 * frame.body.cells().size or is_upset_by_nose(design)
+    :wide_body => 0 < frame.wing.cells().size < 3 * frame.body.cells().size
+      or is_upset_by_nose(design, estimate)
   }
 }
 
 // Whether the nose's lift would bring the neutral point as far forward as the range.
-fn is_upset_by_nose(design: Design) -> Bool {
-  target = target_for(design.airframe, design.margin) else return false
-  lift.neutral_with_nose(design.airframe, target.neutral) <= F64(target.back)
+fn is_upset_by_nose(design: Design, estimate: Estimate) -> Bool {
+  target = estimate.target(design) else return false
+  estimate.with_nose <= F64(target.back)
 }
 
 // Whether the balance is over a millimeter from the center line.

@@ -4,27 +4,29 @@ import ./lattice { lattice_neutral }
 import ./samples { Sample }
 import ./sketches { Patch, at, item, plank, plank_body, plank_tail, plank_wing, sketch }
 
-expect cautions_for(Design {}) == []
-expect Sample.all.all(sample => cautions_for(sample.build()) == [])
-expect cautions_for(Design { ..plank(), items: [item(:servo, 3.7, 50)] }) == [:adrift]
-expect cautions_for(Design { ..plank(), items: [item(:servo, 3.7, 15, column: -2)] }) == [:lopsided]
-expect cautions_for(sketch([plank_wing, plank_tail])) == [:in_pieces]
+fn raised_by(design: Design) -> List<Caution> { cautions_for(design, Estimate(design.airframe)) }
 
-expect cautions_for(sketch([plank_wing, plank_body, Patch { ..plank_tail, part: :wing }]))
+expect raised_by(Design {}) == []
+expect Sample.all.all(sample => raised_by(sample.build()) == [])
+expect raised_by(Design { ..plank(), items: [item(:servo, 3.7, 50)] }) == [:adrift]
+expect raised_by(Design { ..plank(), items: [item(:servo, 3.7, 15, column: -2)] }) == [:lopsided]
+expect raised_by(sketch([plank_wing, plank_tail])) == [:in_pieces]
+
+expect raised_by(sketch([plank_wing, plank_body, Patch { ..plank_tail, part: :wing }]))
   == [:wing_behind_wing]
 
-expect cautions_for(sketch([plank_wing, Patch { ..plank_body, to: at(39, 2) }])) == [:wide_body]
+expect raised_by(sketch([plank_wing, Patch { ..plank_body, to: at(39, 2) }])) == [:wide_body]
 
 test "one stray item is pointed out among others" {
-  expect cautions_for(Design { ..plank(), items: [item(:servo, 3.7, 15), item(:fin, 0.8, 40)] })
+  expect raised_by(Design { ..plank(), items: [item(:servo, 3.7, 15), item(:fin, 0.8, 40)] })
     == [:adrift]
 }
 
 test "a glider is lopsided once it balances over a millimeter to either side" {
   // 0.8 g × 10 mm ÷ 8.36 g is 0.96 mm, and 0.9 g × 10 mm ÷ 8.46 g is 1.06 mm.
   column = each(-1, 1)
-  expect cautions_for(Design { ..plank(), items: [item(:fin, 0.8, 15, column: column)] }) == []
-  expect cautions_for(Design { ..plank(), items: [item(:fin, 0.9, 15, column: column)] })
+  expect raised_by(Design { ..plank(), items: [item(:fin, 0.8, 15, column: column)] }) == []
+  expect raised_by(Design { ..plank(), items: [item(:fin, 0.9, 15, column: column)] })
     == [:lopsided]
 }
 
@@ -32,14 +34,14 @@ test "a small piece of body far ahead of the wing is pointed out" {
   // Painted as tail, the same plate would move the neutral point forward by 67% of the chord.
   wing = Patch { part: :wing, from: at(40, 0), to: at(49, 20) }
   plate = Patch { part: :body, from: at(0, 0), to: at(3, 7) }
-  expect cautions_for(sketch([wing, plate, Patch { ..plank_body, to: at(49, 0) }])) == [:wide_body]
+  expect raised_by(sketch([wing, plate, Patch { ..plank_body, to: at(49, 0) }])) == [:wide_body]
 }
 
 test "a nose is pointed out once it would use up the least margin" {
   // The Kite's would move its neutral point by 5.2% of the chord.
   kite = Sample.twin_boom.build()
-  expect cautions_for(Design { ..kite, margin: Margin { low: 6, high: 15 } }) == []
-  expect cautions_for(Design { ..kite, margin: Margin { low: 5, high: 15 } }) == [:wide_body]
+  expect raised_by(Design { ..kite, margin: Margin { low: 6, high: 15 } }) == []
+  expect raised_by(Design { ..kite, margin: Margin { low: 5, high: 15 } }) == [:wide_body]
 }
 
 type PlateRow = Int where 0 <= it < 30
@@ -63,7 +65,7 @@ test "unless its body is pointed out, a glider that's balanced at its mark is st
     Patch { part: :body, from: at(front, 0), to: at(52, 0) },
     Patch { part: :body, from: at(front, 0), to: at(front + length - 1, reach) },
   ])
-  if cautions_for(design).has(:wide_body) { return }
+  if raised_by(design).has(:wide_body) { return }
 
   target = target_for(design.airframe, design.margin) else panic("it has a wing")
   expect F64(target.middle()) < lattice_neutral(design.airframe.cells())

@@ -228,6 +228,11 @@ pub fn neutral_station(lifting: [Surface]) -> F64 {
   moment / total
 }
 
+pub fn neutral_point(airframe: Airframe) -> Int {
+  neutral = neutral_station(surfaces(outline_strips(airframe)))
+  neutral.round().to_int_clamped(0, row_count * stations_per_cell)
+}
+
 // Where the neutral point would be if the bare body that's ahead of `neutral` lifted too, as one
 // more surface.
 pub fn neutral_with_nose(airframe: Airframe, neutral: Int) -> F64 {

@@ -1,6 +1,8 @@
 // A design's figures in the units that a builder measures in.
 import ./balance { Target, Verdict }
+import ./cautions { Caution, cautions_for }
 import ./design { Design }
+import ./estimate { Estimate }
 import ./grid { Cell, stations_per_cell }
 import ./lift { Surface }
 import ./weight { Load }
@@ -17,24 +19,29 @@ pub data Survey {
   wing: Surface?,
   target: Target?,
   verdict: Verdict,
+  cautions: List<Caution>,
 }
 
-pub fn Survey.new(design: Design) -> Survey {
+pub fn Survey.new(design: Design, estimate: Estimate) -> Survey {
+  require estimate.is_for(design)
+
   // The page draws from these, so the claims about them carry over to it.
   claim result.verdict == balance.verdict(design) and result.load == weight.weigh(design)
   claim result.target == balance.target_for(design.airframe, design.margin)
 
   cells = design.airframe.cells()
+  (load, target) = (weight.weigh(design), estimate.target(design))
   Survey {
     cell_mm: design.airframe.cell_mm,
     nose: (design.airframe.main_piece().cells().first()?.row else 0) * stations_per_cell,
     front: (cells.first()?.row else 0) * stations_per_cell,
     end: ((cells.last()?.row else 0) + 1) * stations_per_cell,
     reach: cells.max_by(cell => cell.column)?.column else 0,
-    load: weight.weigh(design),
+    load,
     wing: lift.surface(lift.wing_strips(design.airframe)),
-    target: balance.target_for(design.airframe, design.margin),
-    verdict: balance.verdict(design),
+    target,
+    verdict: target?.judge(load) else :no_wing,
+    cautions: cautions_for(design, estimate),
   }
 }
 

@@ -1,9 +1,11 @@
 import ./sketches { Patch, at, plank_wing, sketch }
 
+fn surveyed(design: Design) -> Survey { Survey(design, Estimate(design.airframe)) }
+
 test "distances are from the model's own nose, at the design's scale" {
   var design = sketch([plank_wing])
   design.airframe.cell_mm = 20
-  survey = Survey(design)
+  survey = surveyed(design)
   expect survey.from_nose(12_500.0) == 50
   expect survey.place(at(12, -3)) == "50 mm from the nose, 60 mm left"
   expect survey.place(at(9, 0)) == "10 mm ahead of the nose"
@@ -12,10 +14,10 @@ test "distances are from the model's own nose, at the design's scale" {
   expect survey.wing_loading()?.to_fixed(3) == "1.200"
 }
 
-expect Survey(Design {}).margin() is none and Survey(Design {}).wing_loading() is none
+expect surveyed(Design {}).margin() is none and surveyed(Design {}).wing_loading() is none
 
 test "the model's extent takes in a tail that's wider than its wing" {
-  survey = Survey(sketch([plank_wing, Patch { part: :tail, from: at(2, 0), to: at(3, 25) }]))
+  survey = surveyed(sketch([plank_wing, Patch { part: :tail, from: at(2, 0), to: at(3, 25) }]))
   expect (survey.front, survey.end, survey.reach) == (2000, 20_000, 25)
   expect (survey.span(), survey.length()) == (510, 180)
 }

@@ -1,16 +1,25 @@
 // The ways to bring the balance into range, each with a button that carries it out.
-import ../rules/balance
 import ../rules/ballast
 import ../rules/battery { Move }
 import ../rules/grid { Cell }
 import ../rules/items { Item }
-import ../rules/weight { weigh_items }
+import ../rules/weight { weigh, weigh_items }
 import ../workshop
 import ./wording { grams_text, item_name }
 
 live needs_help = workshop.figures.verdict is :unstable | :tail_heavy | :nose_heavy
-pub live new_ballast = if @needs_help { ballast.suggest(workshop.glider) } else { none }
-pub live battery_move = if @needs_help { battery.suggest(workshop.glider) } else { none }
+
+pub live new_ballast = if @needs_help {
+  ballast.suggest(workshop.glider, workshop.estimate)
+} else {
+  none
+}
+
+pub live battery_move = if @needs_help {
+  battery.suggest(workshop.glider, workshop.estimate)
+} else {
+  none
+}
 
 pub view Advice() {
   if not @needs_help { return }
@@ -25,7 +34,7 @@ pub view Advice() {
 
 view NoFix() {
   // The search set the glider's own ballast aside, so this does too.
-  bare = balance.verdict(ballast.with_ballast(workshop.glider, []))
+  bare = workshop.figures.target?.judge(weigh(ballast.with_ballast(workshop.glider, [])))
 
   <p>
     "No weight of 0.1 to 1000 g on this model, or pair of them, would reach your range. Try a longer "

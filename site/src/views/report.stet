@@ -1,7 +1,5 @@
 // The verdict, and the figures behind it.
 import icons { Icon }
-import ../rules/cautions { cautions_for }
-import ../rules/design { Design }
 import ../rules/survey { Survey }
 import ./flight { Flight }
 import ./wording { explanation, grams_text, headline }
@@ -21,8 +19,8 @@ pub view VerdictCard(figures: Survey) {
   </section>
 }
 
-pub view Cautions(glider: Design) {
-  for caution in cautions_for(glider) {
+pub view Cautions(figures: Survey) {
+  for caution in figures.cautions {
     <p class="caution"><Icon name={icons.info}/>{caution.text}</p>
   }
 }

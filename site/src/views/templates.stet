@@ -42,7 +42,7 @@ view Summary() {
       <strong>"{headline(figures.verdict)}. "</strong>
       {explanation(figures)}
     </p>
-    <Cautions glider={workshop.glider}/>
+    <Cautions figures={figures}/>
     <Overview/>
     <Figures figures={figures}/>
     <SheetList frame={workshop.glider.airframe}/>
