@@ -64,7 +64,8 @@ pub fn Target.holds(self, load: Load) -> Bool {
   load.micrograms > 0 and @front * load.micrograms <= load.moment <= @back * load.micrograms
 }
 
-pub type Verdict = no_wing | unstable | tail_heavy | balanced | nose_heavy
+// A glider is `pending` while a stroke is changing it.
+pub type Verdict = pending | no_wing | unstable | tail_heavy | balanced | nose_heavy
 
 pub fn Target.judge(self, load: Load) -> Verdict {
   claim (result == :unstable) == (load.moment >= @neutral * load.micrograms)
@@ -72,7 +73,7 @@ pub fn Target.judge(self, load: Load) -> Verdict {
     == (load.micrograms > 0 and @front * load.micrograms <= load.moment <= @back * load.micrograms)
   claim (result == :tail_heavy)
     == (@back * load.micrograms < load.moment < @neutral * load.micrograms)
-  claim result != :no_wing
+  claim result != :no_wing and result != :pending
 
   if load.moment >= @neutral * load.micrograms { return :unstable }
   if @holds(load) { return :balanced }

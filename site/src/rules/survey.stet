@@ -17,32 +17,41 @@ pub data Survey {
   reach: Int,
   load: Load,
   wing: Surface?,
-  target: Target?,
-  verdict: Verdict,
-  cautions: List<Caution>,
+  target: Target? = none,
+  verdict: Verdict = :pending,
+  cautions: List<Caution> = [],
 }
 
+// With an estimate that was made for another airframe, it leaves out all that would follow from
+// that.
 pub fn Survey.new(design: Design, estimate: Estimate) -> Survey {
-  require estimate.is_for(design)
-
   // The page draws from these, so the claims about them carry over to it.
-  claim result.verdict == balance.verdict(design) and result.load == weight.weigh(design)
-  claim result.target == balance.target_for(design.airframe, design.margin)
+  claim result.load == weight.weigh(design)
+  claim if estimate.is_for(design) {
+    result.verdict == balance.verdict(design)
+      and result.target == balance.target_for(design.airframe, design.margin)
+  } else {
+    result.verdict == :pending and result.target is none
+  }
 
   cells = design.airframe.cells()
-  (load, target) = (weight.weigh(design), estimate.target(design))
-  Survey {
+  var survey = Survey {
     cell_mm: design.airframe.cell_mm,
     nose: (design.airframe.main_piece().cells().first()?.row else 0) * stations_per_cell,
     front: (cells.first()?.row else 0) * stations_per_cell,
     end: ((cells.last()?.row else 0) + 1) * stations_per_cell,
     reach: cells.max_by(cell => cell.column)?.column else 0,
-    load,
+    load: weight.weigh(design),
     wing: lift.surface(lift.wing_strips(design.airframe)),
-    target,
-    verdict: target?.judge(load) else :no_wing,
-    cautions: cautions_for(design, estimate),
   }
+
+  if estimate.is_for(design) {
+    survey.target = estimate.target(design)
+    survey.verdict = survey.target?.judge(survey.load) else :no_wing
+    survey.cautions = cautions_for(design, estimate)
+  }
+
+  survey
 }
 
 pub fn Survey.millimeters(self, stations: F64) -> F64 {

@@ -54,7 +54,7 @@ test "an interrupted touch leaves no paint" {
   tab = open_with(Design {})
   tab.finger_down(css("#board"), 0.0, 10.5)
   tab.finger_move(css("#board"), 20.0, 10.5)
-  expect verdict(tab) == "Unstable"
+  expect figure(tab, "Span × length") == "430 × 30 mm"
   tab.cancel_touch()
   expect verdict(tab) == "No wing yet" and tab.is_disabled("Undo")
 }
@@ -64,6 +64,26 @@ test "the flag goes up as soon as a drag makes the glider unstable" {
   expect tab.texts(css(".flag")) == ["Balanced"]
   hold(tab, at(6, 0), at(30, 0))
   expect tab.texts(css(".flag")) == ["Unstable"]
+}
+
+test "a stroke shows no verdict, range or advice until it ends, and is weighed meanwhile" {
+  (nose, before) = each((item(:motor, 4.0, 0), "Balanced"), (item(:motor, 5.0, 0), "Nose-heavy"))
+  tab = open_plank([nose])
+  tab.click("Box")
+  tab.click("Body")
+  tab.click("Plywood 1.5 mm")
+  hold(tab, at(40, 0), at(49, 2))
+  expect verdict(tab) == "Painting…" and tab.texts(css(".flag")) == ["Painting…"]
+  expect figure(tab, "Neutral point") is none and tab.count(css(".fix, .suggested")) == 0
+  expect tab.texts(css(".marks text")) == ["Balances here"]
+
+  // The stroke has 50 cells, at 0.105 g each.
+  expect figure(tab, "Total weight") == if before == "Balanced" { "16.8 g" } else { "17.8 g" }
+
+  is_kept = each(true, false)
+  if is_kept { tab.pointer_up() } else { tab.press("escape") }
+  expect verdict(tab) == if is_kept { "Unstable" } else { before }
+  expect tab.count(css(".marks text")) == 3
 }
 
 test "a whole part can be changed to another sheet" {

@@ -2,6 +2,7 @@
 import ../rules/balance { Verdict }
 
 table track(verdict: Verdict) -> Literal {
+  :pending    => "M16 18H16"
   :no_wing    => "M16 22Q50 22 70 66"
   :unstable   => "M16 30C50 34 92 34 96 18C98 4 74 4 78 22C82 40 122 48 120 34C118 22 100 34 112 48S128 60 130 66"
   :tail_heavy => "M16 26C40 32 62 28 74 14C84 6 84 46 112 44S140 22 148 28S156 60 182 58S204 40 211 46S218 62 226 66"

@@ -9,7 +9,7 @@ pub view VerdictCard(figures: Survey) {
     <h2 aria-live="polite">
       match figures.verdict {
         :balanced => <Icon name={icons.circle_check}/>
-        :no_wing => <Icon name={icons.paintbrush}/>
+        :pending | :no_wing => <Icon name={icons.paintbrush}/>
         else => <Icon name={icons.triangle_alert}/>
       }
       {headline(figures.verdict)}
@@ -28,9 +28,11 @@ pub view Cautions(figures: Survey) {
 pub view Figures(figures: Survey) {
   <dl class="figures">
     <Figure label="Total weight">{grams_text(figures.load.micrograms)}</Figure>
-    if figures.target is some(target) and figures.load.center() is some(center) {
-      (front, back) = (figures.from_nose(F64(target.front)), figures.from_nose(F64(target.back)))
+    if figures.wing is not none and figures.load.center() is some(center) {
       <Figure label="Balances at">"{figures.from_nose(center)} mm"</Figure>
+    }
+    if figures.target is some(target) {
+      (front, back) = (figures.from_nose(F64(target.front)), figures.from_nose(F64(target.back)))
       <Figure label="Aim for">"{front} to {back} mm"</Figure>
       <Figure label="Neutral point">"{figures.from_nose(F64(target.neutral))} mm"</Figure>
     }

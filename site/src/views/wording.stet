@@ -4,6 +4,7 @@ import ../rules/items { Item }
 import ../rules/survey { Survey }
 
 pub table headline(verdict: Verdict) -> Str {
+  :pending    => "Painting…"
   :no_wing    => "No wing yet"
   :unstable   => "Unstable"
   :tail_heavy => "Tail-heavy"
@@ -12,6 +13,7 @@ pub table headline(verdict: Verdict) -> Str {
 }
 
 pub fn explanation(figures: Survey) -> Text {
+  if figures.verdict == :pending { return "The verdict waits for the end of the stroke." }
   (some(target), some(center)) = (figures.target, figures.load.center())
     else return "Paint a wing to see where the glider ought to balance."
 
