@@ -1,3 +1,4 @@
+import ./items
 import ./lattice { lattice_neutral }
 import ./layer { Layer }
 import ./sketches { Patch, at, item, plank, plank_body, plank_tail, plank_wing, sketch }
@@ -121,4 +122,54 @@ test "lightening holes in the wing don't make the glider nose-heavy" {
 
   // With no holes, the estimate is 3.3% of the chord ahead of the lattice's.
   expect target.margin_at(lattice_neutral(frame.cells())).round() == -5.0
+}
+
+// Both are in millimeters from the mat's top.
+fn balance_and_neutral(design: Design) -> (F64, F64) {
+  target = target_for(design.airframe, design.margin) else panic("it has a wing")
+  center = weigh(design).center() else panic("it has weight")
+  ((center / 100.0).round(), F64(target.neutral) / 100.0)
+}
+
+fn flying_wing(wing: [Patch], body_end: grid.Row, ballast: items.Grams) -> Design {
+  Design {
+    ..sketch(wing + [Patch { ..plank_body, to: at(body_end, 0) }]),
+    items: [item(:ballast, ballast, 0)],
+    margin: Margin { low: 4, high: 9 },
+  }
+}
+
+test "a square wing that balances behind the lattice's neutral point is unstable" {
+  design = flying_wing([Patch { part: :wing, from: at(10, 0), to: at(30, 10) }], 30, 2.5)
+  (center, neutral) = balance_and_neutral(design)
+  expect center == 143.0 and 129.0 <= neutral <= 142.0
+  expect verdict(design) == :unstable
+}
+
+test "a swept wing that balances behind the lattice's neutral point isn't balanced" {
+  strips = List.filled_by(31, column => {
+    front = 10 + 2 * column / 3
+    Patch { part: :wing, from: at(front, column), to: at(front + 9, column) }
+  })
+
+  design = flying_wing(strips, 19, 0.5)
+  (center, neutral) = balance_and_neutral(design)
+  expect center == 218.0 and 214.0 <= neutral <= 220.0
+  expect verdict(design) != :balanced
+}
+
+test "large holes in the wing don't make a stable glider seem unstable" {
+  holes = [2, 10].map(column => Patch {
+    part: :wing,
+    sheet: none,
+    from: at(12, column),
+    to: at(17, column + 5),
+  })
+
+  painted = sketch([plank_wing, plank_tail, plank_body] + holes)
+  design = Design { ..painted, items: [item(:ballast, 1.3, 0)] }
+  (center, neutral) = balance_and_neutral(design)
+  expect center == 160.0 and 167.0 <= neutral <= 171.0
+  expect verdict(design) != :unstable
+  expect 136.0 <= balance_and_neutral(plank()).1 <= 142.0
 }
