@@ -1,6 +1,8 @@
+import ./airframe { Part }
 import ./items
 import ./lattice { lattice_neutral }
 import ./layer { Layer }
+import ./shapes
 import ./sketches { Patch, at, item, plank, plank_body, plank_tail, plank_wing, sketch }
 
 expect verdict(Design {}) == :no_wing
@@ -172,4 +174,65 @@ test "large holes in the wing don't make a stable glider seem unstable" {
   expect center == 160.0 and 167.0 <= neutral <= 171.0
   expect verdict(design) != :unstable
   expect 136.0 <= balance_and_neutral(plank()).1 <= 142.0
+}
+
+// A panel with straight edges. It may be stubby, tapered to a point, or swept either way.
+data Panel { front: Int, root: Int, tip: Int, sweep: Int, reach: Int }
+  where 0 <= front <= 50
+    and 1 <= root <= 20
+    and 1 <= tip <= 12
+    and -20 <= sweep <= 20
+    and 1 <= reach <= 24
+
+// Any of it that's off the mat is squeezed onto the first or last row.
+fn Panel.patches(self, part: Part) -> List<Patch> {
+  List.filled_by(@reach + 1, column => {
+    front = @front + @sweep * column / @reach
+    back = front + @root - 1 + (@tip - @root) * column / @reach
+    Patch { part, from: grid.nearest_cell(front, column), to: grid.nearest_cell(back, column) }
+  })
+}
+
+// A hole, a slot or a notch, placed from the front of the wing's root.
+data Cutout { back: Int, out: Int, length: Int, width: Int }
+  where 0 <= back <= 15 and 0 <= out <= 20 and 0 <= length <= 8 and 0 <= width <= 20
+
+type Others = List<(Panel, Bool)> where it.size <= 2
+type Cutouts = List<Cutout> where it.size <= 4
+
+fn expect_near_lattice(frame: Airframe) {
+  target = target_for(frame, Design {}.margin) else return
+  outline = frame.cells().filter(cell => frame.wing.has(cell) or frame.tail.has(cell))
+  expect target.margin_at(lattice_neutral(outline)).abs() <= 3.0
+}
+
+test "any wing's neutral point is within 3% of its chord of the lattice's, either way" (
+  wing: Panel,
+  others: Others,
+  cutouts: Cutouts,
+) {
+  var patches = wing.patches(:wing) + [plank_body]
+  for (other, is_wing) in others {
+    patches += other.patches(if is_wing { :wing } else { :tail })
+  }
+
+  for cutout in cutouts {
+    from = grid.nearest_cell(wing.front + cutout.back, cutout.out)
+    to = grid.nearest_cell(from.row + cutout.length, from.column + cutout.width)
+    patches.push(Patch { part: :wing, sheet: none, from, to })
+  }
+
+  expect_near_lattice(sketch(patches).airframe)
+}
+
+type Blots = List<(Cell, u8, Bool)> where it.size <= 30
+
+test "so is that of blots of wing and tail anywhere on the mat" (blots: Blots) {
+  var frame = Airframe {}
+  for (cell, size, is_wing) in blots {
+    part: Part = if is_wing { :wing } else { :tail }
+    frame.layer(part).paint_all(shapes.dab(cell, Int(size) % 3), :thin_foam)
+  }
+
+  expect_near_lattice(frame)
 }
