@@ -20,8 +20,8 @@ var under_way: Gesture? = none
 
 pub live glider: Design = @under_way?.applied_to(@kept) else @kept
 
-// The estimate reads only this, so it waits for a stroke's end, and isn't made again when an item or
-// the range changes.
+// The estimate reads only this, so it waits for a stroke's end, and isn't made again when an item
+// or the range changes.
 live frame = @kept.airframe
 pub live estimate = Estimate(@frame)
 

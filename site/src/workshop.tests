@@ -23,7 +23,7 @@ test "only a glider can take an open glider's place, or its Undo" {
     good.replace("ballast", "anvil"),
   ]
   tab.store(:local, "glider", damaged[each(0..6)])
-  expect figure(tab, "Total weight") == "11.5 g"
+  expect figure(tab, "Total weight") == "11.2 g"
 
   // The next change stores it again.
   tab.click("Undo")

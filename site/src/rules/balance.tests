@@ -10,7 +10,7 @@ expect verdict(sketch([plank_body, plank_tail])) == :no_wing
 expect verdict(sketch([plank_wing])) == :unstable
 
 expect target_for(plank().airframe, Margin { low: 8, high: 15 })
-  == Target { front: 12_032, back: 12_732, neutral: 13_532, chord: 10_000 }
+  == Target { front: 12_366, back: 13_066, neutral: 13_866, chord: 10_000 }
 
 test "the range is the one that was chosen, for a wing of one cell or of the whole board" {
   margin = Margin { low: 2, high: 30 }
@@ -19,7 +19,7 @@ test "the range is the one that was chosen, for a wing of one cell or of the who
   expect target_for(speck.airframe, margin)
     == Target { front: 58_950, back: 59_230, neutral: 59_250, chord: 1000 }
   expect target_for(slab.airframe, margin)
-    == Target { front: -3000, back: 13_800, neutral: 15_000, chord: 60_000 }
+    == Target { front: -6705, back: 10_095, neutral: 11_295, chord: 60_000 }
 }
 
 test "the range includes its ends, and the neutral point itself is unstable" {
@@ -30,9 +30,9 @@ test "the range includes its ends, and the neutral point itself is unstable" {
 }
 
 test "more weight on the nose takes the plank through each verdict" {
-  // It balances at 147.0, 133.6, 122.4 and 113.1 mm.
+  // It balances at 147.0, 133.6, 126.7 and 113.1 mm.
   noses = [
-    item(:ballast, 2.0, 0), item(:ballast, 3.0, 0), item(:ballast, 4.0, 0), item(:ballast, 5.0, 0),
+    item(:ballast, 2.0, 0), item(:ballast, 3.0, 0), item(:ballast, 3.6, 0), item(:ballast, 5.0, 0),
   ]
   expect noses.map(nose => verdict(Design { ..plank(), items: [nose] }))
     == [:unstable, :tail_heavy, :balanced, :nose_heavy]
@@ -46,12 +46,12 @@ test "a tail doesn't hide the instability that a canard brings" {
     Patch { ..plank_body, to: at(52, 0) },
   ])
 
-  // It balances at 244 mm, which would suit the wing alone. The neutral point is at 219 mm.
+  // It balances at 244 mm, which would suit the wing alone. The neutral point is at 233 mm.
   expect verdict(Design { ..painted, items: [item(:ballast, 1.1, 0)] }) == :unstable
 }
 
 test "a tail that's painted as wing doesn't make the glider seem stable" {
-  // It balances at 147 mm, and the plank's neutral point is at 135 mm.
+  // It balances at 147 mm, and the plank's neutral point is at 139 mm.
   painted = sketch([plank_wing, Patch { ..plank_tail, part: :wing }, plank_body])
   expect verdict(Design { ..painted, items: [item(:ballast, 2.0, 0)] }) == :unstable
 }
@@ -62,7 +62,8 @@ test "elevons that are painted as tail don't make a flying wing seem stable" {
     Patch { part: :tail, from: at(15, 0), to: at(17, 40) },
   ])
 
-  // It's one sheet with a chord of 80 mm, which is neutral at 120 mm. It balances at 121 mm.
+  // It's one sheet with a chord of 80 mm, which is neutral just ahead of 120 mm. It balances at 121
+  // mm.
   expect verdict(Design { ..painted, items: [item(:ballast, 9.0, 10)] }) == :unstable
 }
 
@@ -91,7 +92,7 @@ test "a surface close behind the wing doesn't make the glider seem stable" {
 type WingChord = Int where 3 <= it <= 6
 type Offset = Int where -12 <= it <= 12
 
-test "a straight wing and its tail are never put far behind a vortex lattice's neutral point" (
+test "a straight wing and its tail are put within 3% of a vortex lattice's neutral point" (
   chord: WingChord,
   tail_chord: u8,
   reach: u8,
@@ -106,9 +107,7 @@ test "a straight wing and its tail are never put far behind a vortex lattice's n
     Patch { part: :tail, from: at(tail_front, 0), to: at(tail_back, tip - Int(tail_reach) % tip) },
   ]).airframe
 
-  // The usual range's middle, where the mark is printed, is 11.5% of the chord ahead.
-  target = target_for(frame, Design {}.margin) else panic("it has a wing")
-  expect target.margin_at(lattice_neutral(frame.cells())) < 9.0
+  expect_near_lattice(frame)
 }
 
 test "lightening holes in the wing don't make the glider nose-heavy" {
@@ -121,9 +120,7 @@ test "lightening holes in the wing don't make the glider nose-heavy" {
 
   frame = sketch([plank_wing, plank_tail] + holes).airframe
   target = target_for(frame, Design {}.margin) else panic("it has a wing")
-
-  // With no holes, the estimate is 3.3% of the chord ahead of the lattice's.
-  expect target.margin_at(lattice_neutral(frame.cells())).round() == -5.0
+  expect target.margin_at(lattice_neutral(frame.cells())).round() == 0.0
 }
 
 // Both are in millimeters from the mat's top.

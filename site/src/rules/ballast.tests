@@ -7,37 +7,37 @@ fn suggested(design: Design) -> List<Item>? { suggest(design, Estimate(design.ai
 expect suggested(Design {}) is none
 
 test "nose weight brings the plank to the middle of its range" {
-  // 7.56 g × (184.6 − 123.8) mm ÷ (123.8 − 5) mm is 3.87 g.
-  expect suggested(plank()) == some([item(:ballast, 3.9, 0)])
+  // 7.56 g × (184.6 − 127.2) mm ÷ (127.2 − 5) mm is 3.56 g.
+  expect suggested(plank()) == some([item(:ballast, 3.6, 0)])
 }
 
 test "too much ballast is replaced, and isn't canceled with more" {
   design = Design { ..plank(), items: [item(:ballast, 50.0, 0)] }
-  expect suggested(design) == some([item(:ballast, 3.9, 0)])
+  expect suggested(design) == some([item(:ballast, 3.6, 0)])
 }
 
 test "a glider that balances without its ballast needs none" {
-  design = Design { ..plank(), items: [item(:ballast, 9.0, 30), item(:motor, 4.0, 0)] }
+  design = Design { ..plank(), items: [item(:ballast, 9.0, 30), item(:motor, 3.6, 0)] }
   expect suggested(design) == some([])
-  expect with_ballast(design, []).items == [item(:motor, 4.0, 0)]
+  expect with_ballast(design, []).items == [item(:motor, 3.6, 0)]
 }
 
 test "a heavy nose gets weight on the tail" {
-  // 15.56 g × (123.8 − 92.3) mm ÷ (395 − 123.8) mm is 1.81 g.
+  // 15.56 g × (127.2 − 92.3) mm ÷ (395 − 127.2) mm is 2.03 g.
   design = Design { ..plank(), items: [item(:battery, 8.0, 0)] }
-  expect suggested(design) == some([item(:ballast, 1.8, 39)])
+  expect suggested(design) == some([item(:ballast, 2.0, 39)])
 }
 
 test "twin booms get a weight each, and none hangs in the air between them" {
   booms = Patch { part: :body, sheet: :thin_balsa, from: at(0, 6), to: at(39, 6) }
   expect suggested(sketch([plank_wing, plank_tail, booms]))
-    == some([item(:ballast, 1.9, 0, column: -6), item(:ballast, 1.9, 0, column: 6)])
+    == some([item(:ballast, 1.8, 0, column: -6), item(:ballast, 1.8, 0, column: 6)])
 }
 
 test "of pairs that weigh the same, the one nearest the center line is chosen" {
   booms = Patch { part: :body, sheet: :thin_foam, from: at(0, 6), to: at(39, 7) }
   expect suggested(sketch([plank_wing, plank_tail, booms]))
-    == some([item(:ballast, 1.9, 0, column: -6), item(:ballast, 1.9, 0, column: 6)])
+    == some([item(:ballast, 1.8, 0, column: -6), item(:ballast, 1.8, 0, column: 6)])
 }
 
 test "nothing is suggested if the range is ahead of the whole model" {
@@ -46,9 +46,9 @@ test "nothing is suggested if the range is ahead of the whole model" {
 }
 
 test "a nose that reaches only into the back of the range still takes ballast" {
-  // The range is from −5 to 7 mm behind the leading edge, and a weight goes at 5 mm.
-  design = Design { ..sketch([plank_wing]), margin: Margin { low: 18, high: 30 } }
-  expect suggested(design) == some([item(:ballast, 216.5, 10)])
+  // The range is from −6.7 to 7.3 mm behind the leading edge, and a weight goes at 5 mm.
+  design = Design { ..sketch([plank_wing]), margin: Margin { low: 16, high: 30 } }
+  expect suggested(design) == some([item(:ballast, 187.6, 10)])
 }
 
 test "a cell is only given up on if no weight there would do" (
@@ -68,18 +68,21 @@ test "a cell is only given up on if no weight there would do" (
 }
 
 test "a speck of a glider gets the weight that works, though another is nearer the ideal" {
-  var design = sketch([Patch { part: :wing, from: at(0, 0), to: at(11, 1) }])
+  var design = sketch([
+    Patch { part: :wing, from: at(1, 0), to: at(6, 3) },
+    Patch { part: :body, from: at(0, 0), to: at(0, 0) },
+  ])
   design.airframe.cell_mm = 5
-  design.margin = Margin { low: 5, high: 9 }
+  design.margin = Margin { low: 5, high: 10 }
 
-  // The range is from 9.6 to 12 mm. It balances at 12.1 mm with 0.2 g, and at 9.8 mm with 0.3 g.
+  // The range is from 7.58 to 9.08 mm. It balances at 9.2 mm with 0.2 g, and at 7.64 mm with 0.3 g.
   expect suggested(design) == some([item(:ballast, 0.3, 0)])
 }
 
 test "ballast moves back a row if every weight on the nose would skip over a narrow range" {
-  // The range is from 126.32 to 127.32 mm. On the nose, 2.8 g gives 127.38 and 2.9 g gives 126.30.
+  // The range is from 129.66 to 130.66 mm. On the nose, 2.5 g gives 130.76 and 2.6 g gives 129.62.
   design = Design { ..plank(), items: [item(:motor, 0.8, 1)], margin: Margin { low: 8, high: 9 } }
-  expect suggested(design) == some([item(:ballast, 3.1, 1)])
+  expect suggested(design) == some([item(:ballast, 2.8, 1)])
 }
 
 // Tries every weight, alone on the center line or in a pair beside it, in each row that has a cell.

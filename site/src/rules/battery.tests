@@ -6,14 +6,14 @@ expect suggested(plank()) is none
 expect suggested(Design { ..plank(), items: [item(:motor, 8.0, 20)] }) is none
 
 test "the battery slides to where it balances the plank" {
-  // It has to be 7.56 g × (184.6 − 123.8) mm ÷ 8 g ahead of 123.8 mm, which is at 66.4 mm.
+  // It has to be 7.56 g × (184.6 − 127.2) mm ÷ 8 g ahead of 127.2 mm, which is at 72.9 mm.
   design = Design { ..plank(), items: [item(:battery, 8.0, each(0, 20))] }
-  expect suggested(design) == Move { index: 0, to: at(6, 0) }
+  expect suggested(design) == Move { index: 0, to: at(7, 0) }
 }
 
 test "a battery that's off the model is brought onto it" {
   design = Design { ..plank(), items: [item(:battery, 8.0, 50, column: -9)] }
-  expect suggested(design) == Move { index: 0, to: at(6, 0) }
+  expect suggested(design) == Move { index: 0, to: at(7, 0) }
 }
 
 test "a battery that's too light isn't moved, but a heavier one is" {
@@ -33,9 +33,9 @@ test "a battery on a boom stays on its own side" {
   side = each(-6, 6)
   painted = sketch([plank_wing, plank_tail, booms])
 
-  // It has to be 7.56 g × (184.6 − 123.8) mm ÷ 8 g ahead of 123.8 mm, as on the plank.
+  // It has to be 7.56 g × (184.6 − 127.2) mm ÷ 8 g ahead of 127.2 mm, as on the plank.
   expect suggested(Design { ..painted, items: [item(:battery, 8.0, 30, column: side)] })
-    == Move { index: 0, to: at(6, side) }
+    == Move { index: 0, to: at(7, side) }
 }
 
 test "a battery that's level with its twin isn't brought in to the center line" {
@@ -46,7 +46,7 @@ test "a battery that's level with its twin isn't brought in to the center line" 
 
 test "a battery comes in as far as leaves the glider no more lopsided" {
   // The servo leans it 16 g cm to the left, and the battery 24 or 32 to the right.
-  (column, to) = each((3, none), (4, some(at(5, 0))))
+  (column, to) = each((3, none), (4, some(at(6, 0))))
   gear = [item(:servo, 4.0, 14, column: -4), item(:battery, 8.0, 15, column: column)]
   expect suggested(Design { ..plank(), items: gear })?.to == to
 }

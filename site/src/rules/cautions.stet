@@ -39,7 +39,7 @@ fn Caution.applies_to(self, design: Design, estimate: Estimate) -> Bool {
 // Whether the nose's lift would bring the neutral point as far forward as the range.
 fn is_upset_by_nose(design: Design, estimate: Estimate) -> Bool {
   target = estimate.target(design) else return false
-  estimate.with_nose <= F64(target.back)
+  estimate.with_nose <= target.back
 }
 
 // Whether the balance is over a millimeter from the center line.

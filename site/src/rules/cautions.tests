@@ -31,17 +31,17 @@ test "a glider is lopsided once it balances over a millimeter to either side" {
 }
 
 test "a small piece of body far ahead of the wing is pointed out" {
-  // Painted as tail, the same plate would move the neutral point forward by 67% of the chord.
+  // Painted as tail, the same plate would move the neutral point forward by 57% of the chord.
   wing = Patch { part: :wing, from: at(40, 0), to: at(49, 20) }
   plate = Patch { part: :body, from: at(0, 0), to: at(3, 7) }
   expect raised_by(sketch([wing, plate, Patch { ..plank_body, to: at(49, 0) }])) == [:wide_body]
 }
 
 test "a nose is pointed out once it would use up the least margin" {
-  // The Kite's would move its neutral point by 5.2% of the chord.
+  // The Kite's would move its neutral point by 3.8% of the chord.
   kite = Sample.twin_boom.build()
-  expect raised_by(Design { ..kite, margin: Margin { low: 6, high: 15 } }) == []
-  expect raised_by(Design { ..kite, margin: Margin { low: 5, high: 15 } }) == [:wide_body]
+  expect raised_by(Design { ..kite, margin: Margin { low: 4, high: 15 } }) == []
+  expect raised_by(Design { ..kite, margin: Margin { low: 3, high: 15 } }) == [:wide_body]
 }
 
 type PlateRow = Int where 0 <= it < 30

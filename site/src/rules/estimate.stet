@@ -6,7 +6,7 @@ import ./design { Design }
 import ./lift
 
 // `with_nose` is where the neutral point would be if the nose lifted too.
-pub type Estimate { airframe: Airframe, neutral: Int, pub readonly with_nose: F64 }
+pub type Estimate { airframe: Airframe, neutral: Int, pub readonly with_nose: Int }
   claim @neutral == lift.neutral_point(@airframe)
 
 pub fn Estimate.new(airframe: Airframe) -> Estimate {

@@ -7,9 +7,9 @@ with test_tabs
 
 test "the suggested ballast balances the glider, and can be undone, redone and reloaded" {
   tab = open_plank([])
-  expect tab.texts(css(".fix p")) == ["3.9 g of ballast 5 mm from the nose"]
+  expect tab.texts(css(".fix p")) == ["3.6 g of ballast 5 mm from the nose"]
   tab.click("Add it")
-  expect verdict(tab) == "Balanced" and figure(tab, "Total weight") == "11.5 g"
+  expect verdict(tab) == "Balanced" and figure(tab, "Total weight") == "11.2 g"
   expect tab.count(css(".fix")) == 0
   tab.click("Undo")
   expect verdict(tab) == "Unstable" and tab.is_disabled("Undo")
@@ -20,14 +20,14 @@ test "the suggested ballast balances the glider, and can be undone, redone and r
 
 test "moving the battery balances it with no more weight" {
   tab = open_plank([item(:battery, 8.0, 20)])
-  expect tab.texts(css(".battery-fix p")) == ["Or move the battery to 65 mm from the nose"]
+  expect tab.texts(css(".battery-fix p")) == ["Or move the battery to 75 mm from the nose"]
   tab.click("Move it")
   expect verdict(tab) == "Balanced" and figure(tab, "Total weight") == "15.6 g"
 }
 
 test "of two batteries, the advice names the one to move" {
   tab = open_plank([item(:battery, 1.0, 12), item(:battery, 8.0, 20)])
-  expect tab.texts(css(".battery-fix p")) == ["Or move Battery 2 to 65 mm from the nose"]
+  expect tab.texts(css(".battery-fix p")) == ["Or move Battery 2 to 75 mm from the nose"]
 }
 
 test "the advice names the row of the list that its button changes" {
@@ -45,9 +45,9 @@ test "the advice names the row of the list that its button changes" {
 test "too much ballast is swapped for less" {
   tab = open_plank([item(:ballast, 9.0, 0)])
   expect tab.texts(css(".fix p"))
-    == ["3.9 g of ballast 5 mm from the nose, in place of the 9.0 g it has"]
+    == ["3.6 g of ballast 5 mm from the nose, in place of the 9.0 g it has"]
   tab.click("Swap it")
-  expect verdict(tab) == "Balanced" and figure(tab, "Total weight") == "11.5 g"
+  expect verdict(tab) == "Balanced" and figure(tab, "Total weight") == "11.2 g"
 }
 
 test "a tip weight is swapped like any ballast, and the page then says that it's lopsided" {
@@ -58,9 +58,9 @@ test "a tip weight is swapped like any ballast, and the page then says that it's
 }
 
 test "ballast that does harm is taken off" {
-  tab = open_plank([item(:motor, 4.0, 0), item(:ballast, 9.0, 0)])
+  tab = open_plank([item(:motor, 3.6, 0), item(:ballast, 9.0, 0)])
   tab.click("Take it off")
-  expect verdict(tab) == "Balanced" and figure(tab, "Total weight") == "11.6 g"
+  expect verdict(tab) == "Balanced" and figure(tab, "Total weight") == "11.2 g"
 }
 
 test "taking either suggestion leaves everything else as it was" {
@@ -76,9 +76,9 @@ test "taking either suggestion leaves everything else as it was" {
 
   tab = open_with(design)
 
-  // Without ballast, it's 33.06 g with a moment of 6502.1 g mm, and the range's middle is 122.8 mm.
+  // Without ballast, it's 33.06 g with a moment of 6502.1 g mm, and the range's middle is 126.2 mm.
   (button, items) = each(
-    ("Swap it", [servo, small, large, fin, item(:ballast, 20.7, 0)]),
+    ("Swap it", [servo, small, large, fin, item(:ballast, 19.2, 0)]),
     ("Move it", [servo, old_ballast, small, item(:battery, 20.0, 9), fin]),
   )
   tab.click(button)
@@ -88,13 +88,13 @@ test "taking either suggestion leaves everything else as it was" {
 test "a pair of weights is described as a pair" {
   booms = Patch { part: :body, sheet: :thin_balsa, from: at(0, 6), to: at(39, 6) }
   tab = open_with(sketch([plank_wing, plank_tail, booms]))
-  expect tab.texts(css(".fix p")) == ["1.9 g on each side 5 mm from the nose, 60 mm out"]
+  expect tab.texts(css(".fix p")) == ["1.8 g on each side 5 mm from the nose, 60 mm out"]
 
   // At twice the scale, it's four times as heavy.
   tab.type("Cell size", "20 mm")
-  expect tab.texts(css(".fix p")) == ["7.7 g on each side 10 mm from the nose, 120 mm out"]
+  expect tab.texts(css(".fix p")) == ["7.1 g on each side 10 mm from the nose, 120 mm out"]
   tab.click("Add it")
-  expect verdict(tab) == "Balanced" and figure(tab, "Total weight") == "45.6 g"
+  expect verdict(tab) == "Balanced" and figure(tab, "Total weight") == "44.4 g"
 }
 
 test "a stray dab of paint carries nothing, and isn't taken for the nose" {
@@ -105,10 +105,10 @@ test "a stray dab of paint carries nothing, and isn't taken for the nose" {
     items: [item(:battery, 4.0, 20)],
   })
 
-  // The nose is at 40 mm, and 11.38 g × (194.3 − 123.8) mm ÷ (123.8 − 45) mm is 10.2 g. The battery
+  // The nose is at 40 mm, and 11.38 g × (194.3 − 127.2) mm ÷ (127.2 − 45) mm is 9.3 g. The battery
   // would have to be on the dab.
-  expect tab.texts(css(".fix p")) == ["10.2 g of ballast 5 mm from the nose"]
-  expect figure(tab, "Aim for") == "80 to 87 mm"
+  expect tab.texts(css(".fix p")) == ["9.3 g of ballast 5 mm from the nose"]
+  expect figure(tab, "Aim for") == "84 to 91 mm"
 }
 
 test "the page says so when no ballast would do" {
@@ -139,7 +139,7 @@ test "the end that's asked for is the one that the range is beyond, whatever bal
 }
 
 test "a heavy nose that no ballast would lift asks for a longer tail" {
-  // 6 kg × (120 − 5) mm ÷ (395 − 120) mm is 2.5 kg, and a pair of weights is at most 2.
+  // 6 kg × (124 − 5) mm ÷ (395 − 124) mm is 2.6 kg, and a pair of weights is at most 2.
   tab = open_plank(List.filled(6, item(:motor, 1000.0, 0)))
   expect tab.has_text(css(".advice"), "Try a longer tail") and tab.count(css(".fix")) == 0
 }

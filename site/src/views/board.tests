@@ -18,7 +18,7 @@ test "painting half of the plank gives all of it" {
   tab.click("Balsa 3 mm")
   drag(tab, at(0, 0), at(39, 0))
   expect figure(tab, "Total weight") == "7.6 g"
-  expect figure(tab, "Balances at") == "185 mm" and figure(tab, "Neutral point") == "135 mm"
+  expect figure(tab, "Balances at") == "185 mm" and figure(tab, "Neutral point") == "139 mm"
 }
 
 test "a stroke across the center line, even made twice, is weighed once and undone at once" {
@@ -47,7 +47,7 @@ test "the eraser takes only the chosen part" {
   tab.click("Body")
   tab.click("Erase")
   drag(tab, at(0, 0), at(39, 0))
-  expect figure(tab, "Total weight") == "5.6 g" and figure(tab, "Neutral point") == "35 mm"
+  expect figure(tab, "Total weight") == "5.6 g" and figure(tab, "Neutral point") == "39 mm"
 }
 
 test "an interrupted touch leaves no paint" {
@@ -60,14 +60,14 @@ test "an interrupted touch leaves no paint" {
 }
 
 test "the flag goes up as soon as a drag makes the glider unstable" {
-  tab = open_plank([item(:battery, 8.0, 6)])
+  tab = open_plank([item(:battery, 8.0, 7)])
   expect tab.texts(css(".flag")) == ["Balanced"]
-  hold(tab, at(6, 0), at(30, 0))
+  hold(tab, at(7, 0), at(30, 0))
   expect tab.texts(css(".flag")) == ["Unstable"]
 }
 
 test "a stroke shows no verdict, range or advice until it ends, and is weighed meanwhile" {
-  (nose, before) = each((item(:motor, 4.0, 0), "Balanced"), (item(:motor, 5.0, 0), "Nose-heavy"))
+  (nose, before) = each((item(:motor, 3.6, 0), "Balanced"), (item(:motor, 5.0, 0), "Nose-heavy"))
   tab = open_plank([nose])
   tab.click("Box")
   tab.click("Body")
@@ -78,7 +78,7 @@ test "a stroke shows no verdict, range or advice until it ends, and is weighed m
   expect tab.texts(css(".marks text")) == ["Balances here"]
 
   // The stroke has 50 cells, at 0.105 g each.
-  expect figure(tab, "Total weight") == if before == "Balanced" { "16.8 g" } else { "17.8 g" }
+  expect figure(tab, "Total weight") == if before == "Balanced" { "16.4 g" } else { "17.8 g" }
 
   is_kept = each(true, false)
   if is_kept { tab.pointer_up() } else { tab.press("escape") }

@@ -38,7 +38,7 @@ view Explanation() {
   <p>
     <strong>"The neutral point "</strong>
     "is where the extra lift acts when the nose rises. A glider that balances behind it is unstable. "
-    "It's estimated from strips of the wing and tail, each lifting a quarter of the way back, with less from whichever flies in the other's wake."
+    "It's estimated from the outline of the wing and tail. Each strip is divided into its cells, and each cell's lift turns the air that all the others meet. So sweep, taper, holes and the wing's wake all count."
   </p>
   <p>
     <strong>"The stability margin "</strong>

@@ -10,8 +10,8 @@ test "a battery is added, dragged, weighed and removed" {
   expect tab.texts(css(".items tbody tr")) == ["Battery 5 mm from the nose"]
   expect verdict(tab) == "Nose-heavy"
 
-  drag(tab, at(0, 0), at(6, 0))
-  expect tab.texts(css(".items tbody tr")) == ["Battery 65 mm from the nose"]
+  drag(tab, at(0, 0), at(7, 0))
+  expect tab.texts(css(".items tbody tr")) == ["Battery 75 mm from the nose"]
   expect verdict(tab) == "Balanced" and figure(tab, "Total weight") == "15.6 g"
 
   tab.type("Grams of Battery", "2.5")
@@ -60,12 +60,12 @@ test "a double click removes one item, and the other keeps its own weight" {
 test "the suggestions are drawn where the advice puts them" {
   tab = open_plank([item(:battery, 8.0, 20)])
 
-  // 15.56 g × (195.1 − 123.8) mm ÷ (123.8 − 5) mm is 9.33 g.
-  expect tab.texts(css(".suggested text")) == ["9.3 g here", "Battery here"]
+  // 15.56 g × (195.1 − 127.2) mm ÷ (127.2 − 5) mm is 8.65 g.
+  expect tab.texts(css(".suggested text")) == ["8.7 g here", "Battery here"]
   expect tab.attribute(css(".suggested .kind-ballast"), "transform")
     == "translate(0 0.5) scale(0.125)"
   expect tab.attribute(css(".suggested .kind-battery"), "transform")
-    == "translate(0 6.5) scale(0.125)"
+    == "translate(0 7.5) scale(0.125)"
   expect tab.attribute(css(".token .kind-battery"), "transform") == "translate(0 20.5) scale(0.125)"
 }
 

@@ -29,11 +29,11 @@ test "Escape or Undo in the middle of a stroke gives up that stroke alone" {
   tab = open_plank([])
   tab.click("Add it")
   hold(tab, at(50, 0), at(50, 30))
-  expect figure(tab, "Total weight") != "11.5 g"
+  expect figure(tab, "Total weight") != "11.2 g"
   tab.press(each("escape", "ctrl+z"))
   point_at(tab, at(55, 30))
   tab.pointer_up()
-  expect figure(tab, "Total weight") == "11.5 g"
+  expect figure(tab, "Total weight") == "11.2 g"
 }
 
 test "the keys paint nothing while Pan is on" {

@@ -5,13 +5,13 @@ import ../rules/sketches { item }
 with test_tabs
 
 test "the chosen range decides the verdict and the ballast, and Undo moves the thumbs back" {
-  tab = open_plank([item(:motor, 4.0, 0)])
+  tab = open_plank([item(:motor, 3.6, 0)])
   tab.type("Most margin", "25")
   tab.type("Least margin", "20")
-  expect verdict(tab) == "Tail-heavy" and figure(tab, "Aim for") == "110 to 115 mm"
+  expect verdict(tab) == "Tail-heavy" and figure(tab, "Aim for") == "114 to 119 mm"
 
-  // 11.56 g × (122.5 − 112.8) mm ÷ (112.8 − 5) mm is 1.03 g.
-  expect tab.texts(css(".fix strong")) == ["1.0 g of ballast"]
+  // 11.16 g × (126.7 − 116.2) mm ÷ (116.2 − 5) mm is 1.06 g.
+  expect tab.texts(css(".fix strong")) == ["1.1 g of ballast"]
   tab.click("Undo")
   expect verdict(tab) == "Balanced" and tab.value("Least margin") == "8"
 }
@@ -20,7 +20,7 @@ test "thumbs that meet are parted" {
   tab = open_plank([])
   tab.type("Most margin", "30")
   tab.type("Least margin", "30")
-  expect tab.value("Least margin") == "29" and figure(tab, "Aim for") == "105 to 106 mm"
+  expect tab.value("Least margin") == "29" and figure(tab, "Aim for") == "109 to 110 mm"
 }
 
 test "the cell size and the layers change the weights and distances" {
@@ -29,7 +29,7 @@ test "the cell size and the layers change the weights and distances" {
   tab.type("Body layers", "3")
   expect tab.texts(css(".cuts tbody tr"))
     == ["Wing Foam 3 mm 1640 19.7", "Tail Foam 3 mm 240 2.9", "Body Balsa 3 mm 480 23.0"]
-  expect figure(tab, "Total weight") == "45.6 g" and figure(tab, "Neutral point") == "271 mm"
+  expect figure(tab, "Total weight") == "45.6 g" and figure(tab, "Neutral point") == "277 mm"
 }
 
 test "each part's layers weigh on that part alone" {

@@ -27,7 +27,7 @@ test "each sheet shows its own tile with a border, and says where it goes" {
     expect on_sheet(tab, i + 1, ".tile", ["viewBox"]) == "{left - 5} {top - 5} 180 215"
     expect on_sheet(tab, i + 1, ".join", ["x", "y", "width", "height"]) == "{left} {top} 170 205"
     expect on_sheet(tab, i + 1, ".balance-mark line", ["x1", "x2"]) == "{left} {left + 170}"
-    expect on_sheet(tab, i + 1, ".balance-mark rect", ["x", "y", "width"]) == "{left} 120.32 170"
+    expect on_sheet(tab, i + 1, ".balance-mark rect", ["x", "y", "width"]) == "{left} 123.66 170"
     expect on_sheet(tab, i + 1, ".balance-mark rect", ["height"]).to_float()?.to_fixed(2) == "7.00"
   }
 }
@@ -42,11 +42,11 @@ test "a balance mark that's ahead of the wing is still on the wing's sheet" {
   tab = open_with(design)
   tab.click("Templates")
 
-  // The surfaces gain 39.13 at 5 mm and 202.37 at 212.5 mm, and the mark is 5.75 mm ahead of their
-  // mean. So the tile is centered on the stretch from 172 mm to the wing's back edge, at 250.
+  // The lattice's neutral point is at 183.2 mm, and the mark is 5.75 mm ahead of it. So the tile is
+  // centered on the stretch from 176 mm to the wing's back edge, at 250.
   expect tab.texts(css(".template-wing .balance-mark text"))
-    == List.filled(2, "Balance here, 173 mm from the nose")
-  expect on_sheet(tab, 1, ".join", ["y"]) == "109"
+    == List.filled(2, "Balance here, 177 mm from the nose")
+  expect on_sheet(tab, 1, ".join", ["y"]) == "111"
 }
 
 test "a sheet outlines its own part, dots the others, and marks each item with its weight" {

@@ -32,17 +32,17 @@ test "a glider with no wing is stamped, and has no balance mark to trust" {
 }
 
 test "the summary's balance mark is in the middle of the range, like the one on each sheet" {
-  // The range is from 120.32 to 127.32 mm. The neutral point is at 135 mm, and it balances at 185.
+  // The range is from 123.66 to 130.66 mm. The neutral point is at 139 mm, and it balances at 185.
   tab = open_plank([])
   tab.click("Templates")
   expect tab.attribute(css(".overview .balance-symbol"), "transform")
-    == "translate(0 12.382) scale(1.2)"
+    == "translate(0 12.716) scale(1.2)"
   expect tab.attribute(css(".template-tail .balance-symbol"), "transform")
-    == "translate(0 123.82) scale(4)"
+    == "translate(0 127.16) scale(4)"
 }
 
 test "the summary shows its balance mark even if that's ahead of the nose" {
-  // The wing is 600 mm long and neutral at 150 mm, so the mark is 27 mm ahead of it.
+  // The wing is 600 mm long and neutral at 20 mm, so the mark is 157 mm ahead of it.
   slab = sketch([Patch { part: :wing, from: at(0, 0), to: at(59, 3) }])
   tab = open_with(Design { ..slab, margin: Margin { low: 29, high: 30 } })
   tab.set_printing(true)
@@ -54,9 +54,9 @@ test "the summary gives the figures, the sheets and the reason for the verdict" 
   tab = open_plank([item(:motor, 2.0, 0)])
   tab.click("Templates")
   expect tab.texts(css(".outcome"))
-    == ["Unstable. It balances 12 mm behind the neutral point, so it will tumble."]
+    == ["Unstable. It balances 8 mm behind the neutral point, so it will tumble."]
   expect tab.texts(css(".summary .figures dd"))[..4]
-    == ["9.6 g", "147 mm", "120 to 127 mm", "135 mm"]
+    == ["9.6 g", "147 mm", "124 to 131 mm", "139 mm"]
   expect tab.texts(css(".summary .cuts tbody tr"))
     == ["Wing Foam 3 mm 410 4.9", "Tail Foam 3 mm 60 0.7", "Body Balsa 3 mm 40 1.9"]
   expect tab.attribute(css(".overview .kind-motor"), "transform") == "translate(0 0.5) scale(0.125)"
@@ -76,12 +76,12 @@ test "every caution shows beside the mat, and is printed on the summary" {
 }
 
 test "a balanced glider's sheets have its ballast and no warning" {
-  tab = open_plank([item(:ballast, 3.9, 0)])
+  tab = open_plank([item(:ballast, 3.6, 0)])
   tab.click("Templates")
   expect tab.count(css(".stamp")) == 0
-  expect tab.texts(css(".summary ul li")) == ["Ballast, 3.9 g: 5 mm from the nose"]
+  expect tab.texts(css(".summary ul li")) == ["Ballast, 3.6 g: 5 mm from the nose"]
   expect tab.texts(css(".template-wing .balance-mark text"))
-    == List.filled(3, "Balance here, 124 mm from the nose")
+    == List.filled(3, "Balance here, 127 mm from the nose")
 }
 
 test "on paper, a part is full size and its marks are in their places" {
@@ -93,7 +93,7 @@ test "on paper, a part is full size and its marks are in their places" {
   body = tab.bounding_box(css(".template-body .material"))
   expect millimeters(body.width) == 5.0 and millimeters(body.height) == 200.0
   mark = tab.bounding_box(css(".template-body .balance-symbol"))
-  expect millimeters(mark.y + mark.height / 2.0 - body.y) == 62.0
+  expect millimeters(mark.y + mark.height / 2.0 - body.y) == 64.0
   expect tab.attribute(css(".template-body .item-mark"), "transform") == "translate(0 152.5)"
 }
 
@@ -110,6 +110,6 @@ test "a sheet gives its part's own layers and sheet, and the range round the mar
   tab.click("Templates")
   expect tab.texts(css(".template-body footer strong")) == ["Cut 3"]
   expect tab.texts(css(".template-body .key")) == ["Balsa 3 mm"]
-  expect tab.attribute(css(".template-body .balance-mark rect"), "y") == "60.16"
-  expect tab.attribute(css(".template-body .balance-mark line"), each("y1", "y2")) == "61.91"
+  expect tab.attribute(css(".template-body .balance-mark rect"), "y") == "61.83"
+  expect tab.attribute(css(".template-body .balance-mark line"), each("y1", "y2")) == "63.58"
 }
