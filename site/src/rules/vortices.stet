@@ -4,37 +4,53 @@
 //
 // A full mat has 2,460 unknowns, which would take many seconds to eliminate. So this closes in on
 // them in rounds, by generalized conjugate residuals with a Gauss-Seidel sweep for each round.
-import ./grid { Cell, last_column, row_count, stations_per_cell }
+import ./grid { Cell, column_count, last_column, row_count, stations_per_cell }
 
 // The strengths have settled once no more than this share of the air leaks through.
 const allowed_leak = 0.00001
 
-// How many places one cell can be in, as seen from another or from its mirror image.
-const offset_columns = 3 * last_column + 1
-const offset_count = (2 * row_count - 1) * offset_columns
+const half_columns = last_column + 1
 
-// The downwash that a vortex of unit strength makes at each of those places.
-type Influences = List<F64> where it.size == offset_count
+// How many rows one cell can be ahead of or behind another, counting level once.
+const offset_rows = 2 * row_count - 1
+
+// A cell of the right half, numbered a row at a time from the nose.
+type Place = Int where 0 <= it < row_count * half_columns
+
+// The downwash in one column from a vortex of unit strength and its mirror image, for each place
+// where that can be, from furthest ahead to furthest behind. A vortex on the center line is its own
+// image, so its strength comes out halved, and every strength counts alike toward the lift.
+type ColumnWashes = List<F64> where it.size == offset_rows * half_columns
+type Influences = List<ColumnWashes> where it.size == half_columns
 
 // A vortex crosses its cell a quarter of the way back, and trails from both sides. The air is met
 // three quarters of the way back.
 fn influences() -> Influences {
-  List.filled_by(offset_count, i => {
-    behind = F64(i / offset_columns - (row_count - 1)) + 0.5
-    beside = F64(i % offset_columns - last_column)
+  alone = List.filled_by(offset_rows * column_count, i => {
+    (behind, beside) = (F64(row_count - 1 - i / column_count) + 0.5, F64(i % column_count))
     corner_wash(behind, beside + 0.5) - corner_wash(behind, beside - 0.5)
   })
+
+  List.filled_by(half_columns, here => List.filled_by(offset_rows * half_columns, i => {
+    (level, source) = (i / half_columns * column_count, i % half_columns)
+    alone[level + (here - source).abs()] + alone[level + here + source]
+  }))
 }
 
 fn corner_wash(behind: F64, beside: F64) -> F64 {
   (1.0 + (behind * behind + beside * beside).sqrt() / behind) / beside
 }
 
-// The downwash at `here` from `source` and its mirror image. A cell on the center line is its own
-// image, so its strength comes out halved, and every strength counts alike toward the lift.
-fn influence(known: Influences, here: Cell, source: Cell) -> F64 {
-  place = (here.row - source.row + row_count - 1) * offset_columns + here.column + last_column
-  known[place - source.column] + known[place + source.column]
+// Nearly all the time is spent here, so each source takes just one lookup.
+fn wash_at(known: Influences, here: Place, sources: [Place], strengths: [F64]) -> F64 {
+  require sources.size == strengths.size
+
+  washes = known[here % half_columns]
+  start = (row_count - 1 - here / half_columns) * half_columns
+  var wash = 0.0
+  for i, source in sources { wash += strengths[i] * washes[start + source] }
+
+  wash
 }
 
 // A strength for each cell, and the downwash that they make together at each.
@@ -57,31 +73,25 @@ fn dot(first: [F64], second: [F64]) -> F64 {
 
 // Goes from nose to tail, giving each cell the strength that stops its own leak. That's a good
 // guess, since a cell acts far more on what's behind it than on what's ahead.
-fn sweep(half: [Cell], known: Influences, leaks: [F64]) -> Loading {
+fn sweep(half: [Place], known: Influences, leaks: [F64]) -> Loading {
   var strengths = List.filled(half.size, 0.0)
   for i, here in half {
-    from_ahead = wash_from(half[..i], strengths[..i], known, here)
-    strengths[i] = (leaks[i] - from_ahead) / influence(known, here, here)
+    from_ahead = wash_at(known, here, half[..i], strengths[..i])
+    strengths[i] = (leaks[i] - from_ahead) / wash_at(known, here, [here], [1.0])
   }
 
   washes = List.filled_by(
     half.size,
-    i => leaks[i] + wash_from(half[i + 1..], strengths[i + 1..], known, half[i]),
+    i => leaks[i] + wash_at(known, half[i], half[i + 1..], strengths[i + 1..]),
   )
 
   Loading { strengths, washes }
 }
 
-fn wash_from(sources: [Cell], strengths: [F64], known: Influences, here: Cell) -> F64 {
-  var wash = 0.0
-  for i, source in sources { wash += strengths[i] * influence(known, here, source) }
-
-  wash
-}
-
 // The station at which the outline lifts, with its mirror image.
 pub fn neutral_point(is_lifting: fn(Cell) -> Bool) -> Int {
-  half = grid.all_cells().filter(cell => cell.column >= 0 and is_lifting(cell))
+  cells = grid.all_cells().filter(cell => cell.column >= 0 and is_lifting(cell))
+  half: List<Place> = cells.map(cell => cell.row * half_columns + cell.column)
   known = influences()
   var total = Loading {
     strengths: List.filled(half.size, 0.0),
@@ -99,7 +109,7 @@ pub fn neutral_point(is_lifting: fn(Cell) -> Bool) -> Int {
     earlier.push(step)
   }
 
-  stations = half.map(cell => (F64(cell.row) + 0.25) * F64(stations_per_cell))
+  stations = cells.map(cell => (F64(cell.row) + 0.25) * F64(stations_per_cell))
   station = dot(total.strengths, stations) / total.strengths.sum()
   station.round().to_int_clamped(0, row_count * stations_per_cell)
 }
