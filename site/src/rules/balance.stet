@@ -45,7 +45,7 @@ pub fn target_for(airframe: Airframe, margin: Margin) -> Target? {
     }
   }
 
-  target_at(lift.neutral_point(airframe), airframe, margin)
+  target_at(lift.neutral_point(airframe).station, airframe, margin)
 }
 
 pub fn target_at(neutral: Int, airframe: Airframe, margin: Margin) -> Target? {

@@ -201,6 +201,7 @@ fn expect_near_lattice(frame: Airframe) {
   target = target_for(frame, Design {}.margin) else return
   outline = frame.cells().filter(cell => frame.wing.has(cell) or frame.tail.has(cell))
   expect target.margin_at(lattice_neutral(outline)).abs() <= 3.0
+  expect not lift.neutral_point(frame).is_rough
 }
 
 test "any wing's neutral point is within 3% of its chord of the lattice's, either way" (

@@ -11,9 +11,15 @@ pub table Caution  | text: Str {
   in_pieces        | "Some painted cells don't touch the rest. They're weighed, but nothing is suggested on them, and the nose is that of the largest piece."
   wing_behind_wing | "One piece of wing lies behind another. If it's the tail, erase it and paint it as Tail, or it will count in the wing's area and chord."
   wide_body        | "The body is large enough to lift, which the estimate leaves out. The glider may be unstable even in your range."
+  rough            | "The estimate is rough, since this outline is too intricate for it. The glider may be unstable even in your range."
 }
 
 pub fn cautions_for(design: Design, estimate: Estimate) -> List<Caution> {
+  require estimate.is_for(design)
+
+  // A neutral point that hasn't settled is never passed off as a good one.
+  claim if lift.neutral_point(design.airframe).is_rough { result.has(:rough) }
+
   Caution.all.filter(caution => caution.applies_to(design, estimate))
 }
 
@@ -33,13 +39,14 @@ fn Caution.applies_to(self, design: Design, estimate: Estimate) -> Bool {
     }
     :wide_body => 0 < frame.wing.cells().size < 3 * frame.body.cells().size
       or is_upset_by_nose(design, estimate)
+    :rough => estimate.neutral.is_rough or estimate.with_nose.is_rough
   }
 }
 
 // Whether the nose's lift would bring the neutral point as far forward as the range.
 fn is_upset_by_nose(design: Design, estimate: Estimate) -> Bool {
   target = estimate.target(design) else return false
-  estimate.with_nose <= target.back
+  estimate.with_nose.station <= target.back
 }
 
 // Whether the balance is over a millimeter from the center line.

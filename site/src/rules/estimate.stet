@@ -4,14 +4,19 @@ import ./airframe { Airframe }
 import ./balance { Target }
 import ./design { Design }
 import ./lift
+import ./vortices { Neutral }
 
 // `with_nose` is where the neutral point would be if the nose lifted too.
-pub type Estimate { airframe: Airframe, neutral: Int, pub readonly with_nose: Int }
+pub type Estimate {
+  airframe: Airframe,
+  pub readonly neutral: Neutral,
+  pub readonly with_nose: Neutral,
+}
   claim @neutral == lift.neutral_point(@airframe)
 
 pub fn Estimate.new(airframe: Airframe) -> Estimate {
   neutral = lift.neutral_point(airframe)
-  Estimate { airframe, neutral, with_nose: lift.neutral_with_nose(airframe, neutral) }
+  Estimate { airframe, neutral, with_nose: lift.neutral_with_nose(airframe, neutral.station) }
 }
 
 pub fn Estimate.is_for(self, design: Design) -> Bool { @airframe == design.airframe }
@@ -22,5 +27,5 @@ pub fn Estimate.target(self, design: Design) -> Target? {
   // It's never out of date.
   claim result == balance.target_for(design.airframe, design.margin)
 
-  balance.target_at(@neutral, design.airframe, design.margin)
+  balance.target_at(@neutral.station, design.airframe, design.margin)
 }

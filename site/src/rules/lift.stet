@@ -3,7 +3,7 @@
 import ./airframe { Airframe }
 import ./grid { Cell, Column, Row, column_count, last_column, row_count, stations_per_cell }
 import ./layer { Layer }
-import ./vortices
+import ./vortices { Neutral }
 
 // This loose bound is enough to show that no sum over the strips overflows.
 const most_strips = column_count * (row_count + 1)
@@ -104,12 +104,12 @@ pub fn surface(parts: [Strip]) -> Surface? {
   }
 }
 
-pub fn neutral_point(airframe: Airframe) -> Int {
+pub fn neutral_point(airframe: Airframe) -> Neutral {
   vortices.neutral_point(cell => airframe.wing.has(cell) or airframe.tail.has(cell))
 }
 
 // Where the neutral point would be if the body that's ahead of `neutral` lifted too.
-pub fn neutral_with_nose(airframe: Airframe, neutral: Int) -> Int {
+pub fn neutral_with_nose(airframe: Airframe, neutral: Int) -> Neutral {
   vortices.neutral_point(cell => {
     is_nose = airframe.body.has(cell) and grid.station_of(cell.row) < neutral
     is_nose or airframe.wing.has(cell) or airframe.tail.has(cell)

@@ -4,7 +4,7 @@ import ./sketches { Patch, at, plank_body, plank_tail, plank_wing, sketch }
 fn neutral(patches: [Patch]) -> Int? {
   frame = sketch(patches).airframe
   if wing_strips(frame).is_empty() { return none }
-  neutral_point(frame)
+  neutral_point(frame).station
 }
 
 expect neutral([plank_tail, plank_body]) is none
@@ -76,7 +76,7 @@ test "an elevon is part of the wing's chord, and a tail that stands apart isn't"
 
 fn is_near_lattice(patches: [Patch]) -> Bool {
   frame = sketch(patches).airframe
-  (F64(neutral_point(frame)) - lattice_neutral(frame.cells())).abs() < 1.0
+  (F64(neutral_point(frame).station) - lattice_neutral(frame.cells())).abs() < 1.0
 }
 
 test "a gap for a boom doesn't throw the neutral point off" {

@@ -9,6 +9,9 @@ import ./grid { Cell, column_count, last_column, row_count, stations_per_cell }
 // The strengths have settled once no more than this share of the air leaks through.
 const allowed_leak = 0.00001
 
+// This bounds the wait for the figures. It's about twice what any outline has been seen to need.
+const round_limit = 50
+
 const half_columns = last_column + 1
 
 // How many rows one cell can be ahead of or behind another, counting level once.
@@ -88,8 +91,11 @@ fn sweep(half: [Place], known: Influences, leaks: [F64]) -> Loading {
   Loading { strengths, washes }
 }
 
-// The station at which the outline lifts, with its mirror image.
-pub fn neutral_point(is_lifting: fn(Cell) -> Bool) -> Int {
+// It's rough if the rounds ran out before the strengths had settled.
+pub data Neutral { station: Int, is_rough: Bool }
+
+// Where the outline lifts, with its mirror image.
+pub fn neutral_point(is_lifting: fn(Cell) -> Bool, most_rounds: Int = round_limit) -> Neutral {
   cells = grid.all_cells().filter(cell => cell.column >= 0 and is_lifting(cell))
   half: List<Place> = cells.map(cell => cell.row * half_columns + cell.column)
   known = influences()
@@ -99,7 +105,7 @@ pub fn neutral_point(is_lifting: fn(Cell) -> Bool) -> Int {
   }
 
   var leaks = List.filled(half.size, 1.0), earlier = List<Loading>()
-  while not is_settled(leaks) {
+  while earlier.size < most_rounds and not is_settled(leaks) {
     // Without what the earlier rounds have done, this one can't undo their work.
     var step = sweep(half, known, leaks)
     for done in earlier { step.add(-done.share_for(step.washes), done) }
@@ -111,7 +117,10 @@ pub fn neutral_point(is_lifting: fn(Cell) -> Bool) -> Int {
 
   stations = cells.map(cell => (F64(cell.row) + 0.25) * F64(stations_per_cell))
   station = dot(total.strengths, stations) / total.strengths.sum()
-  station.round().to_int_clamped(0, row_count * stations_per_cell)
+  Neutral {
+    station: station.round().to_int_clamped(0, row_count * stations_per_cell),
+    is_rough: not is_settled(leaks),
+  }
 }
 
 fn is_settled(leaks: [F64]) -> Bool {
