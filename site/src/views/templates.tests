@@ -1,5 +1,5 @@
-import test_tabs { css }
-import ../helpers { open_plank, open_with }
+import test_tabs { BrowserTab, css }
+import ../helpers { open_plank, open_with, verdict }
 import ../rules/cautions { Caution }
 import ../rules/design { Design, Margin }
 import ../rules/sketches { Patch, at, item, plank_body, plank_tail, plank_wing, sketch }
@@ -114,4 +114,41 @@ test "a sheet gives its part's own layers and sheet, and the range round the mar
   expect tab.texts(css(".template-body .key")) == ["Balsa 3 mm"]
   expect tab.attribute(css(".template-body .balance-mark rect"), "y") == "61.83"
   expect tab.attribute(css(".template-body .balance-mark line"), each("y1", "y2")) == "63.58"
+}
+
+// The verdict's card and its flag on the mat are green, or else its line on the summary.
+fn greens(tab: BrowserTab) -> Int { tab.count(css(".tone-balanced")) }
+
+fn sheets(tab: BrowserTab) -> List<Text> { tab.texts(css(".paper:not(.summary)")) }
+
+test "a balanced glider whose body may lift isn't green, and every sheet says so" {
+  tab = open_with(sketch([
+    Patch { part: :wing, from: at(40, 0), to: at(49, 20) },
+    Patch { ..plank_body, to: at(49, 0) },
+    Patch { part: :body, from: at(0, 1), to: at(3, 7) },
+  ]))
+  tab.click("Add it")
+  expect verdict(tab) == "Balanced" and greens(tab) == 0
+
+  tab.click("Templates")
+  expect tab.texts(css(".outcome strong")) == ["Balanced."] and greens(tab) == 0
+  expect sheets(tab).map(sheet => sheet.contains("Check before flying: the body may lift"))
+    == List.filled(6, true)
+}
+
+test "so does an item off the model, until it's removed" {
+  tab = open_plank([-30, 30].map(column => item(:servo, 3.7, 12, column: column)))
+  tab.click("Add it")
+  expect verdict(tab) == "Balanced" and greens(tab) == 0
+  tab.click("Templates")
+  expect sheets(tab).map(sheet => sheet.contains("Check before flying: an item is off the model"))
+    == List.filled(6, true)
+
+  tab.click("Design")
+  tab.click("Remove Servo 2")
+  tab.click("Remove Servo")
+  if tab.is_visible("Swap it") { tab.click("Swap it") }
+  expect verdict(tab) == "Balanced" and greens(tab) == 2
+  tab.click("Templates")
+  expect greens(tab) == 1 and not sheets(tab).any(sheet => sheet.contains("fly"))
 }
