@@ -152,3 +152,36 @@ test "so does an item off the model, until it's removed" {
   tab.click("Templates")
   expect greens(tab) == 1 and not sheets(tab).any(sheet => sheet.contains("fly"))
 }
+
+test "every sheet names all that's wrong, and only a glider with nothing wrong is green" {
+  (is_trimmed, is_wide, is_adrift) = (each(true, false), each(true, false), each(true, false))
+  body = Patch { ..plank_body, to: at(39, if is_wide { 2 } else { 0 }) }
+
+  // A dab of paint and a lean raise cautions too, but not serious ones.
+  dab = Patch { part: :body, from: at(42, 0), to: at(42, 0) }
+  tab = open_with(Design {
+    ..sketch([plank_wing, plank_tail, body, dab]),
+    items: [item(:fin, 0.8, 15, column: if is_adrift { 21 } else { 20 })],
+  })
+
+  if is_trimmed { tab.click("Add it") }
+
+  is_sound = is_trimmed and not is_wide and not is_adrift
+  expect verdict(tab) == if is_trimmed { "Balanced" } else { "Unstable" }
+  expect greens(tab) == if is_sound { 2 } else { 0 }
+  expect tab.has_text(css(".verdict"), "steadily") == is_sound
+
+  tab.set_printing(true)
+  expect greens(tab) == if is_sound { 1 } else { 0 }
+  expect tab.has_text(css(".summary"), "steadily") == is_sound
+  expect sheets(tab).size == 6
+  for sheet in sheets(tab) {
+    expect sheet.contains("not ready to fly") == not is_trimmed
+    expect sheet.contains("Check before flying") == (is_wide or is_adrift)
+    expect sheet.contains("the body may lift") == is_wide
+    expect sheet.contains("an item is off the model") == is_adrift
+  }
+
+  // Letter paper is 255 mm long inside its margins.
+  expect tab.bounding_boxes(css(".paper:not(.summary)")).all(it => millimeters(it.height) < 255.0)
+}
