@@ -15,7 +15,7 @@
 /* Each verdict's color. */
 .tone-pending, .tone-no_wing { --tone: var(--muted-foreground); }
 .tone-unstable { --tone: light-dark(#b92a18, #ff8f7f); }
-.tone-tail_heavy, .tone-nose_heavy { --tone: light-dark(#925600, #f3bb5b); }
+.tone-tail_heavy, .tone-nose_heavy, .tone-doubtful { --tone: light-dark(#925600, #f3bb5b); }
 .tone-balanced { --tone: light-dark(#0f7040, #63dc9f); }
 
 .caption {

@@ -54,6 +54,12 @@ pub fn Survey.new(design: Design, estimate: Estimate) -> Survey {
   survey
 }
 
+// What's printed on every sheet for the serious cautions.
+pub fn Survey.warnings(self) -> List<Text> { @cautions.filter_map(caution => caution.warning) }
+
+// Whether it's balanced, but with a serious caution.
+pub fn Survey.is_doubtful(self) -> Bool { @verdict == :balanced and not @warnings().is_empty() }
+
 pub fn Survey.millimeters(self, stations: F64) -> F64 {
   stations * F64(@cell_mm) / F64(stations_per_cell)
 }

@@ -11,7 +11,7 @@ import ./mat { Mat }
 import ./plan { Plan }
 import ./tokens { Ghosts, Tokens }
 import ./toolbox
-import ./wording { headline }
+import ./wording { headline, tone }
 
 // The part of the mat that shows, in cells.
 const left = -50.0
@@ -106,11 +106,11 @@ fn hint(paint: Paint) -> Text {
 }
 
 pub view Board() {
-  verdict = workshop.figures.verdict
+  figures = workshop.figures
 
   <div class="frame">
     <Zoomable label="View of the mat" most={4.0}><Surface/></Zoomable>
-    <strong class="flag tone-{verdict.name}">{headline(verdict)}</strong>
+    <strong class="flag tone-{tone(figures)}">{headline(figures.verdict)}</strong>
   </div>
   <div class="hint">
     <p>

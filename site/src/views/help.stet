@@ -45,6 +45,10 @@ view Explanation() {
     "is the gap between those two, as a share of the wing's mean chord. Try 8% to 15% with a tail, and 4% to 9% without."
   </p>
   <p>
+    <strong>"Check before flying "</strong>
+    "is printed on every sheet if the body may lift, an item is off the model, or the outline is so intricate that the estimate is rough. Balanced is only green when none of those applies."
+  </p>
+  <p>
     <strong>"It's only an estimate. "</strong>
     "It leaves out glue, tape and the body's lift, and your sheets may weigh more or less. You'll still need a fin and a little up elevator, so make the first throw over long grass."
   </p>

@@ -2,20 +2,21 @@
 import icons { Icon }
 import ../rules/survey { Survey }
 import ./flight { Flight }
-import ./wording { explanation, grams_text, headline }
+import ./wording { explanation, grams_text, headline, tone }
 
 pub view VerdictCard(figures: Survey) {
-  <section class="verdict tone-{figures.verdict.name}">
+  <section class="verdict tone-{tone(figures)}">
     <h2 aria-live="polite">
       match figures.verdict {
-        :balanced => <Icon name={icons.circle_check}/>
+        :balanced if not figures.is_doubtful() => <Icon name={icons.circle_check}/>
         :pending | :no_wing => <Icon name={icons.paintbrush}/>
         else => <Icon name={icons.triangle_alert}/>
       }
       {headline(figures.verdict)}
     </h2>
     <p>{explanation(figures)}</p>
-    <Flight verdict={figures.verdict}/>
+    // A doubtful glider isn't launched, since a steady glide would be a promise too.
+    <Flight verdict={if figures.is_doubtful() { :pending } else { figures.verdict }}/>
   </section>
 }
 

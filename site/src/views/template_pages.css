@@ -1,6 +1,7 @@
 header, footer { display: flex; align-items: center; justify-content: space-between; gap: 5mm; height: 12mm; }
 h3, p { margin: 0; }
-.stamp { padding: 0.5mm 2mm; border: 0.5mm solid; color: var(--tone); }
+.stamp, .doubts { padding: 0.5mm 2mm; border: 0.5mm solid; color: var(--tone); }
+.doubts { margin-bottom: 1.5mm; font-size: 10pt; font-weight: 700; }
 
 .tile { display: block; width: 180mm; max-width: none; height: 215mm; overflow: hidden; }
 .tile text { font-size: 3.4px; fill: black; }

@@ -5,7 +5,7 @@ import ../rules/outline { center_of }
 import ../rules/tiles { Tile, tile_height, tile_width, tiles_for }
 import ../workshop
 import ./plan { Artwork, BalanceSymbol, PartDrawing }
-import ./wording { headline }
+import ./wording { headline, warning }
 
 // Each sheet also shows this much of its neighbors, to glue them by.
 const border = 5
@@ -28,6 +28,9 @@ pub view PartPages(part: Part) {
         <h3>"{part.label}: row {tile.row}, column {tile.column}"</h3>
         <Stamp/>
       </header>
+      if not workshop.figures.warnings().is_empty() {
+        <p class="doubts tone-doubtful">{warning(workshop.figures)}</p>
+      }
       <TileDrawing id={(i + 1) * Part.all.size + Int(part)} part={part} tile={tile}/>
       <Legend part={part}/>
     </article>

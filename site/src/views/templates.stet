@@ -8,7 +8,7 @@ import ./report { Cautions, Figures }
 import ./sheet_list { SheetList }
 import ./template_pages { PartPages, tiles_of }
 import ./tokens { Tokens }
-import ./wording { explanation, headline, title }
+import ./wording { explanation, headline, title, tone }
 
 pub view Templates() {
   live count = Part.all.sum(part => tiles_of(part).size)
@@ -38,7 +38,7 @@ view Summary() {
 
   <article class="paper light summary">
     <h2>{title(workshop.glider)}</h2>
-    <p class="outcome tone-{figures.verdict.name}">
+    <p class="outcome tone-{tone(figures)}">
       <strong>"{headline(figures.verdict)}. "</strong>
       {explanation(figures)}
     </p>

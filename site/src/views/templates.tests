@@ -174,7 +174,7 @@ test "every sheet names all that's wrong, and only a glider with nothing wrong i
   tab.set_printing(true)
   expect greens(tab) == if is_sound { 1 } else { 0 }
   expect tab.has_text(css(".summary"), "steadily") == is_sound
-  expect sheets(tab).size == 6
+  expect sheets(tab).size == 7
   for sheet in sheets(tab) {
     expect sheet.contains("not ready to fly") == not is_trimmed
     expect sheet.contains("Check before flying") == (is_wide or is_adrift)

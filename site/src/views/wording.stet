@@ -12,6 +12,13 @@ pub table headline(verdict: Verdict) -> Str {
   :nose_heavy => "Nose-heavy"
 }
 
+// Names the class that colors the verdict.
+pub fn tone(figures: Survey) -> Literal {
+  if figures.is_doubtful() { "doubtful" } else { figures.verdict.name }
+}
+
+pub fn warning(figures: Survey) -> Text { "Check before flying: {figures.warnings().join(", ")}." }
+
 pub fn explanation(figures: Survey) -> Text {
   if figures.verdict == :pending { return "The verdict waits for the end of the stroke." }
   (some(target), some(center)) = (figures.target, figures.load.center())
@@ -22,6 +29,7 @@ pub fn explanation(figures: Survey) -> Text {
     :tail_heavy =>
       "It balances {gap(figures, center, target.back)} behind your range, so it will tend to stall."
     :nose_heavy => "It balances {gap(figures, center, target.front)} ahead of your range, so it will tend to dive."
+    :balanced if figures.is_doubtful() => "It balances inside your range. {warning(figures)}"
     else => "It balances inside your range, so it should glide steadily."
   }
 }
