@@ -50,11 +50,17 @@ test "too much ballast is swapped for less" {
   expect verdict(tab) == "Balanced" and figure(tab, "Total weight") == "11.2 g"
 }
 
-test "a tip weight is swapped like any ballast, and the page then says that it's lopsided" {
+test "a tip weight is swapped like any ballast, and the advice says first that it will lean" {
   tab = open_plank([item(:servo, 4.0, 15, column: -5), item(:ballast, 1.0, 15, column: 20)])
   expect tab.count(css(".caution")) == 0
+  expect tab.has_text(css(".ballast-fix"), "The swap will leave one side heavier")
   tab.click("Swap it")
   expect tab.has_text(css(".caution"), "One side is heavier")
+}
+
+test "with both on the center line, it doesn't" {
+  tab = open_plank([item(:servo, 4.0, 15), item(:ballast, 1.0, 15)])
+  expect tab.is_visible("Swap it") and not tab.has_text(css(".ballast-fix"), "heavier")
 }
 
 test "ballast that does harm is taken off" {
