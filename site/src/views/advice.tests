@@ -63,6 +63,27 @@ test "with both on the center line, it doesn't" {
   expect tab.is_visible("Swap it") and not tab.has_text(css(".ballast-fix"), "heavier")
 }
 
+test "a suggestion warns just when its button would make a level glider lopsided" {
+  // The ballast is a tip weight, too little of one, or a lump that steadies a small lean.
+  (servo_column, ballast) = each(
+    (-5, item(:ballast, 1.0, 15, column: 20)),
+    (5, item(:ballast, 4.0, 19, column: -5)),
+    (-5, item(:ballast, 0.1, 15, column: 20)),
+    (0, item(:ballast, 1.0, 19, column: 20)),
+    (-1, item(:ballast, 50.0, 30)),
+  )
+
+  // With its battery in row 5 it needs no ballast. In row 20, the battery could move instead.
+  (row, fix) = each((5, ".ballast-fix"), (20, ".ballast-fix"), (20, ".battery-fix"))
+  tab = open_plank([item(:servo, 4.0, 15, column: servo_column), ballast, item(:battery, 8.0, row)])
+  if tab.count(css(fix)) == 0 { return }
+
+  was_level = not tab.has_text(css(".results"), "One side is heavier")
+  is_warned = tab.has_text(css(fix), "will leave one side heavier")
+  tab.click(css("{fix} button"))
+  expect is_warned == (was_level and tab.has_text(css(".results"), "One side is heavier"))
+}
+
 test "ballast that does harm is taken off" {
   tab = open_plank([item(:motor, 3.6, 0), item(:ballast, 9.0, 0)])
   tab.click("Take it off")
