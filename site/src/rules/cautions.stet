@@ -52,6 +52,10 @@ fn is_upset_by_nose(design: Design, estimate: Estimate) -> Bool {
   estimate.with_nose.station <= target.back
 }
 
+pub fn becomes_lopsided(before: Design, after: Design) -> Bool {
+  not is_lopsided(before) and is_lopsided(after)
+}
+
 // Whether the balance is over a millimeter from the center line.
 fn is_lopsided(design: Design) -> Bool {
   moment = design.items.sum(item => item.micrograms() * item.cell.column * design.airframe.cell_mm)

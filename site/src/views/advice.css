@@ -3,3 +3,4 @@
 .fix button { flex: none; min-width: 5.2rem; }
 p { margin: 0; color: var(--muted-foreground); }
 strong { display: block; font-size: 1rem; color: var(--foreground); }
+.lean { font-size: inherit; color: var(--tone); }

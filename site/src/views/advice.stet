@@ -1,6 +1,7 @@
 // The ways to bring the balance into range, each with a button that carries it out.
 import ../rules/ballast
 import ../rules/battery { Move }
+import ../rules/cautions { becomes_lopsided }
 import ../rules/grid { Cell }
 import ../rules/items { Item }
 import ../rules/weight { weigh, weigh_items }
@@ -61,6 +62,12 @@ view BallastFix(weights: List<Item>) {
       } else {
         <strong>"No ballast"</strong>
         "It balances without the {grams_text(present)} it has"
+      }
+      if becomes_lopsided(workshop.glider, ballast.with_ballast(workshop.glider, weights)) {
+        <strong class="lean tone-doubtful">
+          if weights.is_empty() { "Taking it off" } else { "The swap" }
+          " will leave one side heavier."
+        </strong>
       }
     </p>
     <button class="primary" on.click={workshop.set(ballast.with_ballast(workshop.glider, weights))}>

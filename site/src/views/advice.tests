@@ -58,7 +58,14 @@ test "a tip weight is swapped like any ballast, and the advice says first that i
   expect tab.has_text(css(".caution"), "One side is heavier")
 }
 
-test "with both on the center line, it doesn't" {
+test "so does taking a tip weight off" {
+  gear = [item(:servo, 4.0, 15, column: -5), item(:battery, 8.0, 6)]
+  tab = open_plank(gear + [item(:ballast, 4.0, 19, column: 5)])
+  expect tab.is_visible("Take it off")
+  expect tab.texts(css(".lean")) == ["Taking it off will leave one side heavier."]
+}
+
+test "with the servo and the ballast on the center line, a swap has no warning" {
   tab = open_plank([item(:servo, 4.0, 15), item(:ballast, 1.0, 15)])
   expect tab.is_visible("Swap it") and not tab.has_text(css(".ballast-fix"), "heavier")
 }
