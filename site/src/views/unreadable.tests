@@ -49,3 +49,42 @@ test "a first visit has no such notice, and nor does a glider that can be read" 
   tab.reload()
   expect offered(tab) == []
 }
+
+type Step = damage_glider | damage_shelf | change | start_another | reload | new_tab | dismiss
+type Steps = List<Step> where it.size <= 6
+
+test "whatever is damaged, and whatever comes after, each text is on offer until it's dismissed" (
+  steps: Steps,
+) {
+  set_time_limit(120s)
+  var waiting: List<Text> = [" \{ \"name\": \"Möwe\"\r\n"]
+  var tab = open_storing("glider", waiting[0])
+  for i, step in steps {
+    match step {
+      :damage_glider | :damage_shelf => {
+        // The page has to have saved over the last text, or this would be what destroys it.
+        start_another(tab)
+        waiting.push("damaged at step {i}")
+        key = if step == :damage_glider { "glider" } else { "put-aside" }
+        tab.store(:local, key, "damaged at step {i}")
+      }
+      :change => tab.click("Add servo")
+      :start_another => start_another(tab)
+      :reload => tab.reload()
+      :new_tab => tab = open_tab("/")
+      :dismiss => if offered(tab).first() is some(first) {
+        tab.click(css(".unreadable:first-child button", text: "Dismiss"))
+        waiting.retain(text => text != first)
+      }
+    }
+
+    expect offered(tab).sorted() == waiting.sorted()
+  }
+}
+
+// This saves both the glider and those that are put aside.
+fn start_another(tab: BrowserTab) {
+  tab.click("Add fin")
+  tab.click("New")
+  tab.click("Empty mat")
+}
