@@ -12,11 +12,13 @@ import ./views/sheet_list { SheetList }
 import ./views/templates { Templates }
 import ./views/toolbox { Toolbox }
 import ./views/top_bar { TopBar }
+import ./views/unreadable { UnreadableNotices }
 import ./workshop
 
 view Page() {
   <div on.keydown={keys.press(event)}>
     <TopBar/>
+    <UnreadableNotices/>
     <tabs.Panel id="screens" class="screen">
       match screens.current {
         :design => <Bench/>

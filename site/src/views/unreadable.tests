@@ -1,5 +1,5 @@
 import json
-import test_tabs { BrowserTab, css, open_blank_tab, open_tab }
+import test_tabs { BrowserTab, css, open_blank_tab, open_tab, wait }
 import ../helpers { drag, figure, open_plank }
 import ../rules/saved { SavedGlider }
 import ../rules/sketches { at, plank }
@@ -20,6 +20,8 @@ fn offered(tab: BrowserTab) -> List<Text> {
     tab.click(css(".unreadable:nth-child({i}) button", text: "Download it"))
   }
 
+  // A browser begins only ten downloads in 1.2 s.
+  wait(2s)
   tab.downloads()[before..].map(file => file.text())
 }
 
@@ -51,25 +53,26 @@ test "a first visit has no such notice, and nor does a glider that can be read" 
 }
 
 type Step = damage_glider | damage_shelf | change | start_another | reload | new_tab | dismiss
-type Steps = List<Step> where it.size <= 6
 
-test "whatever is damaged, and whatever comes after, each text is on offer until it's dismissed" (
-  steps: Steps,
-) {
+test "whatever is damaged, and whatever comes after, each text is on offer until it's dismissed" {
   set_time_limit(120s)
+
+  // Each kind of step comes before and after each other.
+  repeated = Step.all[each(0..7)]
+  steps = Step.all.flat_map(other => [repeated, other])
   var waiting: List<Text> = [" \{ \"name\": \"Möwe\"\r\n"]
   var tab = open_storing("glider", waiting[0])
   for i, step in steps {
     match step {
       :damage_glider | :damage_shelf => {
         // The page has to have saved over the last text, or this would be what destroys it.
-        start_another(tab)
+        start_another(tab, "Glider {i}")
         waiting.push("damaged at step {i}")
         key = if step == :damage_glider { "glider" } else { "put-aside" }
         tab.store(:local, key, "damaged at step {i}")
       }
       :change => tab.click("Add servo")
-      :start_another => start_another(tab)
+      :start_another => start_another(tab, "Glider {i}")
       :reload => tab.reload()
       :new_tab => tab = open_tab("/")
       :dismiss => if offered(tab).first() is some(first) {
@@ -82,9 +85,29 @@ test "whatever is damaged, and whatever comes after, each text is on offer until
   }
 }
 
-// This saves both the glider and those that are put aside.
-fn start_another(tab: BrowserTab) {
-  tab.click("Add fin")
+// With a new name, this saves both the glider and those that are put aside.
+fn start_another(tab: BrowserTab, name: Str) {
+  tab.type("Name", name)
   tab.click("New")
   tab.click("Empty mat")
+}
+
+test "dismissing works before anything has been saved, and in every tab" {
+  first = open_storing("glider", each("", "damaged"))
+  second = open_tab("/")
+  expect offered(second).size == 1
+  first.click("Dismiss")
+  expect offered(second) == []
+  first.reload()
+  expect offered(first) == [] and first.stored_keys(:local) == []
+}
+
+test "the offer lasts when there's no room to save, and isn't printed" {
+  tab = open_storing("glider", "damaged")
+  tab.set_storage_full(true)
+  tab.click("Add it")
+  tab.reload()
+  expect offered(tab) == ["damaged"] and tab.is_visible("Download it")
+  tab.set_printing(true)
+  expect not tab.is_visible("Download it")
 }
