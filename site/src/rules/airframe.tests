@@ -37,3 +37,12 @@ test "whatever is dabbed round a model, its nose and all that's put on it are jo
   design.add_item(:servo)
   expect joined.has(design.items[1].cell)
 }
+
+test "a stray cell of wing isn't the nose, and carries no ballast" {
+  design = sketch(stubby + [Patch { part: :wing, from: at(0, 0), to: at(0, 0) }])
+  estimate = Estimate(design.airframe)
+  figures = Survey(design, estimate)
+  expect survey.grams(figures.load.micrograms).to_fixed(1) == "7.3"
+  expect figures.load.center().map(center => figures.from_nose(center)) == 130
+  expect ballast.suggest(design, estimate)?.map(weight => weight.cell) == some([at(6, 0)])
+}
