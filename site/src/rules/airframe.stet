@@ -51,8 +51,13 @@ pub fn Airframe.main_piece(self) -> Airframe {
     if result.covers(cell) { @covers(cell) }
   }
 
+  // No part has any paint left on a loose cell.
+  claim every cell in @loose_cells() { not result.covers(cell) }
+
   var kept = self
-  for cell in @loose_cells() {
+  loose = @loose_cells()
+  for at, cell in loose {
+    invariant every erased in loose[..at] { not kept.covers(erased) }
     invariant every other: Cell {
       if kept.covers(other) { @covers(other) }
     }

@@ -46,3 +46,17 @@ test "a stray cell of wing isn't the nose, and carries no ballast" {
   expect figures.load.center().map(center => figures.from_nose(center)) == 130
   expect ballast.suggest(design, estimate)?.map(weight => weight.cell) == some([at(6, 0)])
 }
+
+type Spots = List<(Part, Cell)> where it.size <= 40
+
+test "the main piece keeps all of each part that's joined to it, and none that isn't" (
+  spots: Spots,
+) {
+  frame =
+    sketch(stubby + spots.map(((part, cell)) => Patch { part, from: cell, to: cell })).airframe
+  joined = Set.of(shapes.region(plank_wing.from, cell => frame.covers(cell)))
+  piece = frame.main_piece()
+  for part in Part.all {
+    expect piece.layer(part).cells() == frame.layer(part).cells().filter(cell => joined.has(cell))
+  }
+}
