@@ -6,16 +6,18 @@ import ./shapes
 import ./weight { weigh }
 
 // A serious caution has a `warning`, which is printed on every sheet.
-pub table Caution | warning: Str? | text: Str {
-  adrift | "an item is off the model" | "An item is off the model. It's still weighed where it lies."
-  lopsided | none | "One side is heavier than the other, so the glider will turn."
-  in_pieces | none | "Some painted cells don't touch the rest. They're weighed, but nothing is suggested on them, and the nose is that of the largest piece."
-  wing_behind_wing | none | "One piece of wing lies behind another. If it's the tail, erase it and paint it as Tail, or it will count in the wing's area and chord."
-  wide_body | "the body may lift" | "The body is large enough to lift, which the estimate leaves out. The glider may be unstable even in your range."
-  rough | "the estimate is rough" | "The estimate is rough, since this outline is too intricate for it. The glider may be unstable even in your range."
+pub table Caution  | warning: Str?              | text: Str {
+  adrift           | "an item is off the model" | "An item is off the model. It's still weighed where it lies."
+  lopsided         | none                       | "One side is heavier than the other, so the glider will turn."
+  in_pieces        | none                       | "Some painted cells don't touch the rest. They're weighed, but nothing is suggested on them, and the nose is that of the largest piece."
+  wing_behind_wing | none                       | "One piece of wing lies behind another. If it's the tail, erase it and paint it as Tail, or it will count in the wing's area and chord."
+  wide_body        | "the body may lift"        | "The body is large enough to lift, which the estimate leaves out. The glider may be unstable even in your range."
+  rough            | "the estimate is rough"    | "The estimate is rough, since this outline is too intricate for it. The glider may be unstable even in your range."
 }
 
-claim every caution: Caution { (caution.warning is not none) == (caution is :adrift | :wide_body | :rough) }
+claim every caution: Caution {
+  (caution.warning is not none) == (caution is :adrift | :wide_body | :rough)
+}
 
 pub fn cautions_for(design: Design, estimate: Estimate) -> List<Caution> {
   require estimate.is_for(design)

@@ -12,6 +12,7 @@ pub type Estimate {
   pub readonly neutral: Neutral,
   pub readonly with_nose: Neutral,
 }
+  claim lift.neutral_point(@airframe) returns _
   claim @neutral == lift.neutral_point(@airframe)
 
 pub fn Estimate.new(airframe: Airframe) -> Estimate {
@@ -25,6 +26,7 @@ pub fn Estimate.target(self, design: Design) -> Target? {
   require @is_for(design)
 
   // It's never out of date.
+  claim balance.target_for(design.airframe, design.margin) returns _
   claim result == balance.target_for(design.airframe, design.margin)
 
   balance.target_at(@neutral.station, design.airframe, design.margin)

@@ -57,9 +57,12 @@ fn wash_at(known: Influences, here: Place, sources: [Place], strengths: [F64]) -
 }
 
 // A strength for each cell, and the downwash that they make together at each.
-data Loading { strengths: List<F64>, washes: List<F64> }
+data Loading { strengths: List<F64>, washes: List<F64> } where strengths.size == washes.size
 
 fn Loading.add(edit self, share: F64, other: Loading) {
+  require other.washes.size == @washes.size
+  claim @washes.size == old @washes.size
+
   for i, edit strength in @strengths { strength += share * other.strengths[i] }
   for i, edit wash in @washes { wash += share * other.washes[i] }
 }
@@ -77,6 +80,9 @@ fn dot(first: [F64], second: [F64]) -> F64 {
 // Goes from nose to tail, giving each cell the strength that stops its own leak. That's a good
 // guess, since a cell acts far more on what's behind it than on what's ahead.
 fn sweep(half: [Place], known: Influences, leaks: [F64]) -> Loading {
+  require leaks.size == half.size
+  claim result.washes.size == half.size
+
   var strengths = List.filled(half.size, 0.0)
   for i, here in half {
     from_ahead = wash_at(known, here, half[..i], strengths[..i])
@@ -96,6 +102,8 @@ pub data Neutral { station: Int, is_rough: Bool }
 
 // Where the outline lifts, with its mirror image.
 pub fn neutral_point(is_lifting: fn(Cell) -> Bool, most_rounds: Int = round_limit) -> Neutral {
+  claim never panics
+
   cells = grid.all_cells().filter(cell => cell.column >= 0 and is_lifting(cell))
   half: List<Place> = cells.map(cell => cell.row * half_columns + cell.column)
   known = influences()
@@ -106,6 +114,9 @@ pub fn neutral_point(is_lifting: fn(Cell) -> Bool, most_rounds: Int = round_limi
 
   var leaks = List.filled(half.size, 1.0), earlier = List<Loading>()
   while earlier.size < most_rounds and not is_settled(leaks) {
+    invariant leaks.size == half.size and total.washes.size == half.size
+    invariant every done in earlier { done.washes.size == half.size }
+
     // Without what the earlier rounds have done, this one can't undo their work.
     var step = sweep(half, known, leaks)
     for done in earlier { step.add(-done.share_for(step.washes), done) }
