@@ -58,9 +58,6 @@ pub fn Airframe.main_piece(self) -> Airframe {
   loose = @loose_cells()
   for at, cell in loose {
     invariant every erased in loose[..at] { not kept.covers(erased) }
-    invariant every other: Cell {
-      if kept.covers(other) { @covers(other) }
-    }
 
     kept.wing.paint(cell, none)
     kept.tail.paint(cell, none)

@@ -96,7 +96,6 @@ pub fn surface(parts: [Strip]) -> Surface? {
   if parts.is_empty() { return none }
 
   area = parts.sum(strip => strip.chord)
-  proof sum_le(parts, strip => strip.chord, strip => strip.chord * strip.chord)
   prove parts.sum(strip => strip.chord * strip.chord) <= row_count * area
   Surface {
     area,
