@@ -65,7 +65,9 @@ pub view UnreadableNotices() {
   var offers = find_offers()
   live other_tabs = storage.watch("", on.outside_change: @offers = find_offers())
 
-  fn dismiss(offer: Offer) {
+  fn dismiss(offer: Offer, click: PointerEvent) {
+    // The next notice slides under the pointer, where a double click would delete its text too.
+    if click.click_count > 1 { return }
     delete(offer)
     @offers = find_offers()
   }
@@ -78,7 +80,7 @@ pub view UnreadableNotices() {
           " You can keep the text as a file. Dismissing this deletes it from the browser."
         </p>
         <button on.click={download(offer)}>"Download it"</button>
-        <button class="ghost" on.click={dismiss(offer)}>"Dismiss"</button>
+        <button class="ghost" on.click={dismiss(offer, event)}>"Dismiss"</button>
       </div>
     }
   </div>

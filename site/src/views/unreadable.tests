@@ -111,3 +111,10 @@ test "the offer lasts when there's no room to save, and isn't printed" {
   tab.set_printing(true)
   expect not tab.is_visible("Download it")
 }
+
+test "a double click dismisses only one of two notices" {
+  tab = open_storing("glider", "first")
+  tab.store(:local, "put-aside", "second")
+  tab.double_click(css(".unreadable:first-child button", text: "Dismiss"))
+  expect offered(tab) == ["second"]
+}
