@@ -2,6 +2,8 @@
 import fields
 import icons { Icon }
 import extra/data_table
+import widgets/toasts
+import ../rules/entries { read_tenths }
 import ../rules/items { Grams, Kind }
 import ../workshop
 import ./tokens { KindIcon }
@@ -23,7 +25,16 @@ fn row_for(index: Int) -> ItemRow {
   }
 }
 
-fn reweigh(index: Int, grams: Grams) { workshop.change(it => it.items[index].grams = grams) }
+fn read_grams(typed: Str) -> Grams? { Grams.of(try read_tenths(typed)) }
+
+fn reweigh(row: ItemRow, typed: Str) {
+  grams = read_grams(typed) else {
+    allowed = "Enter a weight from 0.1 to 1000 g, with at most one decimal."
+    return toasts.show("{row.name}: {allowed}", kind: :error)
+  }
+
+  workshop.change(it => it.items[row.index].grams = grams)
+}
 
 fn remove(index: Int, click: PointerEvent) {
   // The next row slides under the pointer, where a double click would remove it too.
@@ -80,8 +91,8 @@ view ItemCell(row: ItemRow, field: Str) {
       id="grams-{row.index}"
       inputmode="decimal"
       aria-label="Grams of {row.name}"
-      value={row.grams}
-      on.change={reweigh(row.index, value)}
+      value="{row.grams}"
+      on.change={reweigh(row, value)}
     />
     else => <button
       class="ghost icon small"

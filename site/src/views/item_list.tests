@@ -43,11 +43,20 @@ test "weighing, dragging or removing an item leaves the others alone" {
   expect stored_design(tab)?.items == some([servo, fin])
 }
 
+test "a weight can have a decimal comma" {
+  tab = open_plank([item(:battery, 8.0, 6)])
+  tab.type("Grams of Battery", "9,5")
+  tab.press("enter")
+  expect figure(tab, "Total weight") == "17.1 g" and tab.value("Grams of Battery") == "9.5"
+}
+
 test "a weight that makes no sense changes nothing" {
   tab = open_plank([item(:battery, 8.0, 6)])
-  tab.type("Grams of Battery", each("", "0", "-4", "heavy", "1001"))
-  tab.press("enter")
+  tab.type("Grams of Battery", each("", "0", "-4", "heavy", "1001", "8.55", "1,000"))
+  tab.press(each("enter", "tab"))
   expect figure(tab, "Total weight") == "15.6 g" and tab.is_disabled("Undo")
+  expect tab.value("Grams of Battery") == "8.0"
+  expect tab.is_visible("Battery: Enter a weight from 0.1 to 1000 g, with at most one decimal.")
 }
 
 test "a double click removes one item, and the other keeps its own weight" {

@@ -1,0 +1,11 @@
+test "grams take a point or a comma, in the digits of any script" {
+  expect read_tenths(each("8.5", "8,5", " 8,5 ", "08.5", "٨٫٥", "８．５")) == 8.5
+}
+
+expect read_tenths("8") == 8.0 and read_tenths(",5") == 0.5
+
+test "hundredths are refused, and so is anything that might be thousands" {
+  expect read_tenths(each("8.55", "8,55", "1,000", "1.000", "10,000", "1,000.0", "1,2,3")) is none
+}
+
+expect read_tenths(each("", ",", "heavy", "8 g", "8 5", "99999999999999999999")) is none
