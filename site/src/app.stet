@@ -44,6 +44,8 @@ view Bench() {
         <Figures figures={workshop.figures}/>
       </section>
     </aside>
-    <div class="lists"><ItemList/><SheetList frame={workshop.glider.airframe}/></div>
+    <div class="lists">
+      <ItemList/><SheetList frame={workshop.glider.airframe} stock={workshop.glider.stock}/>
+    </div>
   </main>
 }

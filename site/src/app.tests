@@ -25,13 +25,14 @@ test "the heaviest design that there can be is weighed exactly, and can be print
   var design =
     sketch(Part.all.map(part => Patch { part, sheet: :plywood, from: at(0, 0), to: at(59, 40) }))
   design.airframe.cell_mm = 20
+  design.stock.set(:plywood, 2000)
   for part in Part.all { design.airframe.layer(part).plies = 6 }
   design.items = List.filled(40, item(:battery, 1000.0, 59, column: 40))
     + List.filled(2, item(:ballast, 1000.0, 59))
 
-  // That's 18 layers of 4,860 cells at 0.42 g, and 42 kg of items.
+  // That's 18 layers of 4,860 cells at 0.8 g, and 42 kg of items.
   tab = open_with(design)
-  expect figure(tab, "Total weight") == "78741.6 g" and tab.texts(css(".flag")) == ["Unstable"]
+  expect figure(tab, "Total weight") == "111984.0 g" and tab.texts(css(".flag")) == ["Unstable"]
   tab.click("Templates")
   expect tab.count(css(".stamp")) == 180
 }

@@ -93,7 +93,7 @@ spec fn is_unbalanced_with(design: Design, weights: [Item]) -> Bool {
 fn bare_load(design: Design) -> Load {
   claim result.micrograms >= 0
 
-  weigh_airframe(design.airframe).plus(weigh_items(equipment(design)))
+  weigh_airframe(design.airframe, design.stock).plus(weigh_items(equipment(design)))
 }
 
 fn lightest(bare: Load, target: Target, airframe: Airframe) -> List<Item>? {

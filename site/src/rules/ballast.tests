@@ -58,7 +58,7 @@ test "a cell is only given up on if no weight there would do" (
 ) {
   frame = sketch(patches).airframe
   target = target_for(frame, margin) else return
-  bare = weigh_airframe(frame)
+  bare = weigh_airframe(frame, Design {}.stock)
   if target.holds(bare) or grams_needed(bare, target, cell) is not none { return }
 
   copies = if cell.column == 0 { 1 } else { 2 }

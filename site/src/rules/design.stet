@@ -2,6 +2,7 @@ import json { Json }
 import ./airframe { Airframe }
 import ./grid { Cell }
 import ./items { Item, Kind }
+import ./stock { Stock }
 
 // This keeps the largest moment well below 2^53, past which a browser has no exact integers.
 pub const most_items = 40
@@ -20,6 +21,7 @@ pub data Design {
   airframe: Airframe = Airframe {},
   items: List<Item> = [],
   margin: Margin = Margin { low: 8, high: 15 },
+  stock: Stock = Stock(),
 }
 
 // The position of the item that a press on `cell` would pick up.

@@ -6,6 +6,7 @@ import ./grid { Cell, last_column, row_count }
 import ./items { Item }
 import ./layer { HalfRow, Layer, Plies }
 import ./materials { Sheet }
+import ./stock { Density, Stock }
 
 const bare = u8('.')
 
@@ -19,6 +20,11 @@ pub data SavedLayer is Json { plies: Plies, rows: List<Letters> } where rows.siz
 pub type SavedItems = List<Item>
   where it.count(item => item.kind != :ballast) <= most_items and it.size <= most_items + 2
 
+pub data OwnSheet is Json { sheet: Sheet, grams_per_m2: Density }
+
+// A sheet that isn't listed has its typical weight.
+pub type OwnSheets = List<OwnSheet> where Set.of(it.map(own => own.sheet)).size == it.size
+
 pub data SavedGlider is Json {
   name: Text,
   cell_mm: CellSize,
@@ -27,6 +33,7 @@ pub data SavedGlider is Json {
   wing: SavedLayer,
   tail: SavedLayer,
   body: SavedLayer,
+  sheets: OwnSheets = [],
 }
 
 pub fn SavedGlider.new(design: Design) -> SavedGlider {
@@ -38,6 +45,7 @@ pub fn SavedGlider.new(design: Design) -> SavedGlider {
     wing: save_layer(design.airframe.wing),
     tail: save_layer(design.airframe.tail),
     body: save_layer(design.airframe.body),
+    sheets: own_sheets(design.stock),
   }
 }
 
@@ -49,7 +57,16 @@ pub fn SavedGlider.restore(self) -> Design {
     body: @body.restore(),
   }
 
-  Design { name: @name, airframe: frame, items: @items, margin: @margin }
+  var stock = Stock()
+  for own in @sheets { stock.set(own.sheet, own.grams_per_m2) }
+
+  Design { name: @name, airframe: frame, items: @items, margin: @margin, stock }
+}
+
+fn own_sheets(stock: Stock) -> OwnSheets {
+  Sheet.all
+    .filter(sheet => stock.is_own(sheet))
+    .map(sheet => OwnSheet { sheet, grams_per_m2: stock.density(sheet) })
 }
 
 fn save_layer(painted: Layer) -> SavedLayer {

@@ -7,8 +7,9 @@ test "a glider reads back as it was saved" (
   margin: Margin,
   cell_mm: CellSize,
   plies: Plies,
+  stock: Stock,
 ) {
-  var design = Design { ..sketch(patches), name, items, margin }
+  var design = Design { ..sketch(patches), name, items, margin, stock }
   design.airframe.cell_mm = cell_mm
   design.airframe.tail.plies = plies
   expect json.decode<SavedGlider>(json.encode(SavedGlider(design))).restore() == design
@@ -31,6 +32,7 @@ test "a file that's already been saved keeps its meaning" {
   expect [frame.cell_mm, frame.wing.plies, frame.tail.plies, frame.body.plies] == [7, 1, 2, 3]
   expect design.items == [item(:servo, 3.7, 2, column: -1)]
   expect design.name == "Old" and design.margin == Margin { low: 4, high: 9 }
+  expect design.stock == Stock()
 }
 
 test "a file with a value that's out of range is refused" {
@@ -44,6 +46,23 @@ test "a file with a value that's out of range is refused" {
     (`"B"`, `"?"`),
     (`"fff`, `"ffffffffffffffffffffffffff`),
     (`"rows":[`, `"rows":["",`),
+  )
+  expect json.try_decode<SavedGlider>(text.replace(good, bad)) is none
+}
+
+test "a file with a sheet that the page wouldn't allow is refused" {
+  var design = plank()
+  design.stock.set(:thin_foam, 165)
+  text = json.encode(SavedGlider(design))
+  own = `{"sheet":"thin_foam","grams_per_m2":165}`
+  expect text.contains(`"sheets":[` + own + "]")
+
+  (good, bad) = each(
+    ("165", "19"),
+    ("165", "2001"),
+    ("165", "165.5"),
+    ("thin_foam", "lead"),
+    (own, "{own},{own}"),
   )
   expect json.try_decode<SavedGlider>(text.replace(good, bad)) is none
 }

@@ -16,6 +16,14 @@ test "the plank weighs and balances as worked out by hand" {
   expect weigh(plank()) == Load { micrograms: 7_560_000, moment: 139_560_000_000 }
 }
 
+test "a sheet of one's own changes the weight of its cells alone" {
+  // The wing and tail have 470 cells of foam, which gain 4.5 mg each.
+  var design = plank()
+  design.stock.set(:thin_foam, 165)
+  design.stock.set(:plywood, 2000)
+  expect weigh(design).micrograms == 9_675_000
+}
+
 test "an item counts once, on the center line, beside it or off the model" {
   design = Design { ..plank(), items: [item(:servo, 3.7, 15, column: each(0, -5, 39))] }
   expect weigh(design).micrograms == 11_260_000
@@ -26,8 +34,9 @@ test "the load is that of each cell and item, taken one at a time" (
   items: List<Item>,
   cell_mm: CellSize,
   plies: Plies,
+  stock: Stock,
 ) {
-  var design = Design { ..sketch(patches), items }
+  var design = Design { ..sketch(patches), items, stock }
   design.airframe.cell_mm = cell_mm
   design.airframe.body.plies = plies
 
@@ -36,7 +45,7 @@ test "the load is that of each cell and item, taken one at a time" (
     layer = design.airframe.layer(part)
     for cell in layer.cells() {
       sheet = layer.at(cell) else panic("it's listed as painted")
-      weights.push((Int(sheet.grams_per_m2) * cell_mm * cell_mm * layer.plies, cell.row))
+      weights.push((stock.density(sheet) * cell_mm * cell_mm * layer.plies, cell.row))
     }
   }
 

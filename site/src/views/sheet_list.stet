@@ -2,6 +2,7 @@ import fields
 import extra/data_table
 import ../rules/airframe { Airframe }
 import ../rules/cut_list { Cut, cuts }
+import ../rules/stock { Stock }
 import ../rules/survey
 
 data SheetRow { part: Text, sheet: Text, area: Text, grams: Text }
@@ -16,8 +17,8 @@ fn row_for(cut: Cut) -> SheetRow {
   }
 }
 
-pub view SheetList(frame: Airframe) {
-  live rows = cuts(frame).map(row_for)
+pub view SheetList(frame: Airframe, stock: Stock) {
+  live rows = cuts(frame, stock).map(row_for)
   live columns = [
     data_table.column("part", "Part", sortable: false),
     data_table.column("sheet", "Sheet", sortable: false),

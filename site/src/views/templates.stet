@@ -45,7 +45,7 @@ view Summary() {
     <Cautions figures={figures}/>
     <Overview/>
     <Figures figures={figures}/>
-    <SheetList frame={workshop.glider.airframe}/>
+    <SheetList frame={workshop.glider.airframe} stock={workshop.glider.stock}/>
     <ul>
       for i, item in workshop.glider.items key i {
         <li>"{item.kind.label}, {item.grams} g: {figures.place(item.cell)}"</li>
