@@ -4,7 +4,7 @@ import ./rules/design { Design }
 import ./rules/grid { Cell }
 import ./rules/items { Item }
 import ./rules/saved { SavedGlider }
-import ./rules/sketches { plank }
+import ./rules/sketches { plank, trimmed_plank }
 
 pub fn open_with(design: Design) -> BrowserTab {
   tab = open_blank_tab()
@@ -14,6 +14,8 @@ pub fn open_with(design: Design) -> BrowserTab {
 }
 
 pub fn open_plank(items: [Item]) -> BrowserTab { open_with(Design { ..plank(), items }) }
+
+pub fn open_trimmed() -> BrowserTab { open_with(trimmed_plank()) }
 
 pub fn stored_design(tab: BrowserTab) -> Design? {
   json.try_decode<SavedGlider>(try tab.stored(:local, "glider"))?.restore()

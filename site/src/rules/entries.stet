@@ -15,6 +15,8 @@ fn respelled(typed: Str) -> Text {
   text
 }
 
+pub fn read_whole(typed: Str) -> Int? { respelled(typed).to_int() }
+
 // Even zeros are refused after the first decimal, or "1,000" would be taken for one gram.
 pub fn read_tenths(typed: Str) -> Tenths? {
   text = respelled(typed)

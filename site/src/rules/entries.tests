@@ -9,3 +9,6 @@ test "hundredths are refused, and so is anything that might be thousands" {
 }
 
 expect read_tenths(each("", ",", "heavy", "8 g", "8 5", "99999999999999999999")) is none
+
+expect read_whole(" 165 ") == 165 and read_whole("-12") == -12
+expect read_whole(each("", "16.5", "16,5", "1,050", "99999999999999999999")) is none

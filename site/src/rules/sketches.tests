@@ -33,3 +33,6 @@ pub const plank_tail = Patch { part: :tail, from: at(36, 0), to: at(39, 7) }
 pub const plank_body = Patch { part: :body, sheet: :thick_balsa, from: at(0, 0), to: at(39, 0) }
 
 pub fn plank() -> Design { sketch([plank_wing, plank_tail, plank_body]) }
+
+// It weighs 11.16 g, and balances at 126.7 mm.
+pub fn trimmed_plank() -> Design { Design { ..plank(), items: [item(:ballast, 3.6, 0)] } }

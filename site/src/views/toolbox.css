@@ -13,6 +13,6 @@
 
 .stock { display: grid; gap: 1px; }
 .stock button { display: flex; align-items: center; gap: 0.45rem; padding: 0.35rem 0.4rem; font-size: 0.82rem; white-space: nowrap; }
-.stock small { margin-inline-start: auto; font-size: 0.68rem; color: inherit; opacity: 0.8; }
+.stock small { margin-inline-start: auto; text-align: end; white-space: normal; font-size: 0.68rem; color: inherit; opacity: 0.8; }
 .swatch { flex: none; width: 1.1rem; height: 1.1rem; border: 1px solid #0005; border-radius: 4px; background: var(--sheet); }
 .remake { width: 100%; margin-top: 0.45rem; }

@@ -4,6 +4,8 @@ import ../rules/airframe { Part }
 import ../rules/materials { Sheet }
 import ../rules/stroke { Paint, Tool }
 import ../workshop
+import ./own_sheets { OwnSheetsButton }
+import ./wording { density_text }
 
 pub var paint = Paint { tool: :brush, part: :wing, sheet: :thin_foam, reach: 1 }
 
@@ -99,12 +101,13 @@ view SheetChoice() {
         >
           <span class="swatch {sheet.name}"></span>
           {sheet.label}
-          <small>"{sheet.grams_per_m2} g/m²"</small>
+          <small>{density_text(workshop.glider.stock, sheet)}</small>
         </button>
       }
     </div>
     <button class="small remake" on.click={remake_part()}>
       "Use for the whole {@paint.part.name}"
     </button>
+    <OwnSheetsButton/>
   </section>
 }

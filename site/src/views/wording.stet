@@ -1,6 +1,8 @@
 import ../rules/balance { Verdict }
 import ../rules/design { Design }
 import ../rules/items { Item }
+import ../rules/materials { Sheet }
+import ../rules/stock { Stock }
 import ../rules/survey { Survey }
 
 pub table headline(verdict: Verdict) -> Str {
@@ -40,6 +42,10 @@ fn gap(figures: Survey, center: F64, station: Int) -> Text {
 }
 
 pub fn grams_text(micrograms: Int) -> Text { "{survey.grams(micrograms).to_fixed(1)} g" }
+
+pub fn density_text(stock: Stock, sheet: Sheet) -> Text {
+  "{stock.density(sheet)} g/m²{if stock.is_own(sheet) { ", mine" } else { "" }}"
+}
 
 pub fn title(glider: Design) -> Text {
   if glider.name.is_blank() { "My glider" } else { glider.name.trim() }
