@@ -23,3 +23,8 @@ pub fn read_tenths(typed: Str) -> Tenths? {
   if text.cut('.').1 is some(decimals) and decimals.size > 1 { return none }
   Tenths.read(text)
 }
+
+type Millionths = Decimal(6)
+
+// Reads grams to any precision that a scale has.
+pub fn read_micrograms(typed: Str) -> Int? { Millionths.read(respelled(typed))?.units }

@@ -12,3 +12,6 @@ expect read_tenths(each("", ",", "heavy", "8 g", "8 5", "99999999999999999999"))
 
 expect read_whole(" 165 ") == 165 and read_whole("-12") == -12
 expect read_whole(each("", "16.5", "16,5", "1,050", "99999999999999999999")) is none
+
+expect read_micrograms("4,9") == 4_900_000 and read_micrograms("1.225") == 1_225_000
+expect read_micrograms(each("", "light", "99999999999999999999")) is none

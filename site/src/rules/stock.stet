@@ -23,3 +23,19 @@ pub fn Stock.set(edit self, sheet: Sheet, density: Density) {
 
   @densities[Int(sheet)] = density
 }
+
+// The length or width of an offcut, in millimeters.
+pub type Side = Int where 1 <= it <= 2000
+
+// A microgram per square millimeter is a gram per square meter.
+pub fn offcut_density(length: Side, width: Side, micrograms: Int) -> Density? {
+  // It's the nearest whole, with halves up, and is none just when that isn't from 20 to 2000.
+  claim match result {
+    some(density) => -length * width <= 2 * (micrograms - density * length * width) < length * width
+    none => 2 * micrograms < 39 * length * width or 2 * micrograms >= 4001 * length * width
+  }
+
+  area = length * width
+  if micrograms <= 0 or micrograms > 2001 * area { return none }
+  Density.of((2 * micrograms + area) / (2 * area))
+}

@@ -1,11 +1,12 @@
 // Setting what the glider's own sheets weigh.
 import fields
+import icons { Icon }
 import extra/data_table
 import widgets/dialog
 import widgets/toasts
-import ../rules/entries { read_whole }
+import ../rules/entries { read_micrograms, read_whole }
 import ../rules/materials { Sheet }
-import ../rules/stock { Density }
+import ../rules/stock { Density, Side, offcut_density }
 import ../workshop
 
 fn set_density(sheet: Sheet, density: Density) {
@@ -21,7 +22,7 @@ fn enter_density(sheet: Sheet, typed: Str) {
   }
 }
 
-pub view OwnSheetsButton() {
+pub view OwnSheetsButton(chosen: Sheet) {
   var is_open = false
 
   <button class="small opener" on.click={@is_open = true}>"Weigh my sheets"</button>
@@ -32,25 +33,27 @@ pub view OwnSheetsButton() {
         <button on.click={@is_open = false}>"Close"</button>
       </header>
       <Densities/>
+      <OffcutForm chosen={chosen}/>
     </dialog.Dialog>
   }
 }
 
-data DensityRow { sheet: Sheet, density: Int, is_own: Bool }
+data DensityRow { sheet: Sheet, density: Text, is_own: Bool, typical: Int }
 pub DensityRow is fields.Fields
 
 view Densities() {
   live stock = workshop.glider.stock
   live rows = Sheet.all.map(sheet => DensityRow {
     sheet,
-    density: @stock.density(sheet),
+    density: "{@stock.density(sheet)}",
     is_own: @stock.is_own(sheet),
+    typical: sheet.grams_per_m2,
   })
 
   live columns = [
     data_table.column("sheet", "Sheet", sortable: false, cell_class: "wrap"),
     data_table.column("density", "g/m²", sortable: false),
-    data_table.actions_column("Back to typical"),
+    data_table.column("typical", "Typical", sortable: false),
   ]
   live listing = data_table.table(@rows, row => row.sheet.name, @columns)
 
@@ -69,17 +72,57 @@ view DensityCell(row: DensityRow, field: Str) {
         id="density-{sheet.name}"
         inputmode="numeric"
         aria-label="g/m² of {sheet.label}"
-        value="{row.density}"
+        value={row.density}
         on.change={enter_density(sheet, value)}
       />
       if row.is_own { <span class="badge primary">"mine"</span> }
     </span>
     else => <button
       class="small"
-      aria-label="Typical {sheet.label}"
-      on.click={set_density(sheet, Int(sheet.grams_per_m2))}
+      aria-label="Put {sheet.label} back to {row.typical}"
+      on.click={set_density(sheet, row.typical)}
     >
-      "Typical"
+      <Icon name={icons.rotate_ccw}/>"{row.typical}"
     </button>
   }
+}
+
+fn read_side(typed: Str) -> Side? { Side.of(try read_whole(typed)) }
+
+view OffcutForm(chosen: Sheet) {
+  var sheet = chosen
+  var length = ""
+  var width = ""
+  var grams = ""
+  var refusal: Text? = none
+
+  fn refuse(reason: Str) { @refusal = reason }
+
+  fn submit() {
+    (some(long), some(wide)) = (read_side(@length), read_side(@width))
+      else return refuse("Enter the length and width in whole millimeters, from 1 to 2000.")
+    micrograms = read_micrograms(@grams)
+      else return refuse("Enter the offcut's weight in grams, such as 3.3 or 3,3.")
+    density = offcut_density(long, wide, micrograms)
+      else return refuse("A sheet has to weigh from 20 to 2000 g/m², and that offcut doesn't.")
+
+    @refusal = none
+    set_density(@sheet, density)
+    toasts.show("{@sheet.label} is now {density} g/m².")
+  }
+
+  <form class="offcut" aria-label="Offcut" on.submit={submit()}>
+    <h3>"Or weigh an offcut"</h3>
+    <label class="of">
+      "Offcut of"
+      <select value={edit @sheet}>
+        for choice in Sheet.all { <option value={choice.name}>{choice.label}</option> }
+      </select>
+    </label>
+    <label>"Length, mm" <input inputmode="numeric" value={edit @length}/></label>
+    <label>"Width, mm" <input inputmode="numeric" value={edit @width}/></label>
+    <label>"Grams" <input inputmode="decimal" value={edit @grams}/></label>
+    if @refusal is some(reason) { <p class="alert danger" role="alert">{reason}</p> }
+    <button class="primary">"Set its weight"</button>
+  </form>
 }

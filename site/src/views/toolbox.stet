@@ -108,6 +108,6 @@ view SheetChoice() {
     <button class="small remake" on.click={remake_part()}>
       "Use for the whole {@paint.part.name}"
     </button>
-    <OwnSheetsButton/>
+    <OwnSheetsButton chosen={@paint.sheet}/>
   </section>
 }
