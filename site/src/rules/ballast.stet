@@ -22,6 +22,20 @@ pub fn with_ballast(design: Design, weights: [Item]) -> Design {
   Design { ..design, items: equipment(design) + weights }
 }
 
+// How many micrograms the ballast gains by a swap, if `weights` go just where all of it is now.
+pub fn trim(design: Design, weights: [Item]) -> Int? {
+  present = design.items.filter(item => item.kind == :ballast)
+  if present.is_empty() or not is_among(present, weights) or not is_among(weights, present) {
+    return none
+  }
+
+  weigh_items(weights).micrograms - weigh_items(present).micrograms
+}
+
+fn is_among(items: [Item], others: [Item]) -> Bool {
+  items.all(item => others.any(other => other.cell == item.cell))
+}
+
 fn equipment(design: Design) -> List<Item> { design.items.filter(item => item.kind != :ballast) }
 
 // Returns no weights if the glider balances without any, and none if no ballast would balance it.

@@ -145,3 +145,18 @@ test "the plank's ballast is the lightest, and within a tenth of a gram of the r
 
   expect misses[0] * misses[1] <= 0.0
 }
+
+test "a swap is a trim only if the old and new ballast are on just the same cells" {
+  (left, right) = (item(:ballast, 1.8, 0, column: -6), item(:ballast, 1.8, 0, column: 6))
+  carried: List<List<Item>> = [
+    [Item { ..right, grams: 0.5 }, item(:servo, 3.7, 15), Item { ..left, grams: 2.0 }],
+    [left, right, right],
+    [right],
+    [left, right, item(:ballast, 0.1, 15, column: 20)],
+    [Item { ..left, kind: :motor }, Item { ..right, kind: :motor }],
+  ]
+  expect carried.map(items => trim(Design { items }, [left, right]))
+    == [some(1_100_000), some(-1_800_000), none, none, none]
+}
+
+expect trim(Design {}, []) is none

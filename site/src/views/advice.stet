@@ -59,6 +59,9 @@ view BallastFix(weights: List<Item>) {
           "{place}, {first.cell.column.abs() * workshop.figures.cell_mm} mm out"
         }
         if present > 0 { ", in place of the {grams_text(present)} it has" }
+        if ballast.trim(workshop.glider, weights) is some(gain) {
+          ". That's {grams_text(gain.abs())} {if gain < 0 { "less" } else { "more" }} in total."
+        }
       } else {
         <strong>"No ballast"</strong>
         "It balances without the {grams_text(present)} it has"

@@ -44,10 +44,19 @@ test "the advice names the row of the list that its button changes" {
 
 test "too much ballast is swapped for less" {
   tab = open_plank([item(:ballast, 9.0, 0)])
-  expect tab.texts(css(".fix p"))
-    == ["3.6 g of ballast 5 mm from the nose, in place of the 9.0 g it has"]
+  expect tab.texts(css(".fix p")) == [
+    "3.6 g of ballast 5 mm from the nose, in place of the 9.0 g it has. That's 5.4 g less in total.",
+  ]
   tab.click("Swap it")
   expect verdict(tab) == "Balanced" and figure(tab, "Total weight") == "11.2 g"
+}
+
+test "the advice says how much more just when the ballast stays where it is" {
+  (row, stays) = each((0, true), (1, false))
+  tab = open_plank([item(:ballast, 1.0, 0), item(:ballast, 1.5, row)])
+  expect tab.has_text(css(".fix p"), "in place of the 2.5 g it has")
+  expect tab.has_text(css(".fix p"), "That's 1.1 g more in total.") == stays
+  expect tab.has_text(css(".fix p"), "more") == stays
 }
 
 test "a tip weight is swapped like any ballast, and the advice says first that it will lean" {

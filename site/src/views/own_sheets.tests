@@ -26,6 +26,8 @@ test "a sheet's weight is set, marked as mine, and put back to typical" {
   expect tab.texts(css(".cuts tbody tr")) == cuts
   expect figure(tab, "Total weight") == "13.3 g" and figure(tab, "Balances at") == "135 mm"
   expect verdict(tab) == "Tail-heavy" and tab.texts(css(".fix strong")) == ["4.5 g of ballast"]
+  expect tab.has_text(css(".fix p"), "5 mm from the nose, in place of the 3.6 g it has")
+  expect tab.has_text(css(".fix p"), "That's 0.9 g more in total.")
 
   tab.click("Templates")
   expect tab.texts(css(".summary .cuts tbody tr")) == cuts
