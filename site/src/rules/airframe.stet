@@ -1,4 +1,4 @@
-import ./grid { Cell }
+import ./grid { Cell, stations_per_cell }
 import ./layer { Layer }
 import ./shapes
 
@@ -66,6 +66,9 @@ pub fn Airframe.main_piece(self) -> Airframe {
 
   kept
 }
+
+// The station of the main piece's front edge, which a builder measures from.
+pub fn Airframe.nose(self) -> Int { (@main_piece().cells().first()?.row else 0) * stations_per_cell }
 
 // The cells of the right half that aren't in its largest piece.
 fn Airframe.loose_cells(self) -> List<Cell> {

@@ -6,7 +6,7 @@ import ./design { Design }
 import ./estimate { Estimate }
 import ./grid { Cell }
 import ./items { Grams, Item, Tenths, micrograms_per_tenth, most_tenths }
-import ./weight { Load, weigh, weigh_airframe, weigh_items }
+import ./weight { Load, weigh, weigh_bare, weigh_items }
 
 part proofs/ballast
 
@@ -107,7 +107,7 @@ spec fn is_unbalanced_with(design: Design, weights: [Item]) -> Bool {
 fn bare_load(design: Design) -> Load {
   claim result.micrograms >= 0
 
-  weigh_airframe(design.airframe, design.stock).plus(weigh_items(equipment(design)))
+  weigh_bare(design).plus(weigh_items(equipment(design)))
 }
 
 fn lightest(bare: Load, target: Target, airframe: Airframe) -> List<Item>? {

@@ -1,6 +1,7 @@
 import ./airframe { CellSize }
 import ./design { Margin }
 import ./sketches { Patch, at, item, plank, plank_body, plank_tail, plank_wing, sketch }
+import ./weigh_in { BuiltGrams, with_weigh_in }
 
 fn suggested(design: Design) -> List<Item>? { suggest(design, Estimate(design.airframe)) }
 
@@ -58,7 +59,7 @@ test "a cell is only given up on if no weight there would do" (
 ) {
   frame = sketch(patches).airframe
   target = target_for(frame, margin) else return
-  bare = weigh_airframe(frame, Design {}.stock)
+  bare = weigh(Design { airframe: frame })
   if target.holds(bare) or grams_needed(bare, target, cell) is not none { return }
 
   copies = if cell.column == 0 { 1 } else { 2 }
@@ -114,6 +115,17 @@ test "a suggestion is made just when trying every weight would find one" (
   parts = [plank_wing, plank_tail, plank_body][..base % 4]
   var design = Design { ..sketch(parts + patches), items: gear, margin }
   design.airframe.cell_mm = cell_mm
+  found = suggested(design)
+  expect (found is not none) == can_be_balanced(design)
+  if found is some(weights) { expect verdict(with_ballast(design, weights)) == :balanced }
+}
+
+type Reading = BuiltGrams where 3.7 <= it <= 500.0
+type FromNose = Int where 5 <= it <= 400
+
+test "so it is for a weighed glider" (grams: Reading, from_nose: FromNose, later: Gear) {
+  var design = with_weigh_in(sketches.trimmed_plank(), grams, from_nose) catch _ { return }
+  design.items += later
   found = suggested(design)
   expect (found is not none) == can_be_balanced(design)
   if found is some(weights) { expect verdict(with_ballast(design, weights)) == :balanced }

@@ -3,6 +3,7 @@ import ./airframe { Airframe }
 import ./grid { Cell }
 import ./items { Item, Kind }
 import ./stock { Stock }
+import ./weigh_in { Bare, WeighIn }
 
 // This keeps the largest moment well below 2^53, past which a browser has no exact integers.
 pub const most_items = 40
@@ -22,6 +23,20 @@ pub data Design {
   items: List<Item> = [],
   margin: Margin = Margin { low: 8, high: 15 },
   stock: Stock = Stock(),
+  weigh_in: WeighIn? = none,
+}
+
+// The bare airframe as it was weighed, unless its paint, layers or cell size are now different.
+pub fn Design.weighed(self) -> Bare? {
+  taken = try @weigh_in
+  if taken.airframe == @airframe { taken.bare } else { none }
+}
+
+// Drops a weigh-in of another airframe for good, and returns whether there was one.
+pub fn Design.end_stale_weigh_in(edit self) -> Bool {
+  is_stale = @weigh_in is not none and @weighed() is none
+  if is_stale { @weigh_in = none }
+  is_stale
 }
 
 // The position of the item that a press on `cell` would pick up.

@@ -37,7 +37,7 @@ pub fn Survey.new(design: Design, estimate: Estimate) -> Survey {
   cells = design.airframe.cells()
   var survey = Survey {
     cell_mm: design.airframe.cell_mm,
-    nose: (design.airframe.main_piece().cells().first()?.row else 0) * stations_per_cell,
+    nose: design.airframe.nose(),
     front: (cells.first()?.row else 0) * stations_per_cell,
     end: ((cells.last()?.row else 0) + 1) * stations_per_cell,
     reach: cells.max_by(cell => cell.column)?.column else 0,

@@ -28,7 +28,15 @@ pub fn Load.center(self) -> F64? {
   if @micrograms == 0 { none } else { F64(@moment) / F64(@micrograms) }
 }
 
-pub fn weigh(design: Design) -> Load {
+// The glider as it was weighed, if it has been, with the items that it has now.
+pub fn weigh(design: Design) -> Load { weigh_bare(design).plus(weigh_items(design.items)) }
+
+pub fn weigh_bare(design: Design) -> Load {
+  bare = design.weighed() else return weigh_airframe(design.airframe, design.stock)
+  Load { micrograms: bare.micrograms(), moment: bare.moment }
+}
+
+pub fn weigh_on_paper(design: Design) -> Load {
   // Every painted cell and every item is counted exactly once.
   claim result.micrograms
     == weight_of_cells(design.airframe.wing, design.airframe.cell_mm, design.stock)
