@@ -7,6 +7,7 @@ import ./items { Item }
 import ./layer { HalfRow, Layer, Plies }
 import ./materials { Sheet }
 import ./stock { Density, Stock }
+import ./weigh_in { Bare, WeighIn }
 
 const bare = u8('.')
 
@@ -34,7 +35,8 @@ pub data SavedGlider is Json {
   tail: SavedLayer,
   body: SavedLayer,
   sheets: OwnSheets = [],
-}
+  weighed: Bare? = none,
+} where weighed?.refusal(wing.painted_rows() + tail.painted_rows() + body.painted_rows()) is none
 
 pub fn SavedGlider.new(design: Design) -> SavedGlider {
   SavedGlider {
@@ -46,6 +48,7 @@ pub fn SavedGlider.new(design: Design) -> SavedGlider {
     tail: save_layer(design.airframe.tail),
     body: save_layer(design.airframe.body),
     sheets: own_sheets(design.stock),
+    weighed: design.weighed(),
   }
 }
 
@@ -60,7 +63,8 @@ pub fn SavedGlider.restore(self) -> Design {
   var stock = Stock()
   for own in @sheets { stock.set(own.sheet, own.grams_per_m2) }
 
-  Design { name: @name, airframe: frame, items: @items, margin: @margin, stock }
+  taken = @weighed.map(it => WeighIn { airframe: frame, bare: it })
+  Design { name: @name, airframe: frame, items: @items, margin: @margin, stock, weigh_in: taken }
 }
 
 fn own_sheets(stock: Stock) -> OwnSheets {
@@ -79,6 +83,10 @@ fn letters(half: HalfRow) -> Letters {
   for sheet in half[..last + 1] { text.push(sheet?.letter else bare) }
 
   text
+}
+
+fn SavedLayer.painted_rows(self) -> List<Int> {
+  List.filled_by(@rows.size, row => row).filter(row => @rows[row].bytes.any(c => c != bare))
 }
 
 fn SavedLayer.restore(self) -> Layer {

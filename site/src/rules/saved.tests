@@ -1,4 +1,5 @@
-import ./sketches { Patch, at, item, plank, sketch }
+import ./sketches { Patch, at, item, plank, plank_wing, sketch, trimmed_plank }
+import ./weigh_in { BuiltGrams, with_weigh_in }
 
 test "a glider reads back as it was saved" (
   name: Text,
@@ -32,7 +33,7 @@ test "a file that's already been saved keeps its meaning" {
   expect [frame.cell_mm, frame.wing.plies, frame.tail.plies, frame.body.plies] == [7, 1, 2, 3]
   expect design.items == [item(:servo, 3.7, 2, column: -1)]
   expect design.name == "Old" and design.margin == Margin { low: 4, high: 9 }
-  expect design.stock == Stock()
+  expect design.stock == Stock() and design.weigh_in is none
 }
 
 test "a file with a value that's out of range is refused" {
@@ -65,4 +66,58 @@ test "a file with a sheet that the page wouldn't allow is refused" {
     (own, "{own},{own}"),
   )
   expect json.try_decode<SavedGlider>(text.replace(good, bad)) is none
+}
+
+type FromNose = Int where -100 <= it <= 600
+
+test "a weigh-in reads back, whatever has become of the items since" (
+  patches: List<Patch>,
+  cell_mm: CellSize,
+  grams: BuiltGrams,
+  from_nose: FromNose,
+  later: SavedItems,
+) {
+  var design = Design { ..sketch([plank_wing] + patches), items: [item(:servo, 3.7, 15)] }
+  design.airframe.cell_mm = cell_mm
+  design = with_weigh_in(design, grams, from_nose) catch _ { return }
+  design.items = later
+  expect json.decode<SavedGlider>(json.encode(SavedGlider(design))).restore() == design
+}
+
+test "a weigh-in isn't saved with paint that wasn't weighed" {
+  var design = with_weigh_in(trimmed_plank(), 13.0, 142)
+  design.airframe.wing.paint(at(20, 0), :thin_foam)
+  expect SavedGlider(design).restore().weigh_in is none
+}
+
+// Only rows 1 and 3 have paint, so a bare gram may have a moment from 1e9 to 4e9.
+fn file_with(weighed: Str, letter: Str = "f") -> Text {
+  """
+    \{"name":"","cell_mm":7,"margin":\{"low":4,"high":9},"items":[],
+    "wing":\{"plies":1,"rows":["..",".{letter}"]},
+    "tail":\{"plies":1,"rows":[]},
+    "body":\{"plies":1,"rows":["","","","{letter}","."]},
+    "weighed":\{{weighed}}}
+    """
+}
+
+test "a saved weigh-in may be on either edge of the paint" {
+  moment = each(1_000_000_000, 4_000_000_000)
+  design = json.decode<SavedGlider>(file_with(`"grams":1.0,"moment":` + "{moment}")).restore()
+  expect design.weighed() == Bare { grams: 1.0, moment }
+}
+
+test "a file with a weigh-in that the page would have refused can't be read" {
+  text = each(
+    file_with(`"grams":1.0,"moment":999999999`),
+    file_with(`"grams":1.0,"moment":4000000001`),
+    file_with(`"grams":1.0,"moment":90000000000000000000`),
+    file_with(`"grams":1.0,"moment":2000000000`, letter: "."),
+    file_with(`"grams":0.0,"moment":0`),
+    file_with(`"grams":-1.0,"moment":-2000000000`),
+    file_with(`"grams":1.05,"moment":2000000000`),
+    file_with(`"grams":10000.1,"moment":20000000000000`),
+    file_with(`"grams":1.0`),
+  )
+  expect json.try_decode<SavedGlider>(text) is none
 }
