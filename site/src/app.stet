@@ -13,6 +13,7 @@ import ./views/templates { Templates }
 import ./views/toolbox { Toolbox }
 import ./views/top_bar { TopBar }
 import ./views/unreadable { UnreadableNotices }
+import ./views/weigh_in_form { WeighInForm }
 import ./workshop
 
 view Page() {
@@ -43,6 +44,7 @@ view Bench() {
         <h2 class="caption">"Figures, measured from the nose"</h2>
         <Figures figures={workshop.figures}/>
       </section>
+      <WeighInForm/>
     </aside>
     <div class="lists">
       <ItemList/><SheetList frame={workshop.glider.airframe} stock={workshop.glider.stock}/>

@@ -27,6 +27,18 @@ pub fn figure(tab: BrowserTab, label: Str) -> Text? {
   tab.texts(css(".figures dd"))[try tab.texts(css(".figures dt")).find(label)]
 }
 
+// The verdict, the weight and the balance point, and then any "Glue and the rest".
+pub fn reading(tab: BrowserTab) -> Text {
+  place = [figure(tab, "Total weight"), figure(tab, "Balances at")].filter_map(it => it).join(" at ")
+  "{verdict(tab)}, {place}{figure(tab, "Glue and the rest").map(glue => ", {glue}") else ""}"
+}
+
+pub fn submit_weigh_in(tab: BrowserTab, grams: Str, from_nose: Str) {
+  tab.type("Weight, g", grams)
+  tab.type("Balance, mm from the nose", from_nose)
+  tab.click("Weigh in")
+}
+
 pub fn point_at(tab: BrowserTab, cell: Cell) {
   tab.point_at(css("#board"), F64(cell.column), F64(cell.row) + 0.5)
 }

@@ -8,7 +8,7 @@ import ./lift { Surface }
 import ./weight { Load }
 
 // `nose` is the station of the main piece's front edge. `front` and `end` are those of all that's
-// painted, and `reach` is its outermost column.
+// painted, and `reach` is its outermost column. `on_paper` is none unless `load` comes from a weigh-in.
 pub data Survey {
   cell_mm: Int,
   nose: Int,
@@ -16,6 +16,7 @@ pub data Survey {
   end: Int,
   reach: Int,
   load: Load,
+  on_paper: Load?,
   wing: Surface?,
   target: Target? = none,
   verdict: Verdict = :pending,
@@ -42,6 +43,7 @@ pub fn Survey.new(design: Design, estimate: Estimate) -> Survey {
     end: ((cells.last()?.row else 0) + 1) * stations_per_cell,
     reach: cells.max_by(cell => cell.column)?.column else 0,
     load: weight.weigh(design),
+    on_paper: if design.weighed() is none { none } else { weight.weigh_on_paper(design) },
     wing: lift.surface(lift.wing_strips(design.airframe)),
   }
 

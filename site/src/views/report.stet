@@ -2,7 +2,7 @@
 import icons { Icon }
 import ../rules/survey { Survey }
 import ./flight { Flight }
-import ./wording { explanation, grams_text, headline, tone }
+import ./wording { difference_text, explanation, grams_text, headline, tone }
 
 pub view VerdictCard(figures: Survey) {
   <section class="verdict tone-{tone(figures)}">
@@ -27,10 +27,20 @@ pub view Cautions(figures: Survey) {
 }
 
 pub view Figures(figures: Survey) {
+  if figures.on_paper is not none { <p class="badge primary basis">"As weighed"</p> }
   <dl class="figures">
     <Figure label="Total weight">{grams_text(figures.load.micrograms)}</Figure>
-    if figures.wing is not none and figures.load.center() is some(center) {
+    if figures.load.center() is some(center)
+        and (figures.wing is not none or figures.on_paper is not none) {
       <Figure label="Balances at">"{figures.from_nose(center)} mm"</Figure>
+    }
+    if figures.on_paper is some(paper) and paper.center() is some(center) {
+      <Figure label="On paper">
+        "{grams_text(paper.micrograms)} at {figures.from_nose(center)} mm"
+      </Figure>
+      <Figure label="Glue and the rest">
+        {difference_text(figures.load.micrograms - paper.micrograms)}
+      </Figure>
     }
     if figures.target is some(target) {
       (front, back) = (figures.from_nose(F64(target.front)), figures.from_nose(F64(target.back)))

@@ -43,6 +43,12 @@ fn gap(figures: Survey, center: F64, station: Int) -> Text {
 
 pub fn grams_text(micrograms: Int) -> Text { "{survey.grams(micrograms).to_fixed(1)} g" }
 
+// One that rounds to nothing has a plus sign.
+pub fn difference_text(micrograms: Int) -> Text {
+  size = grams_text(micrograms.abs())
+  if micrograms < 0 and size != grams_text(0) { "-{size}" } else { "+{size}" }
+}
+
 pub fn density_text(stock: Stock, sheet: Sheet) -> Text {
   "{stock.density(sheet)} g/m²{if stock.is_own(sheet) { ", mine" } else { "" }}"
 }

@@ -1,0 +1,4 @@
+.weigh-in { display: grid; gap: 0.45rem; }
+h2, p { margin: 0; }
+label { display: flex; align-items: center; justify-content: space-between; }
+input { width: 6rem; min-height: 0; padding-block: 0.2rem; text-align: end; }

@@ -1,0 +1,64 @@
+// Entering what the built glider weighs and where it balances.
+import page { Window }
+import ../rules/design { Design }
+import ../rules/entries { read_tenths, read_whole }
+import ../rules/weigh_in { BuiltGrams, Refusal, with_weigh_in }
+import ../workshop
+
+table reason_for(refusal: Refusal) -> Str {
+  :unpainted      => "Nothing is painted. Paint the glider before you weigh it in."
+  :weightless     => "Without its items, the airframe would weigh nothing or less. Enter more than they weigh together."
+  :ahead_of_paint => "Without its items, the airframe would balance ahead of all the paint. It has to balance between its front and its back."
+  :behind_paint   => "Without its items, the airframe would balance behind all the paint. It has to balance between its front and its back."
+}
+
+fn read_grams(typed: Str) -> BuiltGrams? { BuiltGrams.of(try read_tenths(typed)) }
+
+fn forget() {
+  workshop.change(it => it.weigh_in = none)
+  Window.focus("weigh-in")
+}
+
+pub view WeighInForm() {
+  var grams = ""
+  var from_nose = ""
+
+  // A reason shows only for the glider that it was given for.
+  var refused: (Design, Text)? = none
+
+  fn refuse(reason: Str) { @refused = (workshop.glider, reason) }
+
+  fn submit() {
+    total = read_grams(@grams)
+      else return refuse("Enter a weight from 0.1 to 10000 g, with at most one decimal.")
+    balance = read_whole(@from_nose)
+      else return refuse("Enter where it balances in whole millimeters from the nose.")
+    weighed = with_weigh_in(workshop.glider, total, balance) catch refusal {
+      return refuse(reason_for(refusal))
+    }
+
+    workshop.set(weighed)
+    @grams = ""
+    @from_nose = ""
+    @refused = none
+  }
+
+  <form class="weigh-in" aria-label="Weigh-in" on.submit={submit()}>
+    <h2 class="caption">"The glider that you built"</h2>
+    <p class="muted">"Weigh it with just the items that are listed, ballast included."</p>
+    <label>"Weight, g" <input inputmode="decimal" autocomplete="off" value={edit @grams}/></label>
+    <label>
+      "Balance, mm from the nose"
+      <input inputmode="numeric" autocomplete="off" value={edit @from_nose}/>
+    </label>
+    if @refused is some((glider, reason)) and glider == workshop.glider {
+      <p class="alert danger" role="alert">{reason}</p>
+    }
+    <div class="row">
+      <button id="weigh-in">"Weigh in"</button>
+      if workshop.glider.weigh_in is not none {
+        <button type="button" class="ghost" on.click={forget()}>"Forget the weigh-in"</button>
+      }
+    </div>
+  </form>
+}
