@@ -1,6 +1,7 @@
 // The glider that's being worked on, with its history and its copy in the browser's storage.
 import storage
 import extra/undo
+import widgets/toasts
 import ./rules/design { Design }
 import ./rules/estimate { Estimate }
 import ./rules/gesture { Gesture }
@@ -34,9 +35,18 @@ pub live can_redo = @history.can_redo()
 pub fn set(take next: Design) {
   cancel_gesture()
   if next == @kept { return }
+  if next.end_stale_weigh_in() { announce_end_of_weigh_in() }
   @history.record(@kept)
   @kept = next
   store()
+}
+
+fn announce_end_of_weigh_in() {
+  toasts.show(
+    "The weigh-in has ended, since the airframe has changed. Undo brings it back.",
+    kind: :warning,
+    duration: 10s,
+  )
 }
 
 pub fn change(make_change: fn(edit Design)) {
@@ -62,7 +72,13 @@ pub fn step_back() {
 
 pub fn step_forward() {
   cancel_gesture()
-  if @history.redo(edit @kept) { store() }
+  var edited = copy @kept
+  if not @history.redo(edit @kept) { return }
+  store()
+
+  // If the step was an edit of the airframe, it has ended the weigh-in again.
+  edited.airframe = @kept.airframe
+  if edited.end_stale_weigh_in() and edited == @kept { announce_end_of_weigh_in() }
 }
 
 fn store() { @stored.set(SavedGlider(@kept)) }
