@@ -3,7 +3,7 @@ import ./design { Design }
 import ./estimate { Estimate }
 import ./lift
 import ./shapes
-import ./weight { weigh }
+import ./weight { weigh, weigh_airframe }
 
 // A serious caution has a `warning`, which is printed on every sheet.
 pub table Caution  | warning: Str?              | text: Str {
@@ -13,6 +13,7 @@ pub table Caution  | warning: Str?              | text: Str {
   wing_behind_wing | none                       | "One piece of wing lies behind another. If it's the tail, erase it and paint it as Tail, or it will count in the wing's area and chord."
   wide_body        | "the body may lift"        | "The body is large enough to lift, which the estimate leaves out. The glider may be unstable even in your range."
   rough            | "the estimate is rough"    | "The estimate is rough, since this outline is too intricate for it. The glider may be unstable even in your range."
+  odd_weigh_in     | none                       | "Check what you entered for the weigh-in. Without its items, the airframe is under half or over twice its weight on paper."
 }
 
 claim every caution: Caution {
@@ -45,6 +46,11 @@ fn Caution.applies_to(self, design: Design, estimate: Estimate) -> Bool {
     :wide_body => 0 < frame.wing.cells().size < 3 * frame.body.cells().size
       or is_upset_by_nose(design, estimate)
     :rough => estimate.neutral.is_rough or estimate.with_nose.is_rough
+    :odd_weigh_in => {
+      built = design.weighed()?.micrograms() else return false
+      paper = weigh_airframe(frame, design.stock).micrograms
+      2 * built < paper or built > 2 * paper
+    }
   }
 }
 

@@ -3,6 +3,7 @@ import ./design { Margin }
 import ./lattice { lattice_neutral }
 import ./samples { Sample }
 import ./sketches { Patch, at, item, plank, plank_body, plank_tail, plank_wing, sketch }
+import ./weigh_in { BuiltGrams, with_weigh_in }
 
 fn raised_by(design: Design) -> List<Caution> { cautions_for(design, Estimate(design.airframe)) }
 
@@ -42,6 +43,21 @@ test "a nose is pointed out once it would use up the least margin" {
   kite = Sample.twin_boom.build()
   expect raised_by(Design { ..kite, margin: Margin { low: 4, high: 15 } }) == []
   expect raised_by(Design { ..kite, margin: Margin { low: 3, high: 15 } }) == [:wide_body]
+}
+
+test "a weigh-in is odd once the bare airframe is under half or over twice its weight on paper" {
+  // The wing weighs 8.2 g on paper, and its motor counts on neither side.
+  var design = Design { ..sketch([plank_wing]), items: [item(:motor, 50.0, 15)] }
+  design.stock.set(:thin_foam, 200)
+  readings: List<BuiltGrams> = [54.0, 54.1, 66.4, 66.5]
+  expect readings.map(grams => raised_by(with_weigh_in(design, grams, 55)))
+    == [[:odd_weigh_in], [], [], [:odd_weigh_in]]
+}
+
+test "a lean is judged by the glider's real weight" {
+  // 0.9 g × 10 mm ÷ 9.1 g is under a millimeter, though it's over on paper.
+  design = Design { ..plank(), items: [item(:fin, 0.9, 15, column: 1)] }
+  expect raised_by(with_weigh_in(design, 9.1, 180)) == []
 }
 
 type PlateRow = Int where 0 <= it < 30

@@ -3,6 +3,7 @@ import ../helpers { open_plank, open_with, verdict }
 import ../rules/cautions { Caution }
 import ../rules/design { Design, Margin }
 import ../rules/sketches { Patch, at, item, plank_body, plank_tail, plank_wing, sketch }
+import ../rules/weigh_in { with_weigh_in }
 
 with test_tabs
 
@@ -67,7 +68,8 @@ test "every caution shows beside the mat, and is printed on the summary" {
   // The tail is painted as wing, and a wide body stops short of it.
   painted =
     sketch([plank_wing, Patch { ..plank_tail, part: :wing }, Patch { ..plank_body, to: at(30, 3) }])
-  tab = open_with(Design { ..painted, items: [item(:servo, 3.7, 50, column: 9)] })
+  design = Design { ..painted, items: [item(:servo, 3.7, 50, column: 9)] }
+  tab = open_with(with_weigh_in(design, 99.0, 200))
 
   // No outline is known whose estimate is rough.
   all = Caution.all.filter(caution => caution != :rough).map(caution => "{caution.text}")

@@ -119,6 +119,18 @@ test "a refused weigh-in gives its reason, and leaves nothing to undo" {
   expect reading(tab) == "Nose-heavy, 11.2 g at 2 mm, +0.0 g"
 }
 
+test "a weigh-in of ten times the weight is taken, with a caution that isn't serious" {
+  tab = open_trimmed()
+  submit_weigh_in(tab, "112", "127")
+  expect reading(tab) == "Balanced, 112.0 g at 127 mm, +100.8 g"
+  expect tab.has_text(css(".caution"), "Check what you entered")
+  expect tab.count(css(".tone-balanced")) == 2
+
+  tab.click("Templates")
+  expect tab.has_text(css(".summary .caution"), "Check what you entered")
+  expect tab.count(css(".stamp, .doubts")) == 0
+}
+
 test "an empty mat can't be weighed in, and the reason goes once it's painted" {
   tab = open_with(Design {})
   submit_weigh_in(tab, "13", "5")
