@@ -3,6 +3,7 @@ import test_tabs { BrowserTab, css, open_blank_tab, open_tab, wait }
 import ../helpers { drag, figure, open_plank }
 import ../rules/saved { SavedGlider }
 import ../rules/sketches { at, plank }
+import ../rules/weigh_in { with_weigh_in }
 
 with test_tabs
 
@@ -42,6 +43,17 @@ test "a stored glider that can't be read is offered as a file, until that's dism
   expect offered(tab) == []
   tab.reload()
   expect offered(tab) == [] and figure(tab, "Total weight") == painted
+}
+
+test "so is one whose sheet or weigh-in the page would never allow" {
+  var design = with_weigh_in(plank(), 9.4, 200)
+  design.stock.set(:thin_foam, 165)
+
+  // With the same moment, 4.6 g would balance 409 mm from the nose.
+  (good, bad) = each(("165", "19"), ("9.4", "4.6"))
+  text = json.encode(SavedGlider(design)).replace(good, bad)
+  tab = open_storing("glider", text)
+  expect tab.value("Name") == "Sparrow" and offered(tab) == [text]
 }
 
 test "a first visit has no such notice, and nor does a glider that can be read" {
