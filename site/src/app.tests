@@ -1,5 +1,5 @@
 import test_tabs { css, open_blank_tab, open_tab }
-import ./helpers { figure, open_with }
+import ./helpers { figure, open_with, reading, submit_weigh_in }
 import ./rules/airframe { Part }
 import ./rules/sketches { Patch, at, item, sketch }
 
@@ -15,6 +15,8 @@ test "the page opens on a glider of foam and balsa, with its marks" {
 test "both screens fit a phone and a tablet" {
   tab = open_tab("/")
   tab.resize(each(360, 660, 800), 800)
+  expect not tab.overflows_horizontally(css("html"))
+  submit_weigh_in(tab, "1000", "240")
   expect not tab.overflows_horizontally(css("html"))
   tab.click("Templates")
   expect not tab.overflows_horizontally(css("html"))
@@ -35,6 +37,17 @@ test "the heaviest design that there can be is weighed exactly, and can be print
   expect figure(tab, "Total weight") == "111984.0 g" and tab.texts(css(".flag")) == ["Unstable"]
   tab.click("Templates")
   expect tab.count(css(".stamp")) == 180
+}
+
+test "the heaviest weigh-in is shown exactly, at the very back of the largest mat" {
+  var design = sketch([Patch { part: :wing, from: at(0, 0), to: at(59, 1) }])
+  design.airframe.cell_mm = 20
+  tab = open_with(design)
+  submit_weigh_in(tab, "10000", "1200")
+  tab.reload()
+
+  // On paper, it has 180 cells at 0.048 g.
+  expect reading(tab) == "Unstable, 10000.0 g at 1200 mm, +9991.4 g"
 }
 
 test "a stored glider that can't be read gives way to the sample" {

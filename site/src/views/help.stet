@@ -45,11 +45,20 @@ view Explanation() {
     "is the gap between those two, as a share of the wing's mean chord. Try 8% to 15% with a tail, and 4% to 9% without."
   </p>
   <p>
+    <strong>"Weigh my sheets "</strong>
+    "sets what each of this glider's sheets weighs, in g/m² or from an offcut. One that isn't typical is marked as mine. Grams take a decimal point or a comma."
+  </p>
+  <p>
+    <strong>"Weigh in "</strong>
+    "the glider once it's built, carrying just the items that are listed. Enter its weight, and how far from the nose it balances on two fingertips. The page then follows the real glider, glue and all, so make each change to an item on both. "
+    "Changing the paint, the layers or the cell size ends the weigh-in, and Undo brings it back."
+  </p>
+  <p>
     <strong>"Check before flying "</strong>
     "is printed on every sheet if the body may lift, an item is off the model, or the outline is so intricate that the estimate is rough. Balanced is only green when none of those applies."
   </p>
   <p>
     <strong>"It's only an estimate. "</strong>
-    "It leaves out glue, tape and the body's lift, and your sheets may weigh more or less. You'll still need a fin and a little up elevator, so make the first throw over long grass."
+    "It leaves out the body's lift, and glue and tape until you weigh in. You'll still need a fin and a little up elevator, so make the first throw over long grass."
   </p>
 }

@@ -27,7 +27,7 @@ pub view Cautions(figures: Survey) {
 }
 
 pub view Figures(figures: Survey) {
-  if figures.on_paper is not none { <p class="badge primary basis">"As weighed"</p> }
+  if figures.on_paper is not none { <p class="badge basis">"As weighed"</p> }
   <dl class="figures">
     <Figure label="Total weight">{grams_text(figures.load.micrograms)}</Figure>
     if figures.load.center() is some(center)

@@ -8,6 +8,9 @@ li { margin: 0; }
 .overview { flex: none; width: 100%; height: 62mm; }
 ul { columns: 2; }
 
+/* Close rows leave room on the sheet for a weigh-in's figures. */
+.summary :global(.cuts td) { height: auto; padding-block: 1mm; }
+
 .papers :global(.paper) {
   box-sizing: content-box;
   flex: none;

@@ -84,7 +84,14 @@ view Instructions() {
       "Join each part's sheets at their dashed lines, and cut along the solid ones. Dotted lines show where the other parts go."
     </li>
     <li>
-      "Rest the finished glider on two fingertips at the balance mark, and adjust its ballast until it hangs level. Glue and tape aren't in the estimate."
+      if workshop.figures.on_paper is none {
+        "Glue and tape aren't in these figures. Weigh the finished glider with its items, find where it balances, and enter both under Design, at Weigh in."
+      } else {
+        "Glue and tape are in these figures, from your weigh-in. Weigh in again after a repair."
+      }
+    </li>
+    <li>
+      "Rest the finished glider on two fingertips at the balance mark, and adjust its ballast until it hangs level."
     </li>
   </ol>
 }

@@ -2,7 +2,8 @@ import test_tabs { BrowserTab, css }
 import ../helpers { open_plank, open_with, verdict }
 import ../rules/cautions { Caution }
 import ../rules/design { Design, Margin }
-import ../rules/sketches { Patch, at, item, plank_body, plank_tail, plank_wing, sketch }
+import ../rules/samples { Sample }
+import ../rules/sketches { Patch, at, item, plank, plank_body, plank_tail, plank_wing, sketch }
 import ../rules/weigh_in { with_weigh_in }
 
 with test_tabs
@@ -186,4 +187,20 @@ test "every sheet names all that's wrong, and only a glider with nothing wrong i
 
   // Letter paper is 255 mm long inside its margins.
   expect tab.bounding_boxes(css(".paper:not(.summary)")).all(it => millimeters(it.height) < 255.0)
+}
+
+test "the instructions say whether glue is in the figures" {
+  is_weighed = each(true, false)
+  tab = open_with(if is_weighed { with_weigh_in(plank(), 9.4, 200) } else { plank() })
+  tab.click("Templates")
+  expect tab.has_text(css(".summary ol"), "Glue and tape are in these figures") == is_weighed
+  expect tab.has_text(css(".summary ol"), "Glue and tape aren't in these figures") != is_weighed
+}
+
+test "a weighed sample's summary fits one sheet of Letter, even with a caution" {
+  var design = with_weigh_in(Sample.trainer.build(), 99.0, 240)
+  design.stock.set(:thin_foam, 165)
+  tab = open_with(design)
+  tab.set_printing(true)
+  expect millimeters(tab.bounding_box(css(".summary")).height) < 255.0
 }
