@@ -29,7 +29,8 @@ pub fn figure(tab: BrowserTab, label: Str) -> Text? {
 
 // The verdict, the weight and the balance point, and then any "Glue and the rest".
 pub fn reading(tab: BrowserTab) -> Text {
-  place = [figure(tab, "Total weight"), figure(tab, "Balances at")].filter_map(it => it).join(" at ")
+  place =
+    [figure(tab, "Total weight"), figure(tab, "Balances at")].filter_map(it => it).join(" at ")
   "{verdict(tab)}, {place}{figure(tab, "Glue and the rest").map(glue => ", {glue}") else ""}"
 }
 

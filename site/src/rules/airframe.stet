@@ -68,7 +68,18 @@ pub fn Airframe.main_piece(self) -> Airframe {
 }
 
 // The station of the main piece's front edge, which a builder measures from.
-pub fn Airframe.nose(self) -> Int { (@main_piece().cells().first()?.row else 0) * stations_per_cell }
+pub fn Airframe.nose(self) -> Int {
+  claim 0 <= result < grid.row_count * stations_per_cell
+  claim every cell: Cell {
+    if @main_piece().covers(cell) { result <= cell.row * 1000 }
+  }
+
+  claim if any cell: Cell { @main_piece().covers(cell) } {
+    any cell: Cell { @main_piece().covers(cell) and result == cell.row * 1000 }
+  }
+
+  (@main_piece().cells().min_by(cell => cell.row)?.row else 0) * stations_per_cell
+}
 
 // The cells of the right half that aren't in its largest piece.
 fn Airframe.loose_cells(self) -> List<Cell> {

@@ -61,6 +61,10 @@ pub fn suggest(design: Design, estimate: Estimate) -> Move? {
   target = try estimate.target(design)
   whole = weigh(design)
   found = best_move(design, whole, target)
+  prove if found is some(move) {
+    design.airframe.main_piece().covers(move.to) and design.airframe.covers(move.to)
+  }
+
   prove every move: Move {
     if is_allowed(design, move) {
       if verdict(with_move(design, move)) returns outcome {

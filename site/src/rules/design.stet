@@ -34,6 +34,9 @@ pub fn Design.weighed(self) -> Bare? {
 
 // Drops a weigh-in of another airframe for good, and returns whether there was one.
 pub fn Design.end_stale_weigh_in(edit self) -> Bool {
+  claim result == (old @weigh_in is some(taken) and taken.airframe != @airframe)
+  claim identical(self, Design { ..old self, weigh_in: if result { none } else { old @weigh_in } })
+
   is_stale = @weigh_in is not none and @weighed() is none
   if is_stale { @weigh_in = none }
   is_stale

@@ -8,7 +8,8 @@ import ./lift { Surface }
 import ./weight { Load }
 
 // `nose` is the station of the main piece's front edge. `front` and `end` are those of all that's
-// painted, and `reach` is its outermost column. `on_paper` is none unless `load` comes from a weigh-in.
+// painted, and `reach` is its outermost column. `on_paper` is none unless `load` comes from a
+// weigh-in.
 pub data Survey {
   cell_mm: Int,
   nose: Int,
@@ -28,6 +29,12 @@ pub data Survey {
 pub fn Survey.new(design: Design, estimate: Estimate) -> Survey {
   // The page draws from these, so the claims about them carry over to it.
   claim result.load == weight.weigh(design)
+  claim if design.weighed() is none {
+    result.on_paper is none
+  } else {
+    result.on_paper == weight.weigh_on_paper(design)
+  }
+
   claim if estimate.is_for(design) {
     result.verdict == balance.verdict(design)
       and result.target == balance.target_for(design.airframe, design.margin)

@@ -29,7 +29,20 @@ pub fn Load.center(self) -> F64? {
 }
 
 // The glider as it was weighed, if it has been, with the items that it has now.
-pub fn weigh(design: Design) -> Load { weigh_bare(design).plus(weigh_items(design.items)) }
+pub fn weigh(design: Design) -> Load {
+  // A weigh-in counts just for the airframe that was weighed, and each item counts once on top.
+  claim if design.weigh_in is some(taken) and taken.airframe == design.airframe {
+    result.micrograms
+        == (taken.bare.grams.units + design.items.sum(item => item.grams.units)) * 100_000
+      and result.moment
+        == taken.bare.moment
+          + design.items.sum(item => item.grams.units * 100_000 * (item.cell.row * 1000 + 500))
+  } else {
+    result == weigh_on_paper(design)
+  }
+
+  weigh_bare(design).plus(weigh_items(design.items))
+}
 
 pub fn weigh_bare(design: Design) -> Load {
   bare = design.weighed() else return weigh_airframe(design.airframe, design.stock)
