@@ -61,6 +61,8 @@ pub fn suggest(design: Design, estimate: Estimate) -> Move? {
   target = try estimate.target(design)
   whole = weigh(design)
   found = best_move(design, whole, target)
+
+  // A cell of the main piece is on the model. Without this step, that takes a minute to prove.
   prove if found is some(move) {
     design.airframe.main_piece().covers(move.to) and design.airframe.covers(move.to)
   }
