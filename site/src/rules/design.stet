@@ -1,5 +1,6 @@
 import json { Json }
 import ./airframe { Airframe }
+import ./coins { Coin }
 import ./grid { Cell }
 import ./items { Item, Kind }
 import ./stock { Stock }
@@ -24,6 +25,7 @@ pub data Design {
   margin: Margin = Margin { low: 8, high: 15 },
   stock: Stock = Stock(),
   weigh_in: WeighIn? = none,
+  coin: Coin? = none,
 }
 
 // The bare airframe as it was weighed, unless its paint, layers or cell size are now different.

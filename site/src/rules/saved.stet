@@ -1,6 +1,7 @@
 // A glider as it's kept in the browser and in a file. Anything that reads as one is a valid design.
 import json { Json }
 import ./airframe { Airframe, CellSize }
+import ./coins { Coin }
 import ./design { Design, Margin, most_items }
 import ./grid { Cell, last_column, row_count }
 import ./items { Item }
@@ -36,6 +37,7 @@ pub data SavedGlider is Json {
   body: SavedLayer,
   sheets: OwnSheets = [],
   weighed: Bare? = none,
+  coin: Coin? = none,
 } where weighed?.refusal(wing.painted_rows() + tail.painted_rows() + body.painted_rows()) is none
 
 pub fn SavedGlider.new(design: Design) -> SavedGlider {
@@ -49,6 +51,7 @@ pub fn SavedGlider.new(design: Design) -> SavedGlider {
     body: save_layer(design.airframe.body),
     sheets: own_sheets(design.stock),
     weighed: design.weighed(),
+    coin: design.coin,
   }
 }
 
@@ -64,7 +67,15 @@ pub fn SavedGlider.restore(self) -> Design {
   for own in @sheets { stock.set(own.sheet, own.grams_per_m2) }
 
   taken = @weighed.map(it => WeighIn { airframe: frame, bare: it })
-  Design { name: @name, airframe: frame, items: @items, margin: @margin, stock, weigh_in: taken }
+  Design {
+    name: @name,
+    airframe: frame,
+    items: @items,
+    margin: @margin,
+    stock,
+    weigh_in: taken,
+    coin: @coin,
+  }
 }
 
 fn own_sheets(stock: Stock) -> OwnSheets {

@@ -9,8 +9,9 @@ test "a glider reads back as it was saved" (
   cell_mm: CellSize,
   plies: Plies,
   stock: Stock,
+  coin: Coin?,
 ) {
-  var design = Design { ..sketch(patches), name, items, margin, stock }
+  var design = Design { ..sketch(patches), name, items, margin, stock, coin }
   design.airframe.cell_mm = cell_mm
   design.airframe.tail.plies = plies
   expect json.decode<SavedGlider>(json.encode(SavedGlider(design))).restore() == design
@@ -33,7 +34,7 @@ test "a file that's already been saved keeps its meaning" {
   expect [frame.cell_mm, frame.wing.plies, frame.tail.plies, frame.body.plies] == [7, 1, 2, 3]
   expect design.items == [item(:servo, 3.7, 2, column: -1)]
   expect design.name == "Old" and design.margin == Margin { low: 4, high: 9 }
-  expect design.stock == Stock() and design.weigh_in is none
+  expect design.stock == Stock() and design.weigh_in is none and design.coin is none
 }
 
 test "a file with a value that's out of range is refused" {
@@ -66,6 +67,13 @@ test "a file with a sheet that the page wouldn't allow is refused" {
     (own, "{own},{own}"),
   )
   expect json.try_decode<SavedGlider>(text.replace(good, bad)) is none
+}
+
+test "a file with a coin that the page would refuse can't be read" {
+  text = json.encode(SavedGlider(Design { ..plank(), coin: 1.2 }))
+  expect text.contains(`"coin":1.2`)
+  bad = each("0", "-1.2", "50.1", "2.55", `"penny"`)
+  expect json.try_decode<SavedGlider>(text.replace(`"coin":1.2`, `"coin":` + bad)) is none
 }
 
 type FromNose = Int where -100 <= it <= 600
