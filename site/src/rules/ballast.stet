@@ -2,6 +2,7 @@
 // ballast that it has, so it's never told to carry ballast at one end to cancel some at the other.
 import ./airframe { Airframe }
 import ./balance { Target, target_for, verdict }
+import ./coins { Coin, Counts }
 import ./design { Design }
 import ./estimate { Estimate }
 import ./grid { Cell }
@@ -39,6 +40,7 @@ fn is_among(items: [Item], others: [Item]) -> Bool {
 fn equipment(design: Design) -> List<Item> { design.items.filter(item => item.kind != :ballast) }
 
 // Returns no weights if the glider balances without any, and none if no ballast would balance it.
+// If it has a coin, only whole coins count as ballast.
 pub fn suggest(design: Design, estimate: Estimate) -> List<Item>? {
   require estimate.is_for(design)
   claim if result is some(weights) {
@@ -62,13 +64,18 @@ pub fn suggest(design: Design, estimate: Estimate) -> List<Item>? {
   // A saved glider has room for a pair beyond its other items, and no more.
   claim if result is some(weights) { weights.size <= 2 }
 
-  // It gives up only if the glider can't be balanced bare, or by one weight or a pair on any cell
-  // of its main piece.
+  // With a coin, each weight is a whole number of them.
+  claim if result is some(weights) {
+    every item in weights { can_be_made(item.grams, design.coin) }
+  }
+
+  // It gives up only if the glider can't be balanced bare, or by one weight or a pair that can be
+  // made, on any cell of its main piece.
   claim if result is none { is_unbalanced_with(design, []) }
   claim if result is none {
     every cell: Cell {
       every grams: Grams {
-        if design.airframe.main_piece().covers(cell) {
+        if design.airframe.main_piece().covers(cell) and can_be_made(grams, design.coin) {
           is_unbalanced_with(design, weights_at(cell, grams))
         }
       }
@@ -80,7 +87,7 @@ pub fn suggest(design: Design, estimate: Estimate) -> List<Item>? {
 
   target = try estimate.target(design)
   bare = bare_load(design)
-  weights = lightest(bare, target, design.airframe.main_piece()) else {
+  weights = choose(bare, target, design.airframe.main_piece(), design.coin) else {
     prove every cell: Cell {
       every grams: Grams {
         if not would_balance(bare, target, cell, grams) {
@@ -104,10 +111,52 @@ spec fn is_unbalanced_with(design: Design, weights: [Item]) -> Bool {
   }
 }
 
+spec fn can_be_made(grams: Grams, coin: Coin?) -> Bool {
+  if coin is some(each) { grams.units % each.units == 0 }
+}
+
 fn bare_load(design: Design) -> Load {
   claim result.micrograms >= 0
 
   weigh_bare(design).plus(weigh_items(equipment(design)))
+}
+
+fn choose(bare: Load, target: Target, airframe: Airframe, coin: Coin?) -> List<Item>? {
+  weights = try lightest(bare, target, airframe)
+  (some(each), some(exact)) = (coin, weights.first()) else return weights
+  found = try in_coins(exact, each, bare, target, airframe)
+  weights_at(found.cell, found.grams)
+}
+
+// The whole coins that are most like `exact`, of those that balance the glider. Rounding alone
+// could miss the range. So if no count would do in its place, they go where some count would.
+fn in_coins(exact: Item, coin: Coin, bare: Load, target: Target, airframe: Airframe) -> Item? {
+  wanted = total_tenths(exact)
+  if coins_at(exact.cell, coin, wanted, bare, target) is some(in_place) { return in_place }
+
+  options = airframe.cells().filter_map(cell => coins_at(cell, coin, wanted, bare, target))
+  options.min_by(
+    option => (
+      (total_tenths(option) - wanted).abs(),
+      total_tenths(option),
+      (option.cell.row - exact.cell.row).abs(),
+      (option.cell.column.abs() - exact.cell.column.abs()).abs(),
+    )
+  )
+}
+
+// With its mirror image, if it's off the center line.
+fn total_tenths(item: Item) -> Int { item.grams.units * copies_at(item.cell) }
+
+// Of the whole coins that would balance the glider at `cell`, those closest to `wanted` in total.
+fn coins_at(cell: Cell, coin: Coin, wanted: Int, bare: Load, target: Target) -> Item? {
+  step = coin.units * copies_at(cell)
+  (added, station) = (step * micrograms_per_tenth, grid.station_of(cell.row))
+  counts = Counts { least: 1, most: most_tenths / coin.units }
+    .keeping(bare.moment - target.front * bare.micrograms, added * (station - target.front))
+    .keeping(target.back * bare.micrograms - bare.moment, added * (target.back - station))
+  count = try counts.closest(wanted, step)
+  Item { kind: :ballast, grams: Tenths.units(count * coin.units), cell }
 }
 
 fn lightest(bare: Load, target: Target, airframe: Airframe) -> List<Item>? {
