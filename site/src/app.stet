@@ -4,6 +4,7 @@ import widgets/tooltips
 import ./screens
 import ./views/advice { Advice }
 import ./views/board { Board }
+import ./views/coin_field { CoinField }
 import ./views/item_list { ItemList }
 import ./views/keys
 import ./views/report { Cautions, Figures, VerdictCard }
@@ -38,6 +39,7 @@ view Bench() {
     <aside class="results" aria-label="Balance" tabindex="-1">
       <VerdictCard figures={workshop.figures}/>
       <RangeChoice/>
+      <CoinField/>
       <Advice/>
       <Cautions figures={workshop.figures}/>
       <section>

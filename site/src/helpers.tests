@@ -40,6 +40,11 @@ pub fn submit_weigh_in(tab: BrowserTab, grams: Str, from_nose: Str) {
   tab.click("Weigh in")
 }
 
+pub fn enter_coin(tab: BrowserTab, grams: Str) {
+  tab.type("One coin, g", grams)
+  tab.press("enter")
+}
+
 pub fn point_at(tab: BrowserTab, cell: Cell) {
   tab.point_at(css("#board"), F64(cell.column), F64(cell.row) + 0.5)
 }

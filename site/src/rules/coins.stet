@@ -1,7 +1,13 @@
 // The coins or washers that a builder trims with, which all weigh the same.
-import ./items { Tenths }
+import ./items { Grams, Tenths }
 
 pub type Coin = Tenths where 0.1 <= it <= 50.0
+
+// How many coins make `grams`, if a whole number of them do.
+pub fn count_in(grams: Grams, coin: Coin?) -> Int? {
+  each = (try coin).units
+  if grams.units % each == 0 { grams.units / each } else { none }
+}
 
 // The numbers of coins from `least` to `most`, which may be none at all.
 pub data Counts { least: Int, most: Int }

@@ -2,6 +2,8 @@
 import ../rules/ballast
 import ../rules/battery { Move }
 import ../rules/cautions { becomes_lopsided }
+import ../rules/coins
+import ../rules/design { Design }
 import ../rules/grid { Cell }
 import ../rules/items { Item }
 import ../rules/weight { weigh, weigh_items }
@@ -16,6 +18,10 @@ pub live new_ballast = if @needs_help {
   none
 }
 
+// Whether some weight would balance it, though no whole number of coins would.
+live is_coin_too_heavy = @needs_help and workshop.glider.coin is not none and @new_ballast is none
+  and ballast.suggest(Design { ..workshop.glider, coin: none }, workshop.estimate) is not none
+
 pub live battery_move = if @needs_help {
   battery.suggest(workshop.glider, workshop.estimate)
 } else {
@@ -28,8 +34,9 @@ pub view Advice() {
   <section class="advice">
     <h2 class="caption">"To close the gap"</h2>
     if @new_ballast is some(weights) { <BallastFix weights={weights}/> }
+    if @is_coin_too_heavy { <NoCoins/> }
     if @battery_move is some(move) { <BatteryFix move={move}/> }
-    if @new_ballast is none and @battery_move is none { <NoFix/> }
+    if @new_ballast is none and @battery_move is none and not @is_coin_too_heavy { <NoFix/> }
   </section>
 }
 
@@ -44,6 +51,14 @@ view NoFix() {
   </p>
 }
 
+view NoCoins() {
+  coin = workshop.glider.coin else return
+
+  <p>
+    "No whole number of {coin} g coins on this model would reach your range. Try a lighter coin, or none."
+  </p>
+}
+
 view BallastFix(weights: List<Item>) {
   present = weigh_items(workshop.glider.items.filter(item => item.kind == :ballast)).micrograms
 
@@ -51,11 +66,13 @@ view BallastFix(weights: List<Item>) {
     <p>
       if weights.first() is some(first) {
         place = workshop.figures.place(Cell { ..first.cell, column: 0 })
+        in_coins = coins.count_in(first.grams, workshop.glider.coin)
+          .map(count => "{count.with_noun("coin")} ({first.grams} g)")
         if weights.size == 1 {
-          <strong>"{first.grams} g of ballast"</strong>
+          <strong>{in_coins else "{first.grams} g of ballast"}</strong>
           {place}
         } else {
-          <strong>"{first.grams} g on each side"</strong>
+          <strong>"{in_coins else "{first.grams} g"} on each side"</strong>
           "{place}, {first.cell.column.abs() * workshop.figures.cell_mm} mm out"
         }
         if present > 0 { ", in place of the {grams_text(present)} it has" }

@@ -1,8 +1,10 @@
 // The items on the mat, and faint ones where the page suggests that they go.
 import icons { Icon }
+import ../rules/coins
 import ../rules/grid { Cell }
 import ../rules/items { Item, Kind }
 import ../rules/outline { center_of }
+import ../workshop
 import ./advice
 
 pub view KindIcon(kind: Kind) {
@@ -27,7 +29,9 @@ pub view Tokens(placed: List<Item>) {
 pub view Ghosts() {
   if advice.new_ballast is some(weights) {
     for i, item in weights key i {
-      <Ghost kind={:ballast} cell={item.cell} label="{item.grams} g here"/>
+      count = coins.count_in(item.grams, workshop.glider.coin)
+      amount = count?.with_noun("coin") else "{item.grams} g"
+      <Ghost kind={:ballast} cell={item.cell} label="{amount} here"/>
     }
   }
   if advice.battery_move is some(move) {
