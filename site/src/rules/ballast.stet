@@ -33,6 +33,19 @@ pub fn trim(design: Design, weights: [Item]) -> Int? {
   weigh_items(weights).micrograms - weigh_items(present).micrograms
 }
 
+// The same in coins, if the ballast on each cell is a whole number of them. A whole total isn't
+// enough, since a coin can't be split between two sides.
+pub fn trim_in_coins(design: Design, weights: [Item]) -> Int? {
+  each = (try design.coin).units * micrograms_per_tenth
+  gain = try trim(design, weights)
+  is_whole = weights.all(weight => {
+    there = design.items.filter(item => item.kind == :ballast and item.cell == weight.cell)
+    weigh_items(there).micrograms % each == 0
+  })
+
+  if is_whole { gain / each } else { none }
+}
+
 fn is_among(items: [Item], others: [Item]) -> Bool {
   items.all(item => others.any(other => other.cell == item.cell))
 }

@@ -173,6 +173,23 @@ test "a swap is a trim only if the old and new ballast are on just the same cell
 
 expect trim(Design {}, []) is none
 
+test "a trim is in coins only if the ballast on each cell is whole coins" {
+  (left, right) = (item(:ballast, 2.4, 0, column: -6), item(:ballast, 2.4, 0, column: 6))
+  carried: List<List<Item>> = [
+    [
+      Item { ..left, grams: 1.2 },
+      Item { ..right, grams: 1.2 },
+      Item { ..right, kind: :fin, grams: 0.8 },
+    ],
+    [left, right, Item { ..right, grams: 0.5 }, Item { ..right, grams: 0.7 }],
+    [Item { ..left, grams: 1.8 }, Item { ..right, grams: 1.8 }],
+    [left, Item { ..right, grams: 1.3 }],
+    [right],
+  ]
+  expect carried.map(items => trim_in_coins(Design { items, coin: 1.2 }, [left, right]))
+    == [some(2), some(-1), none, none, none]
+}
+
 fn with_coin(design: Design, coin: Coin) -> List<Item>? { suggested(Design { ..design, coin }) }
 
 test "the plank's 3.6 g becomes the closest whole number of coins, and the lighter of two" {

@@ -77,7 +77,9 @@ view BallastFix(weights: List<Item>) {
         }
         if present > 0 { ", in place of the {grams_text(present)} it has" }
         if ballast.trim(workshop.glider, weights) is some(gain) {
-          ". That's {grams_text(gain.abs())} {if gain < 0 { "less" } else { "more" }} in total."
+          count = ballast.trim_in_coins(workshop.glider, weights)
+          amount = count?.abs().with_noun("coin") else grams_text(gain.abs())
+          ". That's {amount} {if gain < 0 { "less" } else { "more" }} in total."
         }
       } else {
         <strong>"No ballast"</strong>

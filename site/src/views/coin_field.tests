@@ -56,6 +56,33 @@ test "the Sparrow's battery takes no notice of the coin, and each change is a st
   expect tab.is_disabled("Undo")
 }
 
+test "more is in grams unless the present ballast is whole coins" {
+  tab = open_trimmed()
+  submit_weigh_in(tab, "13.0", "142")
+  enter_coin(tab, "2.6")
+  expect reading(tab) == "Unstable, 13.0 g at 142 mm, +1.8 g" and tab.is_visible("As weighed")
+  expect advice(tab) == [
+    "2 coins (5.2 g) 5 mm from the nose, in place of the 3.6 g it has. That's 1.6 g more in total.",
+  ]
+  enter_coin(tab, "1.8")
+  expect advice(tab) == [
+    "3 coins (5.4 g) 5 mm from the nose, in place of the 3.6 g it has. That's 1 coin more in total.",
+  ]
+  tab.click("Swap it")
+  expect reading(tab) == "Balanced, 14.8 g at 125 mm, +1.8 g"
+}
+
+test "a glider that came out light is told to lose a coin" {
+  tab = open_trimmed()
+  enter_coin(tab, "1.2")
+  submit_weigh_in(tab, "10.4", "115")
+  expect advice(tab) == [
+    "2 coins (2.4 g) 5 mm from the nose, in place of the 3.6 g it has. That's 1 coin less in total.",
+  ]
+  tab.click("Swap it")
+  expect reading(tab) == "Balanced, 9.2 g at 129 mm, -0.8 g"
+}
+
 test "a pair has the same count on each side" {
   booms = Patch { ..plank_body, from: at(0, 5), to: at(39, 5) }
   tab = open_with(sketch([plank_wing, plank_tail, booms]))
