@@ -1,5 +1,7 @@
 import test_tabs { BrowserTab, css, open_blank_tab, open_tab }
-import ../helpers { figure, open_plank, reading, stored_design, submit_weigh_in, verdict }
+import ../helpers {
+  enter_coin, figure, open_plank, reading, stored_design, submit_weigh_in, verdict,
+}
 import ../rules/sketches { plank, trimmed_plank }
 
 with test_tabs
@@ -119,6 +121,30 @@ test "sheets and a weigh-in stay with their glider, and with no other" {
   expect own_weights(tab) == ["Balsa 3 mm 600 g/m², mine"]
 }
 
+fn told(tab: BrowserTab) -> List<Text> { tab.texts(css(".ballast-fix strong")) }
+
+test "a coin stays with its glider, and with no other" {
+  tab = open_tab("/")
+  enter_coin(tab, "4.1")
+  match each("reload", "file", "put aside") {
+    "reload" => tab.reload()
+    "file" => {
+      tab.click("Save as a file")
+      choose(tab, "Empty mat")
+      expect tab.value("One coin, g") == ""
+      open_text(tab, tab.downloads()[0].body)
+    }
+    else => {
+      choose(tab, Sample.flying_wing.label)
+      expect tab.value("One coin, g") == "" and told(tab) == ["3.5 g of ballast"]
+      tab.reload()
+      choose(tab, "Back to Sparrow, 33.9 g")
+    }
+  }
+
+  expect tab.value("One coin, g") == "4.1" and told(tab) == ["2 coins (8.2 g)"]
+}
+
 // A part's rows as JSON, with `letters` in each from `first` to `last`.
 fn old_rows(first: Int, last: Int, letters: Str) -> Text {
   json.encode(List.filled_by(60, row => if first <= row <= last { "{letters}" } else { "" }))
@@ -143,4 +169,5 @@ test "a glider that was saved before there were weigh-ins opens as it did, where
 
   expect reading(tab) == "Balanced, 11.2 g at 127 mm" and stored_design(tab) == trimmed_plank()
   expect own_weights(tab) == [] and tab.count(css(".unreadable, .caution")) == 0
+  expect tab.value("One coin, g") == ""
 }

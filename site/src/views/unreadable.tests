@@ -45,12 +45,13 @@ test "a stored glider that can't be read is offered as a file, until that's dism
   expect offered(tab) == [] and figure(tab, "Total weight") == painted
 }
 
-test "so is one whose sheet or weigh-in the page would never allow" {
+test "so is one whose sheet, weigh-in or coin the page would never allow" {
   var design = with_weigh_in(plank(), 9.4, 200)
   design.stock.set(:thin_foam, 165)
+  design.coin = 1.2
 
   // With the same moment, 4.6 g would balance 409 mm from the nose.
-  (good, bad) = each(("165", "19"), ("9.4", "4.6"))
+  (good, bad) = each(("165", "19"), ("9.4", "4.6"), ("1.2", "50.1"))
   text = json.encode(SavedGlider(design)).replace(good, bad)
   tab = open_storing("glider", text)
   expect tab.value("Name") == "Sparrow" and offered(tab) == [text]
