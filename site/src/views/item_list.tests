@@ -1,4 +1,4 @@
-import test_tabs { css }
+import test_tabs { css, open_tab }
 import ../helpers { drag, figure, open_plank, stored_design, verdict }
 import ../rules/sketches { at, item }
 
@@ -84,4 +84,16 @@ test "a full list takes no more items, but still takes its ballast" {
   tab.click("Add it")
   tab.reload()
   expect verdict(tab) == "Balanced" and tab.count(css(".items tbody tr")) == 41
+}
+
+test "on a phone, the coin's field and every Remove button are in sight" {
+  // The second list has the longest names and places.
+  longest = List.filled(12, item(:receiver, 1000.0, 59, column: -40))
+  (tab, count) = if each(true, false) { (open_tab("/"), 3) } else { (open_plank(longest), 12) }
+  tab.resize(360, 740)
+  boxes = tab.bounding_boxes(css("#coin, .items td button"))
+  list = tab.bounding_box(css(".items"))
+  expect boxes.size == count + 1 and list.x + list.width <= 360.0
+  expect boxes.all(it => it.x >= list.x and it.x + it.width <= list.x + list.width)
+  expect not tab.overflows_horizontally(css("html"))
 }
