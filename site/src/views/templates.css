@@ -5,7 +5,6 @@ li { margin: 0; }
 .summary { display: flex; flex-direction: column; gap: 3.5mm; }
 .summary h2 { font-size: 20pt; overflow-wrap: anywhere; }
 .outcome strong { color: var(--tone); }
-.overview { flex: none; width: 100%; height: 62mm; }
 ul { columns: 2; }
 
 /* Close rows leave room on the sheet for a weigh-in's figures. */

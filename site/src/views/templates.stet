@@ -3,11 +3,10 @@ import icons { Icon }
 import page { Window }
 import ../rules/airframe { Part }
 import ../workshop
-import ./plan { BalanceSymbol, Plan, y_of }
+import ./overview { Overview }
 import ./report { Cautions, Figures }
 import ./sheet_list { SheetList }
 import ./template_pages { PartPages, tiles_of }
-import ./tokens { Tokens }
 import ./wording { explanation, headline, title, tone }
 
 pub view Templates() {
@@ -55,28 +54,6 @@ view Summary() {
   </article>
 }
 
-view Overview() {
-  figures = workshop.figures
-
-  // The balance mark can be ahead of the nose.
-  front = min(figures.front, figures.target?.middle() else figures.front)
-  (top, end) = (y_of(F64(front)), y_of(F64(figures.end)))
-  side = figures.reach + 3
-
-  <svg
-    class="overview"
-    viewBox="{-side} {top - 2.0} {2 * side} {end - top + 4.0}"
-    role="img"
-    aria-label="The whole glider"
-  >
-    <Plan frame={workshop.glider.airframe}/>
-    <Tokens placed={workshop.glider.items}/>
-    if figures.target is some(target) {
-      <BalanceSymbol y={y_of(F64(target.middle()))} radius={1.2}/>
-    }
-  </svg>
-}
-
 view Instructions() {
   <ol>
     <li>"Print at 100%, and check the 50 mm scale with a ruler."</li>
@@ -91,7 +68,7 @@ view Instructions() {
       }
     </li>
     <li>
-      "Rest the finished glider on two fingertips at the balance mark, and adjust its ballast until it hangs level."
+      "Rest the finished glider on two fingertips at the aim, and adjust its ballast until it hangs level."
     </li>
   </ol>
 }

@@ -33,23 +33,12 @@ test "a glider with no wing is stamped, and has no balance mark to trust" {
   expect tab.count(css(".paper .balance-symbol")) == 0
 }
 
-test "the summary's balance mark is in the middle of the range, like the one on each sheet" {
+test "a sheet's balance mark is in the middle of the range" {
   // The range is from 123.66 to 130.66 mm. The neutral point is at 139 mm, and it balances at 185.
   tab = open_plank([])
   tab.click("Templates")
-  expect tab.attribute(css(".overview .balance-symbol"), "transform")
-    == "translate(0 12.716) scale(1.2)"
   expect tab.attribute(css(".template-tail .balance-symbol"), "transform")
     == "translate(0 127.16) scale(4)"
-}
-
-test "the summary shows its balance mark even if that's ahead of the nose" {
-  // The wing is 600 mm long and neutral at 20 mm, so the mark is 157 mm ahead of it.
-  slab = sketch([Patch { part: :wing, from: at(0, 0), to: at(59, 3) }])
-  tab = open_with(Design { ..slab, margin: Margin { low: 29, high: 30 } })
-  tab.set_printing(true)
-  expect tab.bounding_box(css(".overview .balance-symbol")).y
-    >= tab.bounding_box(css(".overview")).y
 }
 
 test "the summary gives the figures, the sheets and the reason for the verdict" {
