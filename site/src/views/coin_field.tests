@@ -168,3 +168,9 @@ test "a coin that's entered by pressing on the mat is its own step, and the drag
   tab.click("Undo")
   expect stored_design(tab) == Design { ..plank(), coin: 1.2 }
 }
+
+test "the help explains the coin" {
+  tab = open_plank([])
+  tab.click("How it works")
+  expect tab.has_text(css(".help"), "what one coin or washer weighs, from 0.1 to 50 g")
+}

@@ -54,6 +54,14 @@ view Explanation() {
     "Changing the paint, the layers or the cell size ends the weigh-in, and Undo brings it back."
   </p>
   <p>
+    <strong>"Ballast in coins "</strong>
+    "is suggested once you enter what one coin or washer weighs, from 0.1 to 50 g. It's the closest whole number that balances the glider, so it may go in another place than the grams would. Empty the field to go back to grams."
+  </p>
+  <p>
+    <strong>"The summary "</strong>
+    "under Templates shows the aim as a green band, and where the glider balances as a quartered circle, as the mat does. The balance mark on the full-size sheets is the aim."
+  </p>
+  <p>
     <strong>"Check before flying "</strong>
     "is printed on every sheet if the body may lift, an item is off the model, or the outline is so intricate that the estimate is rough. Balanced is only green when none of those applies."
   </p>
