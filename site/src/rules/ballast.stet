@@ -135,6 +135,31 @@ fn bare_load(design: Design) -> Load {
 }
 
 fn choose(bare: Load, target: Target, airframe: Airframe, coin: Coin?) -> List<Item>? {
+  proved require bare.micrograms >= 0
+
+  // With no coin, it's the weight that the search in grams finds.
+  claim if coin is none { result == lightest(bare, target, airframe) }
+
+  claim if result is some(weights) {
+    balances_with(weights, bare, target) and weights.size <= 2 and every item in weights {
+      item.kind == :ballast and airframe.covers(item.cell) and can_be_made(item.grams, coin)
+    }
+  }
+
+  claim if result is some(weights) { weights.sum(it => it.grams.units * it.cell.column) == 0 }
+
+  claim if result is none {
+    not target.holds(bare) and every cell: Cell {
+      every grams: Grams {
+        not (airframe.covers(cell)
+          and can_be_made(grams, coin)
+          and would_balance(bare, target, cell, grams))
+      }
+    }
+  }
+
+  claim if target.holds(bare) { result == some([]) }
+
   weights = try lightest(bare, target, airframe)
   (some(each), some(exact)) = (coin, weights.first()) else return weights
   found = try in_coins(exact, each, bare, target, airframe)
@@ -144,17 +169,44 @@ fn choose(bare: Load, target: Target, airframe: Airframe, coin: Coin?) -> List<I
 // The whole coins that are most like `exact`, of those that balance the glider. Rounding alone
 // could miss the range. So if no count would do in its place, they go where some count would.
 fn in_coins(exact: Item, coin: Coin, bare: Load, target: Target, airframe: Airframe) -> Item? {
+  proved require bare.micrograms >= 0 and airframe.covers(exact.cell)
+  claim if result is some(found) {
+    airframe.covers(found.cell) and fits(found.cell, found.grams, coin, bare, target)
+  }
+
+  // If any coins would do in its place, they stay there, and none that would do are closer.
+  claim every grams: Grams {
+    if fits(exact.cell, grams, coin, bare, target) {
+      result is some(found)
+        and found.cell == exact.cell
+        and coins.is_as_close(found.grams.units, grams.units, exact.grams.units)
+    }
+  }
+
+  claim if result is none {
+    every cell: Cell {
+      every grams: Grams {
+        not (airframe.covers(cell) and fits(cell, grams, coin, bare, target))
+      }
+    }
+  }
+
   wanted = total_tenths(exact)
   if coins_at(exact.cell, coin, wanted, bare, target) is some(in_place) { return in_place }
 
-  options = airframe.cells().filter_map(cell => coins_at(cell, coin, wanted, bare, target))
-  options.min_by(
-    option => (
-      (total_tenths(option) - wanted).abs(),
-      total_tenths(option),
-      (option.cell.row - exact.cell.row).abs(),
-      (option.cell.column.abs() - exact.cell.column.abs()).abs(),
-    )
+  spots = airframe.cells()
+  cell = try spots.min_by(spot => distance(exact, coins_at(spot, coin, wanted, bare, target)))
+  coins_at(cell, coin, wanted, bare, target)
+}
+
+// The closest total weight wins, then the lighter, and then the nearest row and column.
+fn distance(exact: Item, found: Item?) -> (Int, Int, Int, Int) {
+  option = found else return (2 * most_tenths, 0, 0, 0)
+  (
+    (total_tenths(option) - total_tenths(exact)).abs(),
+    total_tenths(option),
+    (option.cell.row - exact.cell.row).abs(),
+    (option.cell.column.abs() - exact.cell.column.abs()).abs(),
   )
 }
 
@@ -163,13 +215,63 @@ fn total_tenths(item: Item) -> Int { item.grams.units * copies_at(item.cell) }
 
 // Of the whole coins that would balance the glider at `cell`, those closest to `wanted` in total.
 fn coins_at(cell: Cell, coin: Coin, wanted: Int, bare: Load, target: Target) -> Item? {
+  claim if result is some(found) {
+    found.cell == cell and fits(cell, found.grams, coin, bare, target)
+  }
+
+  claim every grams: Grams {
+    if fits(cell, grams, coin, bare, target) {
+      result is some(found)
+        and coins.is_as_close(
+          found.grams.units * copies_at(cell),
+          grams.units * copies_at(cell),
+          wanted,
+        )
+    }
+  }
+
   step = coin.units * copies_at(cell)
   (added, station) = (step * micrograms_per_tenth, grid.station_of(cell.row))
   counts = Counts { least: 1, most: most_tenths / coin.units }
     .keeping(bare.moment - target.front * bare.micrograms, added * (station - target.front))
     .keeping(target.back * bare.micrograms - bare.moment, added * (target.back - station))
+  prove every n: Int { counts.has(n) == count_fits(n, cell, coin, bare, target) }
+  prove every grams: Grams {
+    if fits(cell, grams, coin, bare, target) {
+      counts.has(grams.units / coin.units)
+        and grams.units / coin.units * step == grams.units * copies_at(cell)
+    }
+  } by {
+    fits_by_count(grams.units / coin.units, cell, grams, coin, bare, target)
+  }
+
   count = try counts.closest(wanted, step)
-  Item { kind: :ballast, grams: Tenths.units(count * coin.units), cell }
+  found = Item { kind: :ballast, grams: Tenths.units(count * coin.units), cell }
+  proof fits_by_count(count, cell, found.grams, coin, bare, target)
+  prove count * step == found.grams.units * copies_at(cell)
+  prove every grams: Grams {
+    if fits(cell, grams, coin, bare, target) {
+      coins.is_as_close(found.grams.units * copies_at(cell), grams.units * copies_at(cell), wanted)
+    }
+  } by {
+    if fits(cell, grams, coin, bare, target) {
+      spec other = grams.units / coin.units
+      prove counts.has(other) and other * step == grams.units * copies_at(cell)
+      prove coins.is_as_close(count * step, other * step, wanted)
+    }
+  }
+
+  found
+}
+
+spec fn balances_with(weights: [Item], bare: Load, target: Target) -> Bool {
+  total = bare.micrograms + weights.sum(item => item.micrograms())
+  moment = bare.moment + weights.sum(item => item.micrograms() * grid.station_of(item.cell.row))
+  total > 0 and target.front * total <= moment <= target.back * total
+}
+
+spec fn fits(cell: Cell, grams: Grams, coin: Coin, bare: Load, target: Target) -> Bool {
+  can_be_made(grams, coin) and would_balance(bare, target, cell, grams)
 }
 
 fn lightest(bare: Load, target: Target, airframe: Airframe) -> List<Item>? {

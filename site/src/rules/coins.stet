@@ -16,10 +16,18 @@ pub fn Counts.has(self, count: Int) -> Bool { @least <= count <= @most }
 
 // Keeps the counts that leave `start` at zero or more, if each coin adds `step` to it.
 pub fn Counts.keeping(self, start: Int, step: Int) -> Counts {
-  claim every count: Int { result.has(count) == (@has(count) and start + count * step >= 0) }
+  claim every count: Int {
+    result.has(count) == (@has(count) and start + count * step >= 0)
+  }
 
-  if step > 0 { return Counts { ..self, least: max(@least, (-start).ceil_div(step)) } }
-  if step < 0 { return Counts { ..self, most: min(@most, start.floor_div(-step)) } }
+  if step > 0 {
+    return Counts { ..self, least: max(@least, (-start).ceil_div(step)) }
+  }
+
+  if step < 0 {
+    return Counts { ..self, most: min(@most, start.floor_div(-step)) }
+  }
+
   if start >= 0 { self } else { Counts { least: 1, most: 0 } }
 }
 

@@ -19,7 +19,9 @@ pub live new_ballast = if @needs_help {
 }
 
 // Whether some weight would balance it, though no whole number of coins would.
-live is_coin_too_heavy = @needs_help and workshop.glider.coin is not none and @new_ballast is none
+live is_coin_too_heavy = @needs_help
+  and workshop.glider.coin is not none
+  and @new_ballast is none
   and ballast.suggest(Design { ..workshop.glider, coin: none }, workshop.estimate) is not none
 
 pub live battery_move = if @needs_help {

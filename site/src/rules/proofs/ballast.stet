@@ -45,3 +45,27 @@ proof fn foresees_refusal(design: Design, target: Target, bare: Load, cell: Cell
 proof fn less_falls_short(start: Int, arm: Int, less: Int, more: Int) {
   claim if start <= 0 and 0 <= less <= more and start + more * arm <= 0 { start + less * arm <= 0 }
 }
+
+// Each coin moves the moment a fixed step toward or away from each edge of the range.
+spec fn count_fits(count: Int, cell: Cell, coin: Coin, bare: Load, target: Target) -> Bool {
+  added = coin.units * copies_at(cell) * 100_000
+  station = cell.row * 1000 + 500
+  1 <= count <= 10_000 / coin.units
+    and bare.moment - target.front * bare.micrograms + count * (added * (station - target.front))
+      >= 0
+    and target.back * bare.micrograms - bare.moment + count * (added * (target.back - station)) >= 0
+}
+
+// So whole coins balance the glider just when their count is within those bounds.
+proof fn fits_by_count(
+  count: Int,
+  cell: Cell,
+  grams: Grams,
+  coin: Coin,
+  bare: Load,
+  target: Target,
+) {
+  claim if grams.units == count * coin.units {
+    fits(cell, grams, coin, bare, target) == count_fits(count, cell, coin, bare, target)
+  }
+}
