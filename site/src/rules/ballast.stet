@@ -248,16 +248,13 @@ fn coins_at(cell: Cell, coin: Coin, wanted: Int, bare: Load, target: Target) -> 
   count = try counts.closest(wanted, step)
   found = Item { kind: :ballast, grams: Tenths.units(count * coin.units), cell }
   proof fits_by_count(count, cell, found.grams, coin, bare, target)
-  prove count * step == found.grams.units * copies_at(cell)
   prove every grams: Grams {
     if fits(cell, grams, coin, bare, target) {
       coins.is_as_close(found.grams.units * copies_at(cell), grams.units * copies_at(cell), wanted)
     }
   } by {
     if fits(cell, grams, coin, bare, target) {
-      spec other = grams.units / coin.units
-      prove counts.has(other) and other * step == grams.units * copies_at(cell)
-      prove coins.is_as_close(count * step, other * step, wanted)
+      prove coins.is_as_close(count * step, grams.units / coin.units * step, wanted)
     }
   }
 
