@@ -1,6 +1,7 @@
 import test_tabs { css, open_blank_tab, open_tab }
-import ./helpers { figure, open_with, reading, submit_weigh_in }
+import ./helpers { enter_coin, figure, open_with, reading, submit_weigh_in }
 import ./rules/airframe { Part }
+import ./rules/design { Margin }
 import ./rules/sketches { Patch, at, item, sketch }
 
 with test_tabs
@@ -37,6 +38,25 @@ test "the heaviest design that there can be is weighed exactly, and can be print
   expect figure(tab, "Total weight") == "111984.0 g" and tab.texts(css(".flag")) == ["Unstable"]
   tab.click("Templates")
   expect tab.count(css(".stamp")) == 180
+}
+
+test "coins balance a glider of a hundred kilograms, whose moments are near the browser's limit" {
+  set_time_limit(120s)
+  var design = sketch(Part.all.map(part => {
+    Patch { part, sheet: :plywood, from: at(if part == :body { 0 } else { 12 }, 0), to: at(59, 40) }
+  }))
+
+  design.airframe.cell_mm = 20
+  design.stock.set(:plywood, 2000)
+  for part in Part.all { design.airframe.layer(part).plies = 6 }
+  design.items = List.filled(39, item(:motor, 1000.0, 0)) + [item(:motor, 1000.0, 22)]
+  design.margin = Margin { low: 2, high: 3 }
+  tab = open_with(design)
+  expect tab.texts(css(".advice p")) == ["1000.0 g of ballast 10 mm from the nose"]
+  enter_coin(tab, "47")
+  expect tab.texts(css(".advice p")) == ["21 coins (987.0 g) 10 mm from the nose"]
+  tab.click("Add it")
+  expect reading(tab) == "Balanced, 101639.8 g at 410 mm"
 }
 
 test "the heaviest weigh-in is shown exactly, at the very back of the largest mat" {
