@@ -2,6 +2,7 @@
 // division by weight, so that they're exact.
 import ./airframe { Airframe }
 import ./design { Design, Margin }
+import ./gaps { is_painted_through }
 import ./grid { Cell, stations_per_cell }
 import ./lift
 import ./weight { Load, weigh }
@@ -51,6 +52,12 @@ pub fn target_for(airframe: Airframe, margin: Margin) -> Target? {
 pub fn target_at(neutral: Int, airframe: Airframe, margin: Margin) -> Target? {
   wing = try lift.surface(lift.wing_strips(airframe))
   Target(neutral, wing.mean_chord, margin)
+}
+
+// Painting through a gap that body fills never moves the neutral point, the mean chord or the aim.
+pub proof fn painting_through_moves_nothing(before: Airframe, after: Airframe, margin: Margin) {
+  require is_painted_through(before, after)
+  claim target_for(after, margin) == target_for(before, margin)
 }
 
 pub fn Target.middle(self) -> Int { @front + (@back - @front) / 2 }

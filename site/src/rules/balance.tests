@@ -1,6 +1,6 @@
 import ./airframe { Part }
 import ./items
-import ./lattice { lattice_neutral }
+import ./lattice { lattice_neutral, lifting_cells }
 import ./layer { Layer }
 import ./shapes
 import ./sketches { Patch, at, item, plank, plank_body, plank_tail, plank_wing, sketch }
@@ -199,8 +199,7 @@ type Cutouts = List<Cutout> where it.size <= 4
 
 fn expect_near_lattice(frame: Airframe) {
   target = target_for(frame, Design {}.margin) else return
-  outline = frame.cells().filter(cell => frame.wing.has(cell) or frame.tail.has(cell))
-  expect target.margin_at(lattice_neutral(outline)).abs() <= 3.0
+  expect target.margin_at(lattice_neutral(lifting_cells(frame))).abs() <= 3.0
   expect not lift.neutral_point(frame).is_rough
 }
 

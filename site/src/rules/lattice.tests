@@ -1,6 +1,7 @@
 // A slow second opinion on the neutral point, by the vortex lattice method. It has no strips or
 // surfaces. Each cell carries a horseshoe vortex, and their strengths are solved together, so that
 // no air passes through any cell.
+import ./airframe { Airframe, Part }
 import ./grid { Cell }
 import ./shapes
 
@@ -52,6 +53,27 @@ pub fn lattice_neutral(outline: [Cell]) -> F64 {
   }
 
   moment / lift
+}
+
+// Paints each gap in a row of wing or tail that body fills, a gap at a time.
+pub fn painted_through(frame: Airframe) -> Airframe {
+  var whole = frame
+  painted = frame.cells().filter(cell => frame.wing.has(cell) or frame.tail.has(cell))
+  for i in 1..painted.size {
+    (left, right) = (painted[i - 1], painted[i])
+    if left.row != right.row { continue }
+    gap = shapes.box(left, right).filter(cell => cell != left and cell != right)
+    part: Part = if frame.wing.has(left) and frame.wing.has(right) { :wing } else { :tail }
+    if gap.all(cell => frame.body.has(cell)) { whole.layer(part).paint_all(gap, :thin_foam) }
+  }
+
+  whole
+}
+
+// The cells that the air meets.
+pub fn lifting_cells(frame: Airframe) -> List<Cell> {
+  whole = painted_through(frame)
+  whole.cells().filter(cell => whole.wing.has(cell) or whole.tail.has(cell))
 }
 
 test "the lattice agrees with the textbooks on a long wing and on a square one" {

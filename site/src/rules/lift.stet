@@ -1,6 +1,7 @@
 // The strips of the wing and the tail, which give the wing's area and chord, and the neutral point.
 // The body's lift is left out.
 import ./airframe { Airframe }
+import ./gaps { lifts, lifts_as_wing }
 import ./grid { Cell, Column, Row, column_count, last_column, row_count, stations_per_cell }
 import ./layer { Layer }
 import ./vortices { Neutral }
@@ -36,6 +37,17 @@ pub fn outline_strips(airframe: Airframe) -> List<Strip> {
 pub fn wing_strips(airframe: Airframe) -> List<Strip> {
   claim result.size <= most_strips
   claim result.is_empty() == every cell: Cell { not airframe.wing.has(cell) }
+
+  // They have all that counts as wing, and nothing that the air doesn't meet.
+  claim every cell: Cell {
+    if lifts_as_wing(airframe, cell) {
+      any strip in result { strip.has(cell) }
+    }
+  }
+
+  claim every cell: Cell {
+    if any strip in result { strip.has(cell) } { lifts(airframe, cell) }
+  }
 
   outline_strips(airframe).filter(strip => strip.crosses(airframe.wing))
 }

@@ -1,4 +1,4 @@
-import ./lattice { lattice_neutral }
+import ./lattice { lattice_neutral, lifting_cells }
 import ./sketches { Patch, at, plank_body, plank_tail, plank_wing, sketch }
 
 fn neutral(patches: [Patch]) -> Int? {
@@ -116,10 +116,9 @@ test "nor does a swept wing that passes the canard and the tail" {
   expect is_near_lattice(steps + ends)
 }
 
-test "the strips hold each cell of the wing and tail once" (patches: List<Patch>) {
+test "the strips hold each cell that the air meets once" (patches: List<Patch>) {
   frame = sketch(patches).airframe
   cells = outline_strips(frame)
     .flat_map(strip => List.filled_by(strip.chord, i => at(strip.front + i, strip.column)))
-  expect cells.sorted_by(cell => cell.index())
-    == frame.cells().filter(cell => frame.wing.has(cell) or frame.tail.has(cell))
+  expect cells.sorted_by(cell => cell.index()) == lifting_cells(frame)
 }
