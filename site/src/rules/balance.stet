@@ -2,9 +2,10 @@
 // division by weight, so that they're exact.
 import ./airframe { Airframe }
 import ./design { Design, Margin }
-import ./gaps { is_painted_through }
+import ./gaps { is_met_alike, is_painted_through, met_alike }
 import ./grid { Cell, stations_per_cell }
 import ./lift
+import ./planform { Planform, same_faces }
 import ./weight { Load, weigh }
 
 // No strip is shorter than a cell.
@@ -58,6 +59,9 @@ pub fn target_at(neutral: Int, airframe: Airframe, margin: Margin) -> Target? {
 pub proof fn painting_through_moves_nothing(before: Airframe, after: Airframe, margin: Margin) {
   require is_painted_through(before, after)
   claim target_for(after, margin) == target_for(before, margin)
+
+  prove every cell: Cell { is_met_alike(before, after, cell) } by { met_alike(before, after, cell) }
+  proof same_faces(Planform(before), Planform(after))
 }
 
 pub fn Target.middle(self) -> Int { @front + (@back - @front) / 2 }

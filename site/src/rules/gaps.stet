@@ -3,6 +3,8 @@
 import ./airframe { Airframe }
 import ./grid { Cell, Column, Row }
 
+part proofs/gaps
+
 // The cells of a row that are between two columns.
 pub data Gap { row: Row, left: Column, right: Column }
 

@@ -1,9 +1,9 @@
 // The strips of the wing and the tail, which give the wing's area and chord, and the neutral point.
-// The body's lift is left out.
+// The body lifts only where it fills a gap in them.
 import ./airframe { Airframe }
 import ./gaps { lifts, lifts_as_wing }
 import ./grid { Cell, Column, Row, column_count, last_column, row_count, stations_per_cell }
-import ./layer { Layer }
+import ./planform { Planform }
 import ./vortices { Neutral }
 
 // This loose bound is enough to show that no sum over the strips overflows.
@@ -24,13 +24,13 @@ pub data Surface { area: Int, mean_chord: Int }
   where stations_per_cell <= mean_chord <= row_count * stations_per_cell
 
 // The air meets one outline, whichever of it is painted as wing and whichever as tail.
-pub fn outline_strips(airframe: Airframe) -> List<Strip> {
+pub fn outline_strips(outline: Planform) -> List<Strip> {
   claim result.size <= most_strips
   claim every cell: Cell {
-    (airframe.wing.has(cell) or airframe.tail.has(cell)) == any strip in result { strip.has(cell) }
+    outline.has(cell) == any strip in result { strip.has(cell) }
   }
 
-  strips(cell => airframe.wing.has(cell) or airframe.tail.has(cell))
+  strips(cell => outline.has(cell))
 }
 
 // Tail that joins the wing's front or back edge, as an elevon does, is part of the wing's strip.
@@ -49,14 +49,15 @@ pub fn wing_strips(airframe: Airframe) -> List<Strip> {
     if any strip in result { strip.has(cell) } { lifts(airframe, cell) }
   }
 
-  outline_strips(airframe).filter(strip => strip.crosses(airframe.wing))
+  outline = Planform(airframe)
+  outline_strips(outline).filter(strip => strip.has_wing(outline))
 }
 
-fn Strip.crosses(self, painted: Layer) -> Bool {
-  claim result == any cell: Cell { @has(cell) and painted.has(cell) }
+fn Strip.has_wing(self, outline: Planform) -> Bool {
+  claim result == any cell: Cell { @has(cell) and outline.at(cell) == :wing }
 
   for row in @front..@end() {
-    if painted.has(Cell { row, column: @column }) { return true }
+    if outline.at(Cell { row, column: @column }) == :wing { return true }
   }
 
   false
@@ -116,13 +117,15 @@ pub fn surface(parts: [Strip]) -> Surface? {
 }
 
 pub fn neutral_point(airframe: Airframe) -> Neutral {
-  vortices.neutral_point(cell => airframe.wing.has(cell) or airframe.tail.has(cell))
+  outline = Planform(airframe)
+  vortices.neutral_point(cell => outline.has(cell))
 }
 
 // Where the neutral point would be if the body that's ahead of `neutral` lifted too.
 pub fn neutral_with_nose(airframe: Airframe, neutral: Int) -> Neutral {
+  outline = Planform(airframe)
   vortices.neutral_point(cell => {
     is_nose = airframe.body.has(cell) and grid.station_of(cell.row) < neutral
-    is_nose or airframe.wing.has(cell) or airframe.tail.has(cell)
+    is_nose or outline.has(cell)
   })
 }

@@ -118,7 +118,7 @@ test "nor does a swept wing that passes the canard and the tail" {
 
 test "the strips hold each cell that the air meets once" (patches: List<Patch>) {
   frame = sketch(patches).airframe
-  cells = outline_strips(frame)
+  cells = outline_strips(Planform(frame))
     .flat_map(strip => List.filled_by(strip.chord, i => at(strip.front + i, strip.column)))
   expect cells.sorted_by(cell => cell.index()) == lifting_cells(frame)
 }

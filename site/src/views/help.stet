@@ -38,7 +38,8 @@ view Explanation() {
   <p>
     <strong>"The neutral point "</strong>
     "is where the extra lift acts when the nose rises. A glider that balances behind it is unstable. "
-    "It's estimated from the outline of the wing and tail. Each strip is divided into its cells, and each cell's lift turns the air that all the others meet. So sweep, taper, holes and the wing's wake all count."
+    "It's estimated from the outline of the wing and tail. Each strip is divided into its cells, and each cell's lift turns the air that all the others meet. So sweep, taper, holes and the wing's wake all count. "
+    "Where body fills all of a gap in a row of the wing or tail, it counts as if you'd painted through it. A gap with any bare cell stays open."
   </p>
   <p>
     <strong>"The stability margin "</strong>
