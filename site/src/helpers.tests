@@ -13,6 +13,15 @@ pub fn open_with(design: Design) -> BrowserTab {
   tab
 }
 
+// The Sparrow, on a touch screen of 360 by 740 px.
+pub fn open_on_phone() -> BrowserTab {
+  tab = open_blank_tab()
+  tab.add_touch_screen()
+  tab.resize(360, 740)
+  tab.visit("/")
+  tab
+}
+
 pub fn open_plank(items: [Item]) -> BrowserTab { open_with(Design { ..plank(), items }) }
 
 pub fn open_trimmed() -> BrowserTab { open_with(trimmed_plank()) }
@@ -59,4 +68,15 @@ pub fn hold(tab: BrowserTab, from: Cell, to: Cell) {
 pub fn drag(tab: BrowserTab, from: Cell, to: Cell) {
   hold(tab, from, to)
   tab.pointer_up()
+}
+
+// Drags a finger over the mat without lifting it.
+pub fn hold_finger(tab: BrowserTab, from: Cell, to: Cell) {
+  tab.finger_down(css("#board"), F64(from.column), F64(from.row) + 0.5)
+  tab.finger_move(css("#board"), F64(to.column), F64(to.row) + 0.5)
+}
+
+pub fn drag_finger(tab: BrowserTab, from: Cell, to: Cell) {
+  hold_finger(tab, from, to)
+  tab.finger_up()
 }
