@@ -80,3 +80,22 @@ pub fn drag_finger(tab: BrowserTab, from: Cell, to: Cell) {
   hold_finger(tab, from, to)
   tab.finger_up()
 }
+
+// Slides a finger along a slider without lifting it. `from` and `to` are pixels from its left end.
+pub fn hold_slider(tab: BrowserTab, label: Str, from: F64, to: F64) {
+  tab.finger_down(label, from, 8.0)
+  tab.finger_move(label, to, 8.0)
+}
+
+// A reload works everything out again from what's saved. So if it changes nothing, the settings that
+// showed were the ones that were saved, and the ones that the verdict and the advice followed.
+pub fn expect_shown_is_used(tab: BrowserTab) {
+  before = shown(tab)
+  tab.reload()
+  expect shown(tab) == before
+}
+
+fn shown(tab: BrowserTab) -> List<Text> {
+  fields = ["Name", "One coin, g", "Grams of Battery", "Least margin", "Most margin"]
+  fields.map(field => tab.value(field)) + tab.texts(css(".results, .flag, .suggested"))
+}

@@ -1,5 +1,7 @@
 import test_tabs { BrowserTab, css }
-import ./helpers { hold, open_plank, stored_design }
+import ./helpers {
+  expect_shown_is_used, hold, hold_finger, hold_slider, open_on_phone, open_plank, stored_design,
+}
 import ./rules/design { Design }
 import ./rules/sketches { at, item, plank }
 
@@ -55,4 +57,41 @@ test "whatever is under way, a reload keeps all that was typed" {
   kept = begin(tab, Unfinished.all[each(0..4)])
   tab.reload()
   expect stored_design(tab) == kept
+}
+
+type Touch = carry | stroke | interrupted_stroke | beside_the_grid | pan | range | width
+
+fn touch(tab: BrowserTab, kind: Touch) {
+  match kind {
+    :carry => hold_finger(tab, at(31, 0), at(12, 0))
+    :stroke | :interrupted_stroke | :pan => hold_finger(tab, at(40, 0), at(40, 9))
+    :beside_the_grid => {
+      tab.finger_down(css("#board"), -45.0, 50.0)
+      tab.finger_move(css("#board"), -45.0, 30.0)
+    }
+    :range => hold_slider(tab, "Most margin", 40.0, 120.0)
+    :width => hold_slider(tab, "Width", 40.0, 180.0)
+  }
+
+  if kind == :interrupted_stroke { tab.cancel_touch() } else { tab.finger_up() }
+}
+
+test "whatever was typed, any touch of the mat or a slider takes or refuses it" {
+  set_time_limit(120s)
+  (field, typed, left) = each(
+    ("Grams of Battery", "2", "2.0"),
+    ("Grams of Battery", "lots", "8.0"),
+    ("One coin, g", "4,1", "4.1"),
+    ("Name", "Wren", "Wren"),
+  )
+  kind = Touch.all[each(0..7)]
+  tab = open_on_phone()
+
+  // Everything is in reach without scrolling.
+  tab.resize(360, 3000)
+  if kind == :pan { tab.tap("Pan") }
+  tab.type(field, typed)
+  touch(tab, kind)
+  expect tab.value(field) == left
+  expect_shown_is_used(tab)
 }
