@@ -30,7 +30,9 @@ task keep_typing_on_leaving {
   }
 }
 
-// A field reports its entry when it loses the focus, but not if it's taken away first.
-fn finish_typing() {
+// A field reports its entry when it loses the focus, but not if it's taken away first. And a finger
+// that drags leaves the focus where it was, so whatever can be dragged calls this when it's
+// touched.
+pub fn finish_typing() {
   for (id, _) in Window.find("input[id]:focus", "id") { Window.report_change(id) }
 }

@@ -34,6 +34,10 @@ pub live can_redo = @history.can_redo()
 // Makes a change as one step that can be undone.
 pub fn set(take next: Design) {
   cancel_gesture()
+  keep(next)
+}
+
+fn keep(take next: Design) {
   if next == @kept { return }
   if next.end_stale_weigh_in() { announce_end_of_weigh_in() }
   @history.record(@kept)
@@ -53,6 +57,14 @@ pub fn change(make_change: fn(edit Design)) {
   var next = copy @glider
   make_change(edit next)
   set(next)
+}
+
+// Makes the change that was typed in a field. That can be reported just after a touch has begun a
+// gesture, so the gesture goes on, and will be the next step.
+pub fn enter(make_change: fn(edit Design)) {
+  var next = copy @kept
+  make_change(edit next)
+  keep(next)
 }
 
 pub fn begin_gesture(begun: Gesture) { @under_way = begun }

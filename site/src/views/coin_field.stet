@@ -14,7 +14,7 @@ fn set_coin(typed: Str) {
     return toasts.show("One coin: {allowed}", kind: :error)
   }
 
-  workshop.change(it => it.coin = coin)
+  workshop.enter(it => it.coin = coin)
 }
 
 pub view CoinField() {

@@ -33,7 +33,7 @@ fn reweigh(row: ItemRow, typed: Str) {
     return toasts.show("{row.name}: {allowed}", kind: :error)
   }
 
-  workshop.change(it => it.items[row.index].grams = grams)
+  workshop.enter(it => it.items[row.index].grams = grams)
 }
 
 fn remove(index: Int, click: PointerEvent) {

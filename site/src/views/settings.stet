@@ -3,6 +3,7 @@ import widgets/range_slider { Range }
 import ../rules/airframe { CellSize, Part }
 import ../rules/design { Margin, least_margin, most_margin }
 import ../rules/layer { Plies }
+import ../screens
 import ../workshop
 
 live margin = workshop.glider.margin
@@ -34,6 +35,7 @@ pub view RangeChoice() {
       min={least_margin}
       max={most_margin}
       value={edit @thumbs}
+      on.pointerdown={screens.finish_typing()}
       on.change={keep()}
     />
     <p class="ends"><span>"Lively"</span><span>"Steady"</span></p>
@@ -72,7 +74,7 @@ pub view BuildSettings() {
   </section>
 }
 
-fn rename(name: Str) { workshop.change(it => it.name = name) }
+fn rename(name: Str) { workshop.enter(it => it.name = name) }
 
 fn set_cell_size(size: CellSize) { workshop.change(it => it.airframe.cell_mm = size) }
 

@@ -3,6 +3,7 @@ import icons { Icon }
 import ../rules/airframe { Part }
 import ../rules/materials { Sheet }
 import ../rules/stroke { Paint, Tool }
+import ../screens
 import ../workshop
 import ./own_sheets { OwnSheetsButton }
 import ./wording { density_text }
@@ -82,6 +83,7 @@ view ToolChoice() {
         max="3"
         disabled={not @paint.has_width()}
         value={edit @paint.reach}
+        on.pointerdown={screens.finish_typing()}
       />
       <span>"{(2 * @paint.reach + 1) * workshop.figures.cell_mm} mm"</span>
     </label>
