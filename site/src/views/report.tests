@@ -1,6 +1,9 @@
 import test_tabs { BrowserTab, css }
-import ../helpers { figure, open_plank, open_with, reading, verdict }
+import ../helpers { figure, open_plank, open_with, reading, submit_weigh_in, verdict }
 import ../rules/design { Design }
+import ../rules/grid
+import ../rules/samples { Sample }
+import ../rules/shapes
 import ../rules/sketches { Patch, at, item, plank_body, plank_tail, plank_wing, sketch }
 
 with test_tabs
@@ -108,4 +111,28 @@ test "a gap stays open until body fills all of it" {
   plug = Patch { ..plank_body, from: at(12, 5), to: at(17, last) }
   tab = open_with(sketch([plank_wing, plank_tail, plank_body, hole, plug]))
   expect figure(tab, "Neutral point") == neutral
+}
+
+fn slit_sparrow(column: grid.Column) -> Design {
+  var design = Sample.trainer.build()
+  design.airframe.wing.paint_all(shapes.box(at(0, column), at(59, column)), none)
+  design
+}
+
+test "the Sparrow's middle is still the model when its outer panels are cut off" {
+  tab = open_with(slit_sparrow(9))
+  expect reading(tab) == "Unstable, 33.6 g at 237 mm"
+  expect figure(tab, "Neutral point") == "228 mm" and figure(tab, "Aim for") == "212 to 220 mm"
+  expect tab.texts(css(".items tbody tr"))[1] == "Receiver 145 mm from the nose"
+  expect tab.texts(css(".ballast-fix p")) == ["3.3 g of ballast 5 mm from the nose"]
+  expect tab.has_text(css(".caution"), "Some painted cells don't touch the rest.")
+
+  submit_weigh_in(tab, "33.6", "237")
+  expect figure(tab, "On paper") == "33.6 g at 237 mm"
+  expect tab.has_text(css(".verdict p"), "balances 9 mm behind the neutral point")
+  expect tab.texts(css(".ballast-fix p")) == ["3.3 g of ballast 5 mm from the nose"]
+}
+
+test "so it is when they're cut off a little further in or out" {
+  expect figure(open_with(slit_sparrow(each(8, 10, 11))), "Balances at") == "237 mm"
 }
