@@ -60,3 +60,37 @@ test "the main piece keeps all of each part that's joined to it, and none that i
     expect piece.layer(part).cells() == frame.layer(part).cells().filter(cell => joined.has(cell))
   }
 }
+
+// A block of paint in one of nine plots, which are too far apart for the blocks to touch. Those in
+// the innermost plots lie across the center line.
+data Block { part: Part, length: Int, width: Int, setback: Int }
+  where 1 <= length <= 4 and 1 <= width <= 4 and 0 <= setback <= 1
+
+type Plots = List<Block?> where it.size == 9
+
+test "the model is the piece with most cells of its own, and the furthest forward of equals" (
+  plots: Plots,
+) {
+  var pieces = List<(Patch, Int)>()
+  for i, plot in plots {
+    block = plot else continue
+    from = at(i / 3 * 6 + block.setback, i % 3 * 6)
+    to = at(from.row + block.length - 1, from.column + block.width - 1)
+    across = if from.column == 0 { 2 * block.width - 1 } else { block.width }
+    pieces.push((Patch { part: block.part, from, to }, block.length * across))
+  }
+
+  frame = sketch(pieces.map(piece => piece.0)).airframe
+  (largest, _) =
+    pieces.min_by(((patch, size)) => (-size, patch.from.row, patch.from.column)) else return
+  expect frame.main_piece() == sketch([largest]).airframe
+  expect frame.nose() == largest.from.row * 1000
+}
+
+test "of two equal pieces, the one that's further forward is the model, on the center line or off it" {
+  (middle_row, side_row) = each((3, 4), (4, 3))
+  middle = Patch { part: :body, from: at(middle_row, 0), to: at(middle_row, 4) }
+  side = Patch { part: :wing, from: at(side_row, 10), to: at(side_row + 2, 12) }
+  expect sketch([middle, side]).airframe.main_piece()
+    == sketch([if middle_row < side_row { middle } else { side }]).airframe
+}
