@@ -81,13 +81,15 @@ pub fn Airframe.nose(self) -> Int {
   (@main_piece().cells().min_by(cell => cell.row)?.row else 0) * stations_per_cell
 }
 
-// The cells of the right half that aren't in its largest piece.
+// The cells of every piece but the largest, leaving out those that lie wholly on the left, which
+// are mirror images. Pieces are found from the front, so of two that are equal the foremost is
+// kept.
 fn Airframe.loose_cells(self) -> List<Cell> {
   var is_seen = List.filled(grid.cell_count, false)
   var pieces = List<List<Cell>>()
   for start in @cells() {
     if start.column < 0 or is_seen[start.index()] { continue }
-    piece = shapes.region(start, cell => cell.column >= 0 and @covers(cell))
+    piece = shapes.region(start, cell => @covers(cell))
     for cell in piece { is_seen[cell.index()] = true }
 
     pieces.push(piece)
