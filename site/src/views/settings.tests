@@ -1,5 +1,5 @@
 import test_tabs { css }
-import ../helpers { figure, open_plank, verdict }
+import ../helpers { figure, hold_slider, open_on_phone, open_plank, verdict }
 import ../rules/sketches { item }
 
 with test_tabs
@@ -44,4 +44,19 @@ test "the mat's scale follows the cell size" {
   tab = open_plank([])
   tab.type("Cell size", "7 mm")
   expect tab.texts(css("#board text"))[..5] == ["280", "210", "140", "70", "mm"]
+}
+
+test "an interrupted slide is given up, so the ballast is for the range that's shown" {
+  tab = open_on_phone()
+  hold_slider(tab, "Least margin", 74.0, 118.0)
+  expect tab.is_visible("Your range: 12% to 15% margin")
+  tab.cancel_touch()
+  expect tab.is_visible("Your range: 8% to 15% margin") and tab.value("Least margin") == "8"
+  expect tab.texts(css(".ballast-fix strong")) == ["8.4 g of ballast"] and tab.is_disabled("Undo")
+
+  tab.tap("Add it")
+  expect tab.value("Grams of Ballast") == "8.4"
+  expect verdict(tab) == "Balanced" and figure(tab, "Stability margin") == "11.5%"
+  tab.reload()
+  expect tab.is_visible("Your range: 8% to 15% margin")
 }
