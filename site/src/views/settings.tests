@@ -1,5 +1,5 @@
-import test_tabs { css }
-import ../helpers { figure, hold_slider, open_on_phone, open_plank, verdict }
+import test_tabs { BrowserTab, css }
+import ../helpers { expect_shown_is_used, figure, hold_slider, open_on_phone, open_plank, verdict }
 import ../rules/sketches { item }
 
 with test_tabs
@@ -59,4 +59,49 @@ test "an interrupted slide is given up, so the ballast is for the range that's s
   expect verdict(tab) == "Balanced" and figure(tab, "Stability margin") == "11.5%"
   tab.reload()
   expect tab.is_visible("Your range: 8% to 15% margin")
+}
+
+// If the page begins to scroll, the browser cancels the pointer, but the thumb still follows the
+// finger.
+type Course = straight | slanting | while_another_finger_scrolls
+
+fn slide(tab: BrowserTab, thumb: Str, from: F64, course: Course) {
+  if course == :while_another_finger_scrolls {
+    tab.finger_down(css(".verdict"), 20.0, 20.0, finger: 2)
+    tab.finger_move(css(".verdict"), 20.0, -40.0, finger: 2)
+  }
+
+  y = if course == :slanting { -32.0 } else { 8.0 }
+  tab.finger_down(thumb, from, 8.0)
+  for x in [from + 40.0, from + 76.0] { tab.finger_move(thumb, x, y) }
+}
+
+test "however a slide goes and ends, the range that's shown is the one that's used and saved" {
+  set_time_limit(120s)
+  (thumb, from) = each(("Least margin", 74.0), ("Most margin", 40.0))
+  course = Course.all[each(0..3)]
+  tab = open_on_phone()
+  tab.resize(360, 1000)
+  slide(tab, thumb, from, course)
+  expect not tab.is_visible("Your range: 8% to 15% margin")
+  if each(true, false) {
+    tab.cancel_touch()
+  } else {
+    tab.finger_up()
+    if course == :while_another_finger_scrolls { tab.finger_up(finger: 2) }
+  }
+
+  expect_shown_is_used(tab)
+}
+
+// The browser reports no change if a slide ends on the value that it last reported.
+test "so it is after a second slide, to either end of one that was interrupted" {
+  tab = open_on_phone()
+  hold_slider(tab, "Least margin", 74.0, 118.0)
+  tab.cancel_touch()
+  (to, low) = each((74.0, "8"), (118.0, "12"))
+  hold_slider(tab, "Least margin", 30.0, to)
+  tab.finger_up()
+  expect tab.value("Least margin") == low
+  expect_shown_is_used(tab)
 }
