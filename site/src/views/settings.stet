@@ -11,15 +11,21 @@ live margin = workshop.glider.margin
 pub view RangeChoice() {
   var thumbs = Range { low: @margin.low, high: @margin.high }
 
+  // An interrupted slide reports no change, so this gives it up. A touch can go on sliding after
+  // its pointer has been canceled, so both are heard.
+  fn show_margin() { @thumbs = Range { low: @margin.low, high: @margin.high } }
+
   // The margin also changes at an Undo, or when another glider is opened.
   task follow {
     restart on @margin
 
-    @thumbs = Range { low: @margin.low, high: @margin.high }
+    show_margin()
   }
 
-  // The thumbs can meet, but no builder could hit a range of no width.
+  // A thumb that's let go where it began reports no change, though the other's may have kept it
+  // somewhere else meanwhile. So the end of a touch calls this too.
   fn keep() {
+    // The thumbs can meet, but no builder could hit a range of no width.
     low = min(@thumbs.low, most_margin - 1)
     high = max(@thumbs.high, low + 1)
     @thumbs = Range { low, high }
@@ -37,6 +43,9 @@ pub view RangeChoice() {
       value={edit @thumbs}
       on.pointerdown={screens.finish_typing()}
       on.change={keep()}
+      on.touchend={keep()}
+      on.pointercancel={show_margin()}
+      on.touchcancel={show_margin()}
     />
     <p class="ends"><span>"Lively"</span><span>"Steady"</span></p>
   </section>

@@ -105,3 +105,25 @@ test "so it is after a second slide, to either end of one that was interrupted" 
   expect tab.value("Least margin") == low
   expect_shown_is_used(tab)
 }
+
+test "and after both thumbs are slid at once, and one is then put back where it began" {
+  tab = open_on_phone()
+  hold_slider(tab, "Least margin", 74.0, 118.0)
+  tab.finger_down("Most margin", 40.0, 8.0, finger: 2)
+  tab.finger_move("Most margin", 120.0, 8.0, finger: 2)
+  tab.finger_up(finger: 2)
+  tab.finger_move("Least margin", 74.0, 8.0)
+  tab.finger_up()
+  expect tab.value("Least margin") == "8" and tab.value("Most margin") != "15"
+  expect_shown_is_used(tab)
+}
+
+test "a slide that's let go is kept, as one step" {
+  tab = open_on_phone()
+  hold_slider(tab, "Least margin", 74.0, 118.0)
+  tab.finger_up()
+  expect tab.is_visible("Your range: 12% to 15% margin")
+  expect tab.texts(css(".ballast-fix strong")) == ["8.9 g of ballast"]
+  tab.tap("Undo")
+  expect tab.is_visible("Your range: 8% to 15% margin") and tab.is_disabled("Undo")
+}
