@@ -1,4 +1,4 @@
-import test_tabs { css, open_blank_tab, open_tab }
+import test_tabs { BrowserTab, css, open_blank_tab, open_tab }
 import ./helpers { enter_coin, figure, open_with, reading, submit_weigh_in }
 import ./rules/airframe { Part }
 import ./rules/design { Margin }
@@ -80,4 +80,42 @@ test "a stored glider that can't be read gives way to the sample" {
 test "the page survives random use" {
   set_time_limit(120s)
   open_tab("/").run_random_steps(80)
+}
+
+// Whether the control that has the focus is wholly in the window, and clear of the mat's panel. The
+// screen and the table of items are stops too, and may be too tall for that, so part of them will
+// do.
+fn is_focus_in_sight(tab: BrowserTab, height: Int) -> Bool {
+  box = tab.bounding_box(css(":focus"))
+  mat = tab.bounding_box(css(".bench > .table-top"))
+  is_below_mat = box.x < mat.x + mat.width
+    and mat.x < box.x + box.width
+    and tab.count(css(":is(.toolbox, .results, .lists) :focus")) == 1
+  top = if is_below_mat { max(mat.y + mat.height, 0.0) } else { 0.0 }
+  in_sight = min(box.y + box.height, F64(height)) - max(box.y, top)
+  in_sight > if tab.count(css(":focus:has(table)")) == 1 { 20.0 } else { box.height - 1.0 }
+}
+
+// Presses `key` until `last` has the focus, and lists the stops that are out of sight.
+fn hidden_stops(tab: BrowserTab, height: Int, key: Str, last: Str) -> List<Text> {
+  var hidden = List<Text>()
+  for _ in 0..200 {
+    tab.press(key)
+    if not is_focus_in_sight(tab, height) { hidden.push(tab.name_of(css(":focus"))) }
+    if tab.is_focused(last) { return hidden }
+  }
+
+  panic("the focus never reached {last}")
+}
+
+test "the focus is never behind the mat, which stays in sight" {
+  set_time_limit(120s)
+  (width, height) = each((683, 768), (360, 740))
+  tab = open_tab("/")
+  tab.resize(width, height)
+  tab.focus("How it works")
+  expect hidden_stops(tab, height, "tab", "Remove Fin") == []
+  mat = tab.bounding_box(css("#board"))
+  expect mat.y >= 0.0 and mat.y + mat.height <= F64(height)
+  expect hidden_stops(tab, height, "shift+tab", "How it works") == []
 }
