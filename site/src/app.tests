@@ -119,3 +119,20 @@ test "the focus is never behind the mat, which stays in sight" {
   expect mat.y >= 0.0 and mat.y + mat.height <= F64(height)
   expect hidden_stops(tab, height, "shift+tab", "How it works") == []
 }
+
+test "so it is in any window, with a touch screen's larger controls, a long list and the longest hint" {
+  set_time_limit(120s)
+
+  // The mat stays put from 577 px high and up to 703 px wide. These are the corners of that, and
+  // just outside it.
+  (width, height) = each((320, 577), (703, 577), (360, 740), (703, 1000), (360, 576), (704, 577))
+  tab = open_blank_tab()
+  tab.add_touch_screen()
+  tab.resize(width, height)
+  tab.visit("/")
+  for _ in 0..5 { tab.click("Add servo") }
+
+  tab.focus("How it works")
+  expect hidden_stops(tab, height, "tab", "Remove Servo 5") == []
+  expect hidden_stops(tab, height, "shift+tab", "How it works") == []
+}
