@@ -30,4 +30,10 @@
   .bench { display: flex; flex-direction: column; align-items: stretch; padding-top: 0; }
   .table-top { position: sticky; top: 0; z-index: 5; order: -2; padding-block: 0.5rem; background: var(--background); }
   .results { order: -1; }
+
+  /* So a control that gets the focus is scrolled clear of the mat, which is 68% as tall as it's wide,
+     and of its hint. In a short window, that still leaves room for one control. */
+  :global(html):has(:is(.results, .toolbox, .lists) :global(:focus)) {
+    scroll-padding-top: min(68vw + 6.5rem, 100dvh - 3.25rem);
+  }
 }
