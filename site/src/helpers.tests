@@ -87,8 +87,8 @@ pub fn hold_slider(tab: BrowserTab, label: Str, from: F64, to: F64) {
   tab.finger_move(label, to, 8.0)
 }
 
-// A reload works everything out again from what's saved. So if it changes nothing, the settings that
-// showed were the ones that were saved, and the ones that the verdict and the advice followed.
+// A reload works everything out again from what's saved. So if it changes nothing, the settings
+// that showed were the ones that were saved, and the ones that the verdict and the advice followed.
 pub fn expect_shown_is_used(tab: BrowserTab) {
   before = shown(tab)
   tab.reload()

@@ -23,10 +23,6 @@ proof fn shares_end(frame: Airframe, cell: Cell, found: Cell?) {
   require frame.body.has(cell) and not is_surface(frame, cell) and cell.column > -last_column
   require is_left_end(frame, Cell { ..cell, column: cell.column - 1 }, found)
   claim is_left_end(frame, cell, found)
-
-  prove every end: Cell {
-    reaches(frame, end, cell) == reaches(frame, end, Cell { ..cell, column: cell.column - 1 })
-  }
 }
 
 spec fn agrees(frame: Airframe, cell: Cell, face: Face) -> Bool {
@@ -50,7 +46,6 @@ proof fn both_ends(frame: Airframe, cell: Cell, ends: [Cell?]) {
         and right == Cell { row: gap.row, column: -gap.right }
     }
   } by {
-    prove reaches(frame, Cell { row: gap.row, column: gap.left }, cell)
     prove every other: Cell {
       if other.row == cell.row and -gap.right < other.column <= -cell.column {
         frame.body.has(other) and not is_surface(frame, other)
@@ -62,9 +57,7 @@ proof fn both_ends(frame: Airframe, cell: Cell, ends: [Cell?]) {
     prove reaches(frame, Cell { row: gap.row, column: -gap.right }, cell.mirrored())
   }
 
-  if is_surface(frame, cell) {
-    prove reaches(frame, cell, cell) and reaches(frame, cell.mirrored(), cell.mirrored())
-  } else if left is some(first) and right is some(last) {
+  if not is_surface(frame, cell) and left is some(first) and right is some(last) {
     gap = Gap { row: cell.row, left: first.column, right: -last.column }
     prove every other: Cell {
       if gap.has(other) { frame.body.has(other) and not is_surface(frame, other) }
@@ -72,8 +65,6 @@ proof fn both_ends(frame: Airframe, cell: Cell, ends: [Cell?]) {
       prove other.column <= cell.column
         or (frame.body.has(other.mirrored()) and not is_surface(frame, other.mirrored()))
     }
-
-    prove gap.has(cell) and gap.is_filled(frame)
   }
 }
 
