@@ -1,5 +1,5 @@
 import test_tabs { BrowserTab, css, open_blank_tab, open_tab }
-import ./helpers { enter_coin, figure, open_with, reading, submit_weigh_in }
+import ./helpers { enter_coin, figure, open_storing, open_with, reading, submit_weigh_in }
 import ./rules/airframe { Part }
 import ./rules/design { Margin }
 import ./rules/sketches { Patch, at, item, sketch }
@@ -71,10 +71,7 @@ test "the heaviest weigh-in is shown exactly, at the very back of the largest ma
 }
 
 test "a stored glider that can't be read gives way to the sample" {
-  tab = open_blank_tab()
-  tab.store(:local, "glider", "damaged")
-  tab.visit("/")
-  expect tab.value("Name") == "Sparrow"
+  expect open_storing("glider", "damaged").value("Name") == "Sparrow"
 }
 
 test "the page survives random use" {

@@ -6,12 +6,17 @@ import ./rules/items { Item }
 import ./rules/saved { SavedGlider }
 import ./rules/sketches { plank, trimmed_plank }
 
-pub fn open_with(design: Design) -> BrowserTab {
+// Opens the page in a browser that has `text` stored under `key`.
+pub fn open_storing(key: Str, text: Str) -> BrowserTab {
   tab = open_blank_tab()
-  tab.store(:local, "glider", json.encode(SavedGlider(design)))
+  tab.store(:local, key, text)
   tab.visit("/")
   tab
 }
+
+pub fn saved_text(design: Design) -> Text { json.encode(SavedGlider(design)) }
+
+pub fn open_with(design: Design) -> BrowserTab { open_storing("glider", saved_text(design)) }
 
 // The Sparrow, on a touch screen of 360 by 740 px.
 pub fn open_on_phone() -> BrowserTab {
@@ -41,6 +46,16 @@ pub fn reading(tab: BrowserTab) -> Text {
   place =
     [figure(tab, "Total weight"), figure(tab, "Balances at")].filter_map(it => it).join(" at ")
   "{verdict(tab)}, {place}{figure(tab, "Glue and the rest").map(glue => ", {glue}") else ""}"
+}
+
+pub fn choose_under_new(tab: BrowserTab, label: Str) {
+  tab.click("New")
+  tab.click(label)
+}
+
+pub fn open_as_file(tab: BrowserTab, text: [u8]) {
+  tab.add_file("glider.json", "application/json", text)
+  tab.type(css("input[type=file]"), "glider.json")
 }
 
 pub fn submit_weigh_in(tab: BrowserTab, grams: Str, from_nose: Str) {

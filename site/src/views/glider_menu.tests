@@ -1,16 +1,22 @@
-import test_tabs { BrowserTab, css, open_blank_tab, open_tab }
+import test_tabs { BrowserTab, css, open_tab }
 import ../helpers {
-  enter_coin, figure, open_plank, reading, stored_design, submit_weigh_in, verdict,
+  choose_under_new, enter_coin, figure, open_as_file, open_plank, open_storing, reading, saved_text,
+  stored_design, submit_weigh_in, verdict,
 }
 import ../rules/sketches { plank, trimmed_plank }
 
 with test_tabs
 
+fn own_weights(tab: BrowserTab) -> List<Text> {
+  tab.texts(css(".stock button")).filter(text => text.contains("mine"))
+}
+
+fn told(tab: BrowserTab) -> List<Text> { tab.texts(css(".ballast-fix strong")) }
+
 test "each sample can be opened and balanced" {
   tab = open_plank([])
   for sample in Sample.all {
-    tab.click("New")
-    tab.click(sample.label)
+    choose_under_new(tab, sample.label)
     tab.click("Add it")
     expect verdict(tab) == "Balanced"
   }
@@ -23,26 +29,18 @@ test "a saved file brings the glider back, and so does Undo" {
   file = tab.downloads()[0]
   expect file.name == "Plank.json"
 
-  tab.click("New")
-  tab.click("Empty mat")
+  choose_under_new(tab, "Empty mat")
   expect verdict(tab) == "No wing yet"
-  if each(true, false) {
-    tab.add_file(file.name, "application/json", file.body)
-    tab.type(css("input[type=file]"), file.name)
-  } else {
-    tab.click("Undo")
-  }
+  if each(true, false) { open_as_file(tab, file.body) } else { tab.click("Undo") }
 
   expect figure(tab, "Total weight") == "7.6 g" and tab.value("Name") == "Plank"
 }
 
 test "a glider that a sample replaced can be brought back after a reload" {
   tab = open_plank([])
-  tab.click("New")
-  tab.click("Swift, a flying wing")
+  choose_under_new(tab, "Swift, a flying wing")
   tab.reload()
-  tab.click("New")
-  tab.click("Back to My glider, 7.6 g")
+  choose_under_new(tab, "Back to My glider, 7.6 g")
   expect stored_design(tab) == plank()
 }
 
@@ -50,50 +48,32 @@ type Step = sample | empty_mat | open_file | reload | new_tab
 
 test "whatever else is opened, in whichever tab, the person's glider can be brought back" {
   var tab = open_plank([])
-  other = json.encode(SavedGlider(Design { name: "Other" }))
+  other = saved_text(Design { name: "Other" })
   for step in [Step.all[each(0..5)], Step.all[each(0..5)]] {
     match step {
-      :sample => choose(tab, Sample.canard.label)
-      :empty_mat => choose(tab, "Empty mat")
-      :open_file => {
-        tab.add_file("other.json", "application/json", other)
-        tab.type(css("input[type=file]"), "other.json")
-      }
+      :sample => choose_under_new(tab, Sample.canard.label)
+      :empty_mat => choose_under_new(tab, "Empty mat")
+      :open_file => open_as_file(tab, other)
       :reload => tab.reload()
       :new_tab => tab = open_tab("/")
     }
   }
 
-  if stored_design(tab) != plank() { choose(tab, "Back to My glider, 7.6 g") }
+  if stored_design(tab) != plank() { choose_under_new(tab, "Back to My glider, 7.6 g") }
 
   expect stored_design(tab) == plank()
 }
 
-fn choose(tab: BrowserTab, label: Str) {
-  tab.click("New")
-  tab.click(label)
-}
-
 test "a file of something else is refused, and the glider stays" {
   tab = open_plank([])
-  tab.add_file("other.json", "application/json", each(`{}`, "", "hello"))
-  tab.type(css("input[type=file]"), "other.json")
+  open_as_file(tab, each(`{}`, "", "hello"))
   expect tab.is_visible("That file isn't a glider saved from this page.")
   expect figure(tab, "Total weight") == "7.6 g"
 }
 
-fn open_text(tab: BrowserTab, text: [u8]) {
-  tab.add_file("glider.json", "application/json", text)
-  tab.type(css("input[type=file]"), "glider.json")
-}
-
-fn own_weights(tab: BrowserTab) -> List<Text> {
-  tab.texts(css(".stock button")).filter(text => text.contains("mine"))
-}
-
 test "sheets and a weigh-in stay with their glider, and with no other" {
   tab = open_tab("/")
-  choose(tab, Sample.canard.label)
+  choose_under_new(tab, Sample.canard.label)
   tab.click("Weigh my sheets")
   tab.type("g/m² of Balsa 3 mm", "600")
   tab.click("Close")
@@ -105,23 +85,21 @@ test "sheets and a weigh-in stay with their glider, and with no other" {
     "reload" => tab.reload()
     "file" => {
       tab.click("Save as a file")
-      choose(tab, "Empty mat")
+      choose_under_new(tab, "Empty mat")
       expect own_weights(tab) == [] and not tab.is_visible("As weighed")
-      open_text(tab, tab.downloads()[0].body)
+      open_as_file(tab, tab.downloads()[0].body)
     }
     else => {
-      choose(tab, Sample.trainer.label)
+      choose_under_new(tab, Sample.trainer.label)
       expect own_weights(tab) == [] and reading(tab) == "Unstable, 33.9 g at 237 mm"
       tab.reload()
-      choose(tab, "Back to Teal, 11.0 g")
+      choose_under_new(tab, "Back to Teal, 11.0 g")
     }
   }
 
   expect reading(tab) == weighed and tab.is_visible("As weighed")
   expect own_weights(tab) == ["Balsa 3 mm 600 g/m², mine"]
 }
-
-fn told(tab: BrowserTab) -> List<Text> { tab.texts(css(".ballast-fix strong")) }
 
 test "a coin stays with its glider, and with no other" {
   tab = open_tab("/")
@@ -130,15 +108,15 @@ test "a coin stays with its glider, and with no other" {
     "reload" => tab.reload()
     "file" => {
       tab.click("Save as a file")
-      choose(tab, "Empty mat")
+      choose_under_new(tab, "Empty mat")
       expect tab.value("One coin, g") == ""
-      open_text(tab, tab.downloads()[0].body)
+      open_as_file(tab, tab.downloads()[0].body)
     }
     else => {
-      choose(tab, Sample.flying_wing.label)
+      choose_under_new(tab, Sample.flying_wing.label)
       expect tab.value("One coin, g") == "" and told(tab) == ["3.5 g of ballast"]
       tab.reload()
-      choose(tab, "Back to Sparrow, 33.9 g")
+      choose_under_new(tab, "Back to Sparrow, 33.9 g")
     }
   }
 
@@ -159,13 +137,14 @@ test "a glider that was saved before there were weigh-ins opens as it did, where
     "body":\{"plies":1,"rows":{old_rows(0, 39, "B")}}}
     """
   kept_in = each("glider", "put-aside", "file")
-  tab = open_blank_tab()
-  if kept_in == "glider" { tab.store(:local, "glider", text) }
-  if kept_in == "put-aside" { tab.store(:local, "put-aside", `{"gliders":[` + text + "]}") }
+  tab = match kept_in {
+    "glider" => open_storing("glider", text)
+    "put-aside" => open_storing("put-aside", `{"gliders":[` + text + "]}")
+    else => open_tab("/")
+  }
 
-  tab.visit("/")
-  if kept_in == "put-aside" { choose(tab, "Back to My glider, 11.2 g") }
-  if kept_in == "file" { open_text(tab, text) }
+  if kept_in == "put-aside" { choose_under_new(tab, "Back to My glider, 11.2 g") }
+  if kept_in == "file" { open_as_file(tab, text) }
 
   expect reading(tab) == "Balanced, 11.2 g at 127 mm" and stored_design(tab) == trimmed_plank()
   expect own_weights(tab) == [] and tab.count(css(".unreadable, .caution")) == 0

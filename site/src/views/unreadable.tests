@@ -1,18 +1,9 @@
-import json
-import test_tabs { BrowserTab, css, open_blank_tab, open_tab, wait }
-import ../helpers { drag, figure, open_plank }
-import ../rules/saved { SavedGlider }
+import test_tabs { BrowserTab, css, open_tab, wait }
+import ../helpers { choose_under_new, drag, figure, open_plank, open_storing, saved_text }
 import ../rules/sketches { at, plank }
 import ../rules/weigh_in { with_weigh_in }
 
 with test_tabs
-
-fn open_storing(key: Str, text: Str) -> BrowserTab {
-  tab = open_blank_tab()
-  tab.store(:local, key, text)
-  tab.visit("/")
-  tab
-}
 
 // The text of each file that the page offers.
 fn offered(tab: BrowserTab) -> List<Text> {
@@ -26,8 +17,14 @@ fn offered(tab: BrowserTab) -> List<Text> {
   tab.downloads()[before..].map(file => file.text())
 }
 
+// With a new name, this saves both the glider and those that are put aside.
+fn start_another(tab: BrowserTab, name: Str) {
+  tab.type("Name", name)
+  choose_under_new(tab, "Empty mat")
+}
+
 test "a stored glider that can't be read is offered as a file, until that's dismissed" {
-  text = json.encode(SavedGlider(plank())).replace(`"cell_mm":10`, `"cell_mm":0`)
+  text = saved_text(plank()).replace(`"cell_mm":10`, `"cell_mm":0`)
   tab = open_storing("glider", text)
   expect tab.value("Name") == "Sparrow"
   expect tab.is_visible("Your stored glider couldn't be read.")
@@ -52,7 +49,7 @@ test "so is one whose sheet, weigh-in or coin the page would never allow" {
 
   // With the same moment, 4.6 g would balance 409 mm from the nose.
   (good, bad) = each(("165", "19"), ("9.4", "4.6"), ("1.2", "50.1"))
-  text = json.encode(SavedGlider(design)).replace(good, bad)
+  text = saved_text(design).replace(good, bad)
   tab = open_storing("glider", text)
   expect tab.value("Name") == "Sparrow" and offered(tab) == [text]
 }
@@ -96,13 +93,6 @@ test "whatever is damaged, and whatever comes after, each text is on offer until
 
     expect offered(tab).sorted() == waiting.sorted()
   }
-}
-
-// With a new name, this saves both the glider and those that are put aside.
-fn start_another(tab: BrowserTab, name: Str) {
-  tab.type("Name", name)
-  tab.click("New")
-  tab.click("Empty mat")
 }
 
 test "dismissing works before anything has been saved, and in every tab" {
