@@ -1,6 +1,9 @@
 import ./airframe { CellSize }
 import ./design { Margin }
-import ./sketches { Patch, at, item, plank, plank_body, plank_tail, plank_wing, sketch }
+import ./sketches {
+  Patch, at, booms, item, light_twin_boom_plank, plank, plank_body, plank_tail, plank_wing,
+  plank_with, sketch,
+}
 import ./weigh_in { BuiltGrams, with_weigh_in }
 
 fn suggested(design: Design) -> List<Item>? { suggest(design, Estimate(design.airframe)) }
@@ -30,14 +33,13 @@ test "a heavy nose gets weight on the tail" {
 }
 
 test "twin booms get a weight each, and none hangs in the air between them" {
-  booms = Patch { part: :body, sheet: :thin_balsa, from: at(0, 6), to: at(39, 6) }
-  expect suggested(sketch([plank_wing, plank_tail, booms]))
+  expect suggested(light_twin_boom_plank())
     == some([item(:ballast, 1.8, 0, column: -6), item(:ballast, 1.8, 0, column: 6)])
 }
 
 test "of pairs that weigh the same, the one nearest the center line is chosen" {
-  booms = Patch { part: :body, sheet: :thin_foam, from: at(0, 6), to: at(39, 7) }
-  expect suggested(sketch([plank_wing, plank_tail, booms]))
+  wide_booms = Patch { ..booms(6, sheet: :thin_foam), to: at(39, 7) }
+  expect suggested(plank_with(wide_booms))
     == some([item(:ballast, 1.8, 0, column: -6), item(:ballast, 1.8, 0, column: 6)])
 }
 
@@ -261,9 +263,7 @@ test "the coins are those that trying every count on every cell would choose" (
   cell_mm: CellSize,
   coin: Coin,
 ) {
-  column = Int(boom % 3) * 3
-  body = Patch { ..plank_body, from: at(0, column), to: at(39, column) }
-  var design = Design { ..sketch([plank_wing, plank_tail, body]), margin }
+  var design = Design { ..plank_with(booms(Int(boom % 3) * 3)), margin }
   design.items = [item(:motor, grams, row)]
   design.airframe.cell_mm = cell_mm
   found = with_coin(design, coin)

@@ -1,4 +1,6 @@
-import ./sketches { Patch, at, item, plank, plank_body, plank_tail, plank_wing, sketch }
+import ./sketches {
+  Patch, at, item, light_twin_boom_plank, plank, plank_body, plank_tail, plank_wing, sketch,
+}
 
 fn suggested(design: Design) -> Move? { suggest(design, Estimate(design.airframe)) }
 
@@ -23,19 +25,16 @@ test "a battery that's too light isn't moved, but a heavier one is" {
 }
 
 test "a battery isn't sent out onto one of two booms" {
-  booms = Patch { part: :body, sheet: :thin_balsa, from: at(0, 6), to: at(39, 6) }
-  design = Design { ..sketch([plank_wing, plank_tail, booms]), items: [item(:battery, 8.0, 15)] }
+  design = Design { ..light_twin_boom_plank(), items: [item(:battery, 8.0, 15)] }
   expect suggested(design) is none
 }
 
 test "a battery on a boom stays on its own side" {
-  booms = Patch { part: :body, sheet: :thin_balsa, from: at(0, 6), to: at(39, 6) }
   side = each(-6, 6)
-  painted = sketch([plank_wing, plank_tail, booms])
+  design = Design { ..light_twin_boom_plank(), items: [item(:battery, 8.0, 30, column: side)] }
 
   // It has to be 7.56 g × (184.6 − 127.2) mm ÷ 8 g ahead of 127.2 mm, as on the plank.
-  expect suggested(Design { ..painted, items: [item(:battery, 8.0, 30, column: side)] })
-    == Move { index: 0, to: at(7, side) }
+  expect suggested(design) == Move { index: 0, to: at(7, side) }
 }
 
 test "a battery that's level with its twin isn't brought in to the center line" {

@@ -36,3 +36,16 @@ pub fn plank() -> Design { sketch([plank_wing, plank_tail, plank_body]) }
 
 // It weighs 11.16 g, and balances at 126.7 mm.
 pub fn trimmed_plank() -> Design { Design { ..plank(), items: [item(:ballast, 3.6, 0)] } }
+
+// The plank's body, moved out to `column`. Off the center line, that makes two booms.
+pub fn booms(column: Column, sheet: Sheet = :thick_balsa) -> Patch {
+  Patch { part: :body, sheet, from: at(0, column), to: at(39, column) }
+}
+
+pub fn plank_with(body: Patch) -> Design { sketch([plank_wing, plank_tail, body]) }
+
+// Its booms are 50 mm out, and weigh 1.92 g each.
+pub fn twin_boom_plank() -> Design { plank_with(booms(5)) }
+
+// Its booms are 60 mm out and half as heavy, so it weighs and balances as the plank does.
+pub fn light_twin_boom_plank() -> Design { plank_with(booms(6, sheet: :thin_balsa)) }

@@ -1,7 +1,9 @@
 import test_tabs { css, open_tab }
 import ../helpers { figure, open_plank, open_with, stored_design, verdict }
 import ../rules/design { Design, Margin }
-import ../rules/sketches { Patch, at, item, plank, plank_body, plank_tail, plank_wing, sketch }
+import ../rules/sketches {
+  Patch, at, item, light_twin_boom_plank, plank, plank_body, plank_tail, plank_wing, sketch,
+}
 
 with test_tabs
 
@@ -129,8 +131,7 @@ test "taking either suggestion leaves everything else as it was" {
 }
 
 test "a pair of weights is described as a pair" {
-  booms = Patch { part: :body, sheet: :thin_balsa, from: at(0, 6), to: at(39, 6) }
-  tab = open_with(sketch([plank_wing, plank_tail, booms]))
+  tab = open_with(light_twin_boom_plank())
   expect tab.texts(css(".fix p")) == ["1.8 g on each side 5 mm from the nose, 60 mm out"]
 
   // At twice the scale, it's four times as heavy.

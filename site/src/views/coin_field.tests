@@ -4,7 +4,7 @@ import ../helpers {
 }
 import ../rules/design { Design, Margin }
 import ../rules/samples { Sample }
-import ../rules/sketches { Patch, at, item, plank, plank_body, plank_tail, plank_wing, sketch }
+import ../rules/sketches { at, item, plank, plank_wing, sketch, twin_boom_plank }
 
 with test_tabs
 
@@ -84,8 +84,7 @@ test "a glider that came out light is told to lose a coin" {
 }
 
 test "a pair has the same count on each side" {
-  booms = Patch { ..plank_body, from: at(0, 5), to: at(39, 5) }
-  tab = open_with(sketch([plank_wing, plank_tail, booms]))
+  tab = open_with(twin_boom_plank())
   enter_coin(tab, "1.2")
   expect advice(tab) == ["2 coins (2.4 g) on each side 5 mm from the nose, 50 mm out"]
   expect labels(tab) == ["2 coins here", "2 coins here"]

@@ -4,7 +4,7 @@ import ../rules/design { Design }
 import ../rules/grid
 import ../rules/samples { Sample }
 import ../rules/shapes
-import ../rules/sketches { Patch, at, item, plank_body, plank_tail, plank_wing, sketch }
+import ../rules/sketches { Patch, at, booms, item, plank_body, plank_tail, plank_wing, sketch }
 
 with test_tabs
 
@@ -92,7 +92,7 @@ test "the plank keeps its neutral point, aim and area when its body or booms par
     (0, true, "7.4 g at 184 mm", "3.4 g of ballast"),
     (5, true, "9.1 g at 187 mm", "2.2 g on each side"),
   )
-  body = Patch { ..plank_body, from: at(0, column), to: at(39, column) }
+  body = booms(column)
   var patches: List<Patch> = [
     plank_wing,
     plank_tail,
