@@ -117,7 +117,7 @@ test "the focus is never behind the mat, which stays in sight" {
   expect hidden_stops(tab, height, "shift+tab", "How it works") == []
 }
 
-test "so it is in any window, with a touch screen's larger controls, a long list and the longest hint" {
+test "the focus stays in sight in any window, with a touch screen's controls and a long list" {
   set_time_limit(120s)
 
   // The mat stays put from 577 px high and up to 703 px wide. These are the corners of that, and

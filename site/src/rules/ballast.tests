@@ -125,7 +125,11 @@ test "a suggestion is made just when trying every weight would find one" (
 type Reading = BuiltGrams where 3.7 <= it <= 500.0
 type FromNose = Int where 5 <= it <= 400
 
-test "so it is for a weighed glider" (grams: Reading, from_nose: FromNose, later: Gear) {
+test "a weighed glider gets a suggestion just when trying every weight would find one" (
+  grams: Reading,
+  from_nose: FromNose,
+  later: Gear,
+) {
   var design = with_weigh_in(sketches.trimmed_plank(), grams, from_nose) catch _ { return }
   design.items += later
   found = suggested(design)

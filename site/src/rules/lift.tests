@@ -24,11 +24,11 @@ test "a rectangular wing alone is neutral just ahead of a quarter of its chord, 
 
 test "a tail moves the neutral point back" { expect neutral([plank_wing, plank_tail]) == 13_866 }
 
-test "a canard moves it forward" {
+test "a canard moves the neutral point forward" {
   expect neutral([plank_wing, Patch { part: :tail, from: at(0, 0), to: at(3, 7) }]) == 10_489
 }
 
-test "a canard and a tail both count" {
+test "a canard and a tail both count toward the neutral point" {
   canard = Patch { part: :tail, from: at(0, 0), to: at(3, 7) }
   wing = Patch { part: :wing, from: at(23, 0), to: at(32, 20) }
   tail = Patch { part: :tail, from: at(49, 0), to: at(52, 7) }
@@ -81,7 +81,7 @@ test "a gap for a boom doesn't throw the neutral point off" {
 type HoleSide = Int where 1 <= it <= 5
 type Holes = List<(HoleSide, HoleSide, u8)> where it.size <= 3
 
-test "nor do small holes" (holes: Holes) {
+test "small holes don't throw the neutral point off" (holes: Holes) {
   var patches: List<Patch> = [plank_wing, plank_tail]
   for i, (length, width, offset) in holes {
     (row, column) = (11 + Int(offset) % (9 - length), 1 + 6 * i)
@@ -92,19 +92,19 @@ test "nor do small holes" (holes: Holes) {
   expect is_within_a_station_of_lattice(patches)
 }
 
-test "nor does a long slot that's closed at both ends" {
+test "a long slot that's closed at both ends doesn't throw the neutral point off" {
   slot = Patch { part: :wing, sheet: none, from: at(15, 0), to: at(15, 18) }
   expect is_within_a_station_of_lattice([plank_wing, slot])
 }
 
-test "nor does painting the whole glider in one piece" {
+test "painting the whole glider as wing doesn't throw the neutral point off" {
   expect is_within_a_station_of_lattice([plank_wing, plank_tail, plank_body].map(it => Patch {
     ..it,
     part: :wing,
   }))
 }
 
-test "nor does a swept wing that passes the canard and the tail" {
+test "a swept wing that passes the canard and the tail doesn't throw the neutral point off" {
   steps = List.filled_by(12, i => Patch { part: :wing, from: at(20 + i, i), to: at(20 + i, i) })
   ends = [15, 28].map(row => Patch { part: :tail, from: at(row, 0), to: at(row + 1, 3) })
   expect is_within_a_station_of_lattice(steps + ends)
@@ -198,7 +198,9 @@ test "any wing's neutral point is within 3% of its chord of the lattice's, eithe
 
 type Blots = List<(Cell, u8, Bool)> where it.size <= 30
 
-test "so is that of blots of wing and tail anywhere on the mat" (blots: Blots) {
+test "blots of wing and tail anywhere on the mat are put within 3% of the lattice's neutral point" (
+  blots: Blots,
+) {
   var frame = Airframe {}
   for (cell, size, is_wing) in blots {
     part: Part = if is_wing { :wing } else { :tail }

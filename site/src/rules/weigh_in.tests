@@ -24,7 +24,7 @@ expect refusal_of(trimmed_plank(), 11.2, each(1, -601, -9_007_199_254_740_991)) 
 expect refusal_of(trimmed_plank(), 11.2, each(274, 601, 9_007_199_254_740_991)) == :behind_paint
 expect refusal_of(trimmed_plank(), 11.2, each(2, 273)) is none
 
-test "exactly on the edge of the paint is allowed, at any scale" (cell_mm: CellSize) {
+test "a weigh-in may balance exactly on the edge of the paint, at any scale" (cell_mm: CellSize) {
   var design = sketch([plank_wing])
   design.airframe.cell_mm = cell_mm
   expect [-1, 0, 10 * cell_mm, 10 * cell_mm + 1].map(mm => refusal_of(design, 10_000.0, mm))
@@ -73,7 +73,7 @@ test "a weigh-in counts for no other paint, layers or cell size" {
   expect design.end_stale_weigh_in() and design.weigh_in is none
 }
 
-test "it outlasts a new name, range or sheet" {
+test "a weigh-in outlasts a new name, range or sheet" {
   weighed = with_weigh_in(trimmed_plank(), 13.0, 142)
   var design = Design { ..weighed, name: "Plank", margin: Margin { low: 2, high: 30 } }
   design.stock.set(:thin_foam, 165)

@@ -20,7 +20,7 @@ test "the suggested ballast balances the glider, and can be undone, redone and r
   expect verdict(tab) == "Balanced"
 }
 
-test "moving the battery balances it with no more weight" {
+test "moving the battery balances the glider with no more weight" {
   tab = open_plank([item(:battery, 8.0, 20)])
   expect tab.texts(css(".battery-fix p")) == ["Or move the battery to 75 mm from the nose"]
   tab.click("Move it")
@@ -69,7 +69,7 @@ test "a tip weight is swapped like any ballast, and the advice says first that i
   expect tab.has_text(css(".caution"), "One side is heavier")
 }
 
-test "so does taking a tip weight off" {
+test "the advice says first that taking a tip weight off will make the glider lean" {
   gear = [item(:servo, 4.0, 15, column: -5), item(:battery, 8.0, 6)]
   tab = open_plank(gear + [item(:ballast, 4.0, 19, column: 5)])
   expect tab.is_visible("Take it off")

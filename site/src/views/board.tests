@@ -141,7 +141,7 @@ test "a drag by finger takes the weight that was just typed, as a step of its ow
   expect reading(tab) == "Unstable, 33.9 g at 237 mm" and tab.is_disabled("Undo")
 }
 
-test "it refuses a weight that makes no sense, once, and still drags" {
+test "a drag by finger refuses a typed weight that makes no sense, once, and still drags" {
   tab = open_on_phone()
   tab.tap("Grams of Battery")
   tab.type("Grams of Battery", "lots")
@@ -152,7 +152,7 @@ test "it refuses a weight that makes no sense, once, and still drags" {
   expect tab.count(css(".toast")) == 1
 }
 
-test "it takes the coin that was just typed" {
+test "a drag by finger takes the coin that was just typed" {
   tab = open_on_phone()
   tab.tap("One coin, g")
   tab.type("One coin, g", "4,1")

@@ -56,7 +56,7 @@ test "the Sparrow's battery takes no notice of the coin, and each change is a st
   expect tab.is_disabled("Undo")
 }
 
-test "more is in grams unless the present ballast is whole coins" {
+test "the advice gives how much more in grams, unless the present ballast is whole coins" {
   tab = open_trimmed()
   submit_weigh_in(tab, "13.0", "142")
   enter_coin(tab, "2.6")
@@ -83,7 +83,7 @@ test "a glider that came out light is told to lose a coin" {
   expect reading(tab) == "Balanced, 9.2 g at 129 mm, -0.8 g"
 }
 
-test "a pair has the same count on each side" {
+test "a pair of weights has the same count of coins on each side" {
   tab = open_with(twin_boom_plank())
   enter_coin(tab, "1.2")
   expect advice(tab) == ["2 coins (2.4 g) on each side 5 mm from the nose, 50 mm out"]

@@ -77,7 +77,7 @@ test "a wing that stops at the body's sides is unstable where a whole one would 
   expect verdict(tab) == "Unstable" and figure(tab, "Total weight") == "17.2 g"
 }
 
-test "it's weighed as it's painted, and balanced as a whole wing" {
+test "a wing that stops at the body's sides is weighed as painted, and balanced as a whole one" {
   tab = open_with(long_wing())
   expect reading(tab) == "Unstable, 13.0 g at 173 mm"
   expect air_figures(tab) == "132 mm, 116 to 123 mm, 8.3 dm²"
@@ -133,6 +133,6 @@ test "the Sparrow's middle is still the model when its outer panels are cut off"
   expect tab.texts(css(".ballast-fix p")) == ["3.3 g of ballast 5 mm from the nose"]
 }
 
-test "so it is when they're cut off a little further in or out" {
+test "the Sparrow keeps its nose when its outer panels are cut off a little further in or out" {
   expect figure(open_with(slit_sparrow(each(8, 10, 11))), "Balances at") == "237 mm"
 }

@@ -95,7 +95,7 @@ test "however a slide goes and ends, the range that's shown is the one that's us
 }
 
 // The browser reports no change if a slide ends on the value that it last reported.
-test "so it is after a second slide, to either end of one that was interrupted" {
+test "the range that's shown is used after a second slide, to either end of an interrupted one" {
   tab = open_on_phone()
   hold_slider(tab, "Least margin", 74.0, 118.0)
   tab.cancel_touch()
@@ -106,7 +106,7 @@ test "so it is after a second slide, to either end of one that was interrupted" 
   expect_shown_is_used(tab)
 }
 
-test "and after both thumbs are slid at once, and one is then put back where it began" {
+test "the range that's shown is used after both thumbs are slid at once, and one is put back" {
   tab = open_on_phone()
   hold_slider(tab, "Least margin", 74.0, 118.0)
   tab.finger_down("Most margin", 40.0, 8.0, finger: 2)

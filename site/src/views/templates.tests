@@ -18,7 +18,7 @@ test "every sheet of an unstable glider says so" {
   expect tab.has_text(css(".outcome"), "Unstable.")
 }
 
-test "every sheet of a tail-heavy or nose-heavy glider is stamped too" {
+test "every sheet of a tail-heavy or nose-heavy glider is stamped" {
   (nose, title) = each((item(:motor, 3.0, 0), "Tail-heavy"), (item(:motor, 5.0, 0), "Nose-heavy"))
   tab = open_plank([nose])
   tab.set_printing(true)
@@ -128,7 +128,7 @@ test "a balanced glider whose body may lift isn't green, and every sheet says so
     == List.filled(6, true)
 }
 
-test "so does an item off the model, until it's removed" {
+test "an item off the model takes the green away and is named on every sheet, until it's removed" {
   tab = open_plank([-30, 30].map(column => item(:servo, 3.7, 12, column: column)))
   tab.click("Add it")
   expect verdict(tab) == "Balanced" and greens(tab) == 0

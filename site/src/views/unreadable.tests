@@ -42,7 +42,7 @@ test "a stored glider that can't be read is offered as a file, until that's dism
   expect offered(tab) == [] and figure(tab, "Total weight") == painted
 }
 
-test "so is one whose sheet, weigh-in or coin the page would never allow" {
+test "a stored glider whose sheet, weigh-in or coin the page would never allow is offered as a file" {
   var design = with_weigh_in(plank(), 9.4, 200)
   design.stock.set(:thin_foam, 165)
   design.coin = 1.2
@@ -54,7 +54,7 @@ test "so is one whose sheet, weigh-in or coin the page would never allow" {
   expect tab.value("Name") == "Sparrow" and offered(tab) == [text]
 }
 
-test "a first visit has no such notice, and nor does a glider that can be read" {
+test "no unreadable text is offered on a first visit, or for a glider that can be read" {
   tab = if each(true, false) { open_tab("/") } else { open_plank([]) }
   expect offered(tab) == []
   tab.click("Add it")
@@ -95,7 +95,7 @@ test "whatever is damaged, and whatever comes after, each text is on offer until
   }
 }
 
-test "dismissing works before anything has been saved, and in every tab" {
+test "unreadable text can be dismissed before anything has been saved, and goes from every tab" {
   first = open_storing("glider", each("", "damaged"))
   second = open_tab("/")
   expect offered(second).size == 1
@@ -105,7 +105,7 @@ test "dismissing works before anything has been saved, and in every tab" {
   expect offered(first) == [] and first.stored_keys(:local) == []
 }
 
-test "the offer lasts when there's no room to save, and isn't printed" {
+test "the offer of unreadable text lasts when there's no room to save, and isn't printed" {
   tab = open_storing("glider", "damaged")
   tab.set_storage_full(true)
   tab.click("Add it")

@@ -139,7 +139,7 @@ test "an empty mat can't be weighed in, and the reason goes once it's painted" {
   expect tab.count(css(".weigh-in [role=alert]")) == 0
 }
 
-test "a glider with no wing shows what was entered too" {
+test "a glider with no wing shows the weigh-in that was entered" {
   tab = open_with(sketch([plank_body]))
   submit_weigh_in(tab, "1.9", "210")
   expect reading(tab) == "No wing yet, 1.9 g at 210 mm, +0.0 g"
