@@ -1,5 +1,5 @@
 import test_tabs { BrowserTab, css, open_blank_tab, open_tab }
-import ./helpers { enter_coin, figure, open_storing, open_with, reading, submit_weigh_in }
+import ./helpers { enter_coin, figure, open_with, reading, submit_weigh_in }
 import ./rules/airframe { Part }
 import ./rules/design { Margin }
 import ./rules/sketches { Patch, at, item, sketch }
@@ -68,10 +68,6 @@ test "the heaviest weigh-in is shown exactly, at the very back of the largest ma
 
   // On paper, it has 180 cells at 0.048 g.
   expect reading(tab) == "Unstable, 10000.0 g at 1200 mm, +9991.4 g"
-}
-
-test "a stored glider that can't be read gives way to the sample" {
-  expect open_storing("glider", "damaged").value("Name") == "Sparrow"
 }
 
 test "the page survives random use" {

@@ -1,8 +1,8 @@
 import test_tabs { BrowserTab, css, open_tab, wait }
 import ./helpers {
-  drag, figure, hold, open_plank, open_trimmed, reading, stored_design, submit_weigh_in,
+  drag, figure, hold, open_plank, open_trimmed, reading, stored_design, submit_weigh_in, verdict,
 }
-import ./rules/sketches { at, plank }
+import ./rules/sketches { at, item, plank }
 
 with test_tabs
 
@@ -30,6 +30,16 @@ test "only a glider can take an open glider's place, or its Undo" {
   // The next change stores it again.
   tab.click("Undo")
   expect stored_design(tab) == plank()
+}
+
+test "a second tab follows the first, and can't undo its work" {
+  first = open_plank([item(:battery, 8.0, 20)])
+  second = open_tab("/")
+  second.click("Move it")
+  second.click("Undo")
+  first.click("Add it")
+  expect verdict(second) == "Balanced"
+  expect second.is_disabled("Undo") and second.is_disabled("Redo")
 }
 
 const as_weighed = "Unstable, 13.0 g at 142 mm, +1.8 g"

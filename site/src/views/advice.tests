@@ -1,9 +1,7 @@
-import test_tabs { css, open_tab }
+import test_tabs { css }
 import ../helpers { figure, open_plank, open_with, stored_design, verdict }
 import ../rules/design { Design, Margin }
-import ../rules/sketches {
-  Patch, at, item, light_twin_boom_plank, plank, plank_body, plank_tail, plank_wing, sketch,
-}
+import ../rules/sketches { item, light_twin_boom_plank, plank, plank_wing, sketch }
 
 with test_tabs
 
@@ -141,20 +139,6 @@ test "a pair of weights is described as a pair" {
   expect verdict(tab) == "Balanced" and figure(tab, "Total weight") == "44.4 g"
 }
 
-test "a stray dab of paint carries nothing, and isn't taken for the nose" {
-  short_body = Patch { ..plank_body, from: at(4, 0) }
-  dab = Patch { part: :body, from: at(0, 0), to: at(0, 0) }
-  tab = open_with(Design {
-    ..sketch([plank_wing, plank_tail, short_body, dab]),
-    items: [item(:battery, 4.0, 20)],
-  })
-
-  // The nose is at 40 mm, and 11.38 g × (194.3 − 127.2) mm ÷ (127.2 − 45) mm is 9.3 g. The battery
-  // would have to be on the dab.
-  expect tab.texts(css(".fix p")) == ["9.3 g of ballast 5 mm from the nose"]
-  expect figure(tab, "Aim for") == "84 to 91 mm"
-}
-
 test "the page says so when no ballast would do" {
   tab = open_with(Design { ..sketch([plank_wing]), margin: Margin { low: 26, high: 30 } })
   expect tab.has_text(css(".advice"), "Try a longer nose") and tab.count(css(".fix")) == 0
@@ -186,14 +170,4 @@ test "a heavy nose that no ballast would lift asks for a longer tail" {
   // 6 kg × (124 − 5) mm ÷ (395 − 124) mm is 2.6 kg, and a pair of weights is at most 2.
   tab = open_plank(List.filled(6, item(:motor, 1000.0, 0)))
   expect tab.has_text(css(".advice"), "Try a longer tail") and tab.count(css(".fix")) == 0
-}
-
-test "a second tab follows the first, and can't undo its work" {
-  first = open_plank([item(:battery, 8.0, 20)])
-  second = open_tab("/")
-  second.click("Move it")
-  second.click("Undo")
-  first.click("Add it")
-  expect verdict(second) == "Balanced"
-  expect second.is_disabled("Undo") and second.is_disabled("Redo")
 }

@@ -23,6 +23,10 @@ fn start_another(tab: BrowserTab, name: Str) {
   choose_under_new(tab, "Empty mat")
 }
 
+test "a stored glider that can't be read gives way to the sample" {
+  expect open_storing("glider", "damaged").value("Name") == "Sparrow"
+}
+
 test "a stored glider that can't be read is offered as a file, until that's dismissed" {
   text = saved_text(plank()).replace(`"cell_mm":10`, `"cell_mm":0`)
   tab = open_storing("glider", text)
