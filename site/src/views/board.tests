@@ -1,7 +1,5 @@
 import test_tabs { css, wait }
-import ../helpers {
-  drag, drag_finger, figure, hold, open_on_phone, open_plank, open_with, reading, verdict,
-}
+import ../helpers { drag, figure, hold, open_plank, open_with, verdict }
 import ../rules/design { Design }
 import ../rules/sketches { at, item }
 
@@ -127,36 +125,4 @@ test "a second finger doesn't disturb a stroke" {
   tab.finger_move(css("#board"), 9.0, 10.5)
   tab.finger_up()
   expect figure(tab, "Span × length") == "210 × 30 mm"
-}
-
-test "a drag by finger takes the weight that was just typed, as a step of its own" {
-  tab = open_on_phone()
-  tab.tap("Grams of Battery")
-  tab.type("Grams of Battery", "2")
-  drag_finger(tab, at(31, 0), at(12, 0))
-  expect reading(tab) == "Unstable, 27.9 g at 215 mm"
-  tab.tap("Undo")
-  expect reading(tab) == "Unstable, 27.9 g at 229 mm"
-  tab.tap("Undo")
-  expect reading(tab) == "Unstable, 33.9 g at 237 mm" and tab.is_disabled("Undo")
-}
-
-test "a drag by finger refuses a typed weight that makes no sense, once, and still drags" {
-  tab = open_on_phone()
-  tab.tap("Grams of Battery")
-  tab.type("Grams of Battery", "lots")
-  drag_finger(tab, at(31, 0), at(12, 0))
-  expect tab.is_visible("Battery: Enter a weight from 0.1 to 1000 g, with at most one decimal.")
-  expect tab.value("Grams of Battery") == "8.0" and reading(tab) == "Balanced, 33.9 g at 192 mm"
-  tab.focus("Name")
-  expect tab.count(css(".toast")) == 1
-}
-
-test "a drag by finger takes the coin that was just typed" {
-  tab = open_on_phone()
-  tab.tap("One coin, g")
-  tab.type("One coin, g", "4,1")
-  drag_finger(tab, at(52, 0), at(45, 0))
-  expect reading(tab) == "Unstable, 33.9 g at 235 mm"
-  expect tab.texts(css(".ballast-fix p")) == ["2 coins (8.2 g) 5 mm from the nose"]
 }

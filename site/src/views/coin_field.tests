@@ -158,16 +158,6 @@ test "a coin is entered and its suggestion taken with the keys alone" {
   expect stored_design(tab)?.items == some([item(:ballast, 3.8, 0)])
 }
 
-test "a coin that's entered by pressing on the mat is its own step, and the drag goes on" {
-  tab = open_plank([])
-  tab.type("One coin, g", "1.2")
-  drag(tab, at(30, 10), at(30, 20))
-  painted = stored_design(tab) else panic("it's stored")
-  expect painted.coin == 1.2 and painted.airframe.covers(at(30, 20))
-  tab.click("Undo")
-  expect stored_design(tab) == Design { ..plank(), coin: 1.2 }
-}
-
 test "the help explains the coin" {
   tab = open_plank([])
   tab.click("How it works")

@@ -67,14 +67,6 @@ test "a weight that isn't allowed changes nothing, and the page says what is" {
   expect stored_design(tab) == trimmed_plank() and tab.is_disabled("Undo")
 }
 
-test "the browser's Print command takes in a sheet's weight that's still being typed" {
-  tab = open_trimmed()
-  tab.click("Weigh my sheets")
-  tab.type("g/m² of Foam 3 mm", "165")
-  tab.set_printing(true)
-  expect tab.texts(css(".outcome strong")) == ["Tail-heavy."] and tab.count(css("dialog")) == 0
-}
-
 fn enter_offcut(tab: BrowserTab, length: Str, width: Str, grams: Str) {
   tab.type("Length, mm", length)
   tab.type("Width, mm", width)

@@ -1,6 +1,8 @@
+// An entry that's still being typed when the person prints, leaves or touches something else.
 import test_tabs { BrowserTab, css }
 import ./helpers {
-  expect_shown_is_used, hold, hold_finger, hold_slider, open_on_phone, open_plank, stored_design,
+  drag, drag_finger, expect_shown_is_used, hold, hold_finger, hold_slider, open_on_phone,
+  open_plank, open_trimmed, reading, stored_design,
 }
 import ./rules/design { Design }
 import ./rules/sketches { at, item, plank }
@@ -13,6 +15,14 @@ test "the browser's Print command takes in a weight that's still being typed" {
   tab.set_printing(true)
   expect tab.texts(css(".summary ul li")) == ["Battery, 2.0 g: 65 mm from the nose"]
   expect tab.texts(css(".outcome strong")) == ["Unstable."]
+}
+
+test "the browser's Print command takes in a sheet's weight that's still being typed" {
+  tab = open_trimmed()
+  tab.click("Weigh my sheets")
+  tab.type("g/m² of Foam 3 mm", "165")
+  tab.set_printing(true)
+  expect tab.texts(css(".outcome strong")) == ["Tail-heavy."] and tab.count(css("dialog")) == 0
 }
 
 type Unfinished = name | weight | carry_by_keys | stroke_by_pointer
@@ -57,6 +67,48 @@ test "whatever is under way, a reload keeps all that was typed" {
   kept = begin(tab, Unfinished.all[each(0..4)])
   tab.reload()
   expect stored_design(tab) == kept
+}
+
+test "a drag by finger takes the weight that was just typed, as a step of its own" {
+  tab = open_on_phone()
+  tab.tap("Grams of Battery")
+  tab.type("Grams of Battery", "2")
+  drag_finger(tab, at(31, 0), at(12, 0))
+  expect reading(tab) == "Unstable, 27.9 g at 215 mm"
+  tab.tap("Undo")
+  expect reading(tab) == "Unstable, 27.9 g at 229 mm"
+  tab.tap("Undo")
+  expect reading(tab) == "Unstable, 33.9 g at 237 mm" and tab.is_disabled("Undo")
+}
+
+test "a drag by finger refuses a typed weight that makes no sense, once, and still drags" {
+  tab = open_on_phone()
+  tab.tap("Grams of Battery")
+  tab.type("Grams of Battery", "lots")
+  drag_finger(tab, at(31, 0), at(12, 0))
+  expect tab.is_visible("Battery: Enter a weight from 0.1 to 1000 g, with at most one decimal.")
+  expect tab.value("Grams of Battery") == "8.0" and reading(tab) == "Balanced, 33.9 g at 192 mm"
+  tab.focus("Name")
+  expect tab.count(css(".toast")) == 1
+}
+
+test "a drag by finger takes the coin that was just typed" {
+  tab = open_on_phone()
+  tab.tap("One coin, g")
+  tab.type("One coin, g", "4,1")
+  drag_finger(tab, at(52, 0), at(45, 0))
+  expect reading(tab) == "Unstable, 33.9 g at 235 mm"
+  expect tab.texts(css(".ballast-fix p")) == ["2 coins (8.2 g) 5 mm from the nose"]
+}
+
+test "a coin that's entered by pressing on the mat is its own step, and the drag goes on" {
+  tab = open_plank([])
+  tab.type("One coin, g", "1.2")
+  drag(tab, at(30, 10), at(30, 20))
+  painted = stored_design(tab) else panic("it's stored")
+  expect painted.coin == 1.2 and painted.airframe.covers(at(30, 20))
+  tab.click("Undo")
+  expect stored_design(tab) == Design { ..plank(), coin: 1.2 }
 }
 
 type Touch = carry | stroke | interrupted_stroke | beside_the_grid | pan | range | width
