@@ -1,5 +1,5 @@
-// An entry that's still being typed when the person prints, leaves or touches something else.
-import test_tabs { BrowserTab, css }
+// An entry that's still being typed when the person prints, leaves or presses something else.
+import test_tabs { BrowserTab, css, open_tab }
 import ./helpers {
   drag, drag_finger, expect_shown_is_used, hold, hold_finger, hold_slider, open_on_phone,
   open_plank, open_trimmed, reading, stored_design,
@@ -67,6 +67,16 @@ test "whatever is under way, a reload keeps all that was typed" {
   kept = begin(tab, Unfinished.all[each(0..4)])
   tab.reload()
   expect stored_design(tab) == kept
+}
+
+test "Undo takes a weight that's still being typed, and then undoes just that" {
+  tab = open_tab("/")
+  tab.click("Add it")
+  tab.type("Grams of Battery", "2")
+  tab.click("Undo")
+  expect reading(tab) == "Balanced, 42.3 g at 191 mm"
+  tab.click("Redo")
+  expect reading(tab) == "Nose-heavy, 36.3 g at 177 mm"
 }
 
 test "a drag by finger takes the weight that was just typed, as a step of its own" {

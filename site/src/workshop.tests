@@ -101,6 +101,15 @@ test "each edit of the airframe ends the weigh-in and says so, even when it's re
   expect says_ended(tab) and not tab.is_visible("As weighed")
 }
 
+test "forgetting a weigh-in is undone and redone with no notice that it has ended" {
+  tab = open_weighed()
+  for label in ["Forget the weigh-in", "Undo"] { tab.click(label) }
+
+  expect reading(tab) == as_weighed
+  tab.click("Redo")
+  expect reading(tab) == "Balanced, 11.2 g at 127 mm" and not says_ended(tab)
+}
+
 test "putting the airframe back by hand doesn't bring the weigh-in back" {
   tab = open_weighed()
   for size in ["11 mm", "10 mm"] { tab.type("Cell size", size) }

@@ -1,5 +1,5 @@
 import test_tabs { css }
-import ../helpers { figure, open_plank, open_with, stored_design, verdict }
+import ../helpers { figure, open_plank, open_with, reading, stored_design, verdict }
 import ../rules/design { Design, Margin }
 import ../rules/sketches { item, light_twin_boom_plank, plank, plank_wing, sketch }
 
@@ -28,6 +28,14 @@ test "moving the battery balances the glider with no more weight" {
 test "of two batteries, the advice names the one to move" {
   tab = open_plank([item(:battery, 1.0, 12), item(:battery, 8.0, 20)])
   expect tab.texts(css(".battery-fix p")) == ["Or move Battery 2 to 75 mm from the nose"]
+}
+
+test "of two batteries that are alike, the first is moved" {
+  tab = open_plank(List.filled(2, item(:battery, 8.0, 14)))
+  expect tab.texts(css(".fix p"))
+    == ["5.9 g of ballast 5 mm from the nose", "Or move Battery 1 to 55 mm from the nose"]
+  tab.click("Move it")
+  expect reading(tab) == "Balanced, 23.6 g at 127 mm"
 }
 
 test "the advice names the row of the list that its button changes" {

@@ -3,6 +3,7 @@ import ../helpers {
   drag, enter_coin, open_plank, open_trimmed, open_with, reading, stored_design, submit_weigh_in,
 }
 import ../rules/design { Design, Margin }
+import ../rules/items { Grams }
 import ../rules/samples { Sample }
 import ../rules/sketches { at, item, plank, plank_wing, sketch, twin_boom_plank }
 
@@ -90,6 +91,17 @@ test "a pair of weights has the same count of coins on each side" {
   expect labels(tab) == ["2 coins here", "2 coins here"]
   tab.click("Add it")
   expect reading(tab) == "Balanced, 14.3 g at 126 mm"
+}
+
+test "a pair is told how many coins more only if each side has whole coins now" {
+  (grams, ending): (Grams, Str) = each(
+    (1.2, "2.4 g it has. That's 2 coins more in total."),
+    (1.8, "3.6 g it has. That's 1.2 g more in total."),
+  )
+  pair = [-5, 5].map(column => item(:ballast, grams, 0, column: column))
+  tab = open_with(Design { ..twin_boom_plank(), items: pair, coin: 1.2 })
+  expect advice(tab)
+    == ["2 coins (2.4 g) on each side 5 mm from the nose, 50 mm out, in place of the {ending}"]
 }
 
 test "the Kite's coins go on its tail" {

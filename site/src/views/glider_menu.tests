@@ -71,6 +71,23 @@ test "a file of something else is refused, and the glider stays" {
   expect figure(tab, "Total weight") == "7.6 g"
 }
 
+test "a file of up to a million bytes is opened, and a larger one is refused" {
+  (size, is_refused) = each((1_000_000, false), (1_000_001, true))
+  tab = open_tab("/")
+  open_as_file(tab, saved_text(plank()).pad_end(size))
+  expect tab.is_visible("That file isn't a glider saved from this page.") == is_refused
+  expect figure(tab, "Total weight") == if is_refused { "33.9 g" } else { "7.6 g" }
+}
+
+test "the spaces round a glider's name are left out of its file's name and its summary" {
+  tab = open_tab("/")
+  tab.type("Name", "  Wren ")
+  tab.click("Save as a file")
+  expect tab.downloads().map(file => file.name) == ["Wren.json"]
+  tab.click("Templates")
+  expect tab.texts(css(".summary > h2")) == ["Wren"]
+}
+
 test "sheets and a weigh-in stay with their glider, and with no other" {
   tab = open_tab("/")
   choose_under_new(tab, Sample.canard.label)

@@ -1,6 +1,7 @@
 import test_tabs { css }
 import ../helpers {
   drag, figure, open_plank, open_trimmed, open_with, reading, stored_design, submit_weigh_in,
+  verdict,
 }
 import ../rules/sketches { at, item, plank_body, sketch, trimmed_plank }
 
@@ -89,6 +90,17 @@ test "a glider that came out light needs less ballast" {
   ]
   tab.click("Swap it")
   expect reading(tab) == "Balanced, 9.4 g at 127 mm, -0.8 g"
+}
+
+test "the ends of the aim are rounded, so a weigh-in at one can be just outside the range" {
+  tab = open_trimmed()
+  expect figure(tab, "Aim for") == "124 to 131 mm"
+  verdicts = ["123", "124", "130", "131"].map(from_nose => {
+    submit_weigh_in(tab, "11.2", from_nose)
+    verdict(tab)
+  })
+
+  expect verdicts == ["Nose-heavy", "Balanced", "Balanced", "Tail-heavy"]
 }
 
 test "a refused weigh-in gives its reason, and leaves nothing to undo" {
