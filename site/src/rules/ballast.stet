@@ -2,6 +2,7 @@
 // ballast that it has, so it's never told to carry ballast at one end to cancel some at the other.
 import ./airframe { Airframe }
 import ./balance { Target, target_for, verdict }
+import ./ballast_swap { equipment_of, with_ballast }
 import ./coins { Coin, Counts }
 import ./design { Design }
 import ./estimate { Estimate }
@@ -10,47 +11,6 @@ import ./items { Grams, Item, Tenths, micrograms_per_tenth, most_tenths }
 import ./weight { Load, weigh, weigh_bare, weigh_items }
 
 part ballast_in_coins, proofs/ballast
-
-pub fn with_ballast(design: Design, weights: [Item]) -> Design {
-  // Only the ballast changes. Every other item keeps its kind, weight, place and order.
-  claim identical(result, Design { ..design, items: result.items })
-  claim if weights.all(item => item.kind == :ballast) {
-    result.items.filter(item => item.kind != :ballast)
-        == design.items.filter(item => item.kind != :ballast)
-      and result.items.filter(item => item.kind == :ballast) == weights
-  }
-
-  Design { ..design, items: equipment(design) + weights }
-}
-
-// How many micrograms the ballast gains by a swap, if `weights` go just where all of it is now.
-pub fn trim(design: Design, weights: [Item]) -> Int? {
-  present = design.items.filter(item => item.kind == :ballast)
-  if present.is_empty() or not is_among(present, weights) or not is_among(weights, present) {
-    return none
-  }
-
-  weigh_items(weights).micrograms - weigh_items(present).micrograms
-}
-
-// The same in coins, if the ballast on each cell is a whole number of them. A whole total isn't
-// enough, since a coin can't be split between two sides.
-pub fn trim_in_coins(design: Design, weights: [Item]) -> Int? {
-  each = (try design.coin).units * micrograms_per_tenth
-  gain = try trim(design, weights)
-  is_whole = weights.all(weight => {
-    there = design.items.filter(item => item.kind == :ballast and item.cell == weight.cell)
-    weigh_items(there).micrograms % each == 0
-  })
-
-  if is_whole { gain / each } else { none }
-}
-
-fn is_among(items: [Item], others: [Item]) -> Bool {
-  items.all(item => others.any(other => other.cell == item.cell))
-}
-
-fn equipment(design: Design) -> List<Item> { design.items.filter(item => item.kind != :ballast) }
 
 // Returns no weights if the glider balances without any, and none if no ballast would balance it.
 // If it has a coin, only whole coins count as ballast.
@@ -131,7 +91,7 @@ spec fn can_be_made(grams: Grams, coin: Coin?) -> Bool {
 fn bare_load(design: Design) -> Load {
   claim result.micrograms >= 0
 
-  weigh_bare(design).plus(weigh_items(equipment(design)))
+  weigh_bare(design).plus(weigh_items(equipment_of(design)))
 }
 
 fn choose(bare: Load, target: Target, airframe: Airframe, coin: Coin?) -> List<Item>? {

@@ -1,5 +1,6 @@
 // The ways to bring the balance into range, each with a button that carries it out.
 import ../rules/ballast
+import ../rules/ballast_swap { ballast_of, trim, trim_in_coins, with_ballast }
 import ../rules/battery { Move }
 import ../rules/cautions { becomes_lopsided }
 import ../rules/coins
@@ -44,7 +45,7 @@ pub view Advice() {
 
 view NoFix() {
   // The search set the glider's own ballast aside, so this does too.
-  bare = workshop.figures.target?.judge(weigh(ballast.with_ballast(workshop.glider, [])))
+  bare = workshop.figures.target?.judge(weigh(with_ballast(workshop.glider, [])))
 
   <p>
     "No weight of 0.1 to 1000 g on this model, or pair of them, would reach your range. Try a longer "
@@ -62,7 +63,7 @@ view NoCoins() {
 }
 
 view BallastFix(weights: List<Item>) {
-  present = weigh_items(workshop.glider.items.filter(item => item.kind == :ballast)).micrograms
+  present = weigh_items(ballast_of(workshop.glider)).micrograms
 
   <div class="fix ballast-fix">
     <p>
@@ -78,8 +79,8 @@ view BallastFix(weights: List<Item>) {
           "{place}, {first.cell.column.abs() * workshop.figures.cell_mm} mm out"
         }
         if present > 0 { ", in place of the {grams_text(present)} it has" }
-        if ballast.trim(workshop.glider, weights) is some(gain) {
-          count = ballast.trim_in_coins(workshop.glider, weights)
+        if trim(workshop.glider, weights) is some(gain) {
+          count = trim_in_coins(workshop.glider, weights)
           amount = count?.abs().with_noun("coin") else grams_text(gain.abs())
           ". That's {amount} {if gain < 0 { "less" } else { "more" }} in total."
         }
@@ -87,14 +88,14 @@ view BallastFix(weights: List<Item>) {
         <strong>"No ballast"</strong>
         "It balances without the {grams_text(present)} it has"
       }
-      if becomes_lopsided(workshop.glider, ballast.with_ballast(workshop.glider, weights)) {
+      if becomes_lopsided(workshop.glider, with_ballast(workshop.glider, weights)) {
         <strong class="lean tone-doubtful">
           if weights.is_empty() { "Taking it off" } else { "The swap" }
           " will leave one side heavier."
         </strong>
       }
     </p>
-    <button class="primary" on.click={workshop.set(ballast.with_ballast(workshop.glider, weights))}>
+    <button class="primary" on.click={workshop.set(with_ballast(workshop.glider, weights))}>
       if weights.is_empty() { "Take it off" } else if present > 0 { "Swap it" } else { "Add it" }
     </button>
   </div>
