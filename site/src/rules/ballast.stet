@@ -42,8 +42,8 @@ pub fn suggest(design: Design, estimate: Estimate) -> List<Item>? {
     every item in weights { can_be_made(item.grams, design.coin) }
   }
 
-  // It gives up only if the glider can't be balanced bare, or by one weight or a pair that can be
-  // made, on any cell of its main piece.
+  // It gives up only if the glider can't be balanced with no ballast, or by one weight or a pair
+  // that can be made, on any cell of its main piece.
   claim if result is none { is_unbalanced_with(design, []) }
   claim if result is none {
     every cell: Cell {
@@ -59,22 +59,22 @@ pub fn suggest(design: Design, estimate: Estimate) -> List<Item>? {
   claim if result is some([_, ..]) { is_unbalanced_with(design, []) }
 
   target = try estimate.target(design)
-  bare = bare_load(design)
-  weights = choose(bare, target, design.airframe.main_piece(), design.coin) else {
+  unballasted = weigh_unballasted(design)
+  weights = choose(unballasted, target, design.airframe.main_piece(), design.coin) else {
     prove every cell: Cell {
       every grams: Grams {
-        if not would_balance(bare, target, cell, grams) {
+        if not would_balance(unballasted, target, cell, grams) {
           is_unbalanced_with(design, weights_at(cell, grams))
         }
       }
     } by {
-      foresees_refusal(design, target, bare, cell, grams)
+      foresees_refusal(design, target, unballasted, cell, grams)
     }
 
     return none
   }
 
-  proof foresees_verdict(design, weights, target, bare)
+  proof foresees_verdict(design, weights, target, unballasted)
   weights
 }
 
@@ -88,47 +88,48 @@ spec fn can_be_made(grams: Grams, coin: Coin?) -> Bool {
   if coin is some(each) { grams.units % each.units == 0 }
 }
 
-fn bare_load(design: Design) -> Load {
+fn weigh_unballasted(design: Design) -> Load {
   claim result.micrograms >= 0
 
   weigh_bare(design).plus(weigh_items(equipment_of(design)))
 }
 
-fn choose(bare: Load, target: Target, airframe: Airframe, coin: Coin?) -> List<Item>? {
-  proved require bare.micrograms >= 0
+fn choose(unballasted: Load, target: Target, piece: Airframe, coin: Coin?) -> List<Item>? {
+  proved require unballasted.micrograms >= 0
 
   // With no coin, it's the weight that the search in grams finds.
-  claim if coin is none { result == lightest(bare, target, airframe) }
+  claim if coin is none { result == lightest(unballasted, target, piece) }
 
   claim if result is some(weights) {
-    balances_with(weights, bare, target) and weights.size <= 2 and every item in weights {
-      item.kind == :ballast and airframe.covers(item.cell) and can_be_made(item.grams, coin)
+    balances_with(weights, unballasted, target) and weights.size <= 2 and every item in weights {
+      item.kind == :ballast and piece.covers(item.cell) and can_be_made(item.grams, coin)
     }
   }
 
   claim if result is some(weights) { weights.sum(it => it.grams.units * it.cell.column) == 0 }
 
   claim if result is none {
-    not target.holds(bare) and every cell: Cell {
+    not target.holds(unballasted) and every cell: Cell {
       every grams: Grams {
-        not (airframe.covers(cell)
+        not (piece.covers(cell)
           and can_be_made(grams, coin)
-          and would_balance(bare, target, cell, grams))
+          and would_balance(unballasted, target, cell, grams))
       }
     }
   }
 
-  claim if target.holds(bare) { result == some([]) }
+  claim if target.holds(unballasted) { result == some([]) }
 
-  weights = try lightest(bare, target, airframe)
+  weights = try lightest(unballasted, target, piece)
   (some(each), some(exact)) = (coin, weights.first()) else return weights
-  found = try in_coins(exact, each, bare, target, airframe)
+  found = try in_coins(exact, each, unballasted, target, piece)
   weights_at(found.cell, found.grams)
 }
 
-spec fn balances_with(weights: [Item], bare: Load, target: Target) -> Bool {
-  total = bare.micrograms + weights.sum(item => item.micrograms())
-  moment = bare.moment + weights.sum(item => item.micrograms() * grid.station_of(item.cell.row))
+spec fn balances_with(weights: [Item], unballasted: Load, target: Target) -> Bool {
+  total = unballasted.micrograms + weights.sum(item => item.micrograms())
+  moment =
+    unballasted.moment + weights.sum(item => item.micrograms() * grid.station_of(item.cell.row))
   total > 0 and target.front * total <= moment <= target.back * total
 }
 
@@ -149,8 +150,10 @@ fn weights_at(cell: Cell, grams: Grams) -> List<Item> {
 }
 
 // Whether `grams` at `cell`, and as much at its mirror image, would put the balance in the range.
-spec fn would_balance(bare: Load, target: Target, cell: Cell, grams: Grams) -> Bool {
+spec fn would_balance(unballasted: Load, target: Target, cell: Cell, grams: Grams) -> Bool {
   added = grams.units * (if cell.column == 0 { 100_000 } else { 200_000 })
-  total = bare.micrograms + added
-  target.front * total <= bare.moment + added * (cell.row * 1000 + 500) <= target.back * total
+  total = unballasted.micrograms + added
+  target.front * total
+    <= unballasted.moment + added * (cell.row * 1000 + 500)
+    <= target.back * total
 }

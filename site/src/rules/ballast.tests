@@ -61,12 +61,12 @@ test "a cell is only given up on if no weight there would do" (
 ) {
   frame = sketch(patches).airframe
   target = target_for(frame, margin) else return
-  bare = weigh(Design { airframe: frame })
-  if target.holds(bare) or grams_needed(bare, target, cell) is not none { return }
+  unballasted = weigh(Design { airframe: frame })
+  if target.holds(unballasted) or grams_needed(unballasted, target, cell) is not none { return }
 
   copies = if cell.column == 0 { 1 } else { 2 }
   for tenths in 1..=most_tenths {
-    expect not target.holds(bare.plus(weight.load_at(cell.row, copies * tenths * 100_000)))
+    expect not target.holds(unballasted.plus(weight.load_at(cell.row, copies * tenths * 100_000)))
   }
 }
 
@@ -91,13 +91,14 @@ test "ballast moves back a row if every weight on the nose would skip over a nar
 // Tries every weight, alone on the center line or in a pair beside it, in each row that has a cell.
 fn can_be_balanced(design: Design) -> Bool {
   target = target_for(design.airframe, design.margin) else return false
-  bare = weigh(Design { ..design, items: design.items.filter(it => it.kind != :ballast) })
+  unballasted = weigh(Design { ..design, items: design.items.filter(it => it.kind != :ballast) })
   for (row, is_centered) in Set.of(
     design.airframe.main_piece().cells().map(cell => (cell.row, cell.column == 0))
   ) {
     for tenths in 0..=10_000 {
       added = tenths * (if is_centered { 100_000 } else { 200_000 })
-      (total, moment) = (bare.micrograms + added, bare.moment + added * (row * 1000 + 500))
+      (total, moment) =
+        (unballasted.micrograms + added, unballasted.moment + added * (row * 1000 + 500))
       if target.front * total <= moment <= target.back * total { return true }
     }
   }
@@ -149,15 +150,15 @@ test "the plank's ballast is the lightest, and within a tenth of a gram of the r
 
   some([found]) = suggested(design) else panic("one weight on the body would do")
   target = target_for(design.airframe, margin) else panic("it has a wing")
-  bare = weigh(design)
+  unballasted = weigh(design)
   expect found.cell.column == 0
   for end in [at(0, 0), at(39, 0)] {
-    if grams_needed(bare, target, end) is some(there) { expect found.grams <= there }
+    if grams_needed(unballasted, target, end) is some(there) { expect found.grams <= there }
   }
 
   middle = F64(target.front + target.back) / 2.0
   misses = [-1, 1].map(step => {
-    load = bare.plus(weight.load_at(found.cell.row, (found.grams.units + step) * 100_000))
+    load = unballasted.plus(weight.load_at(found.cell.row, (found.grams.units + step) * 100_000))
     F64(load.moment) / F64(load.micrograms) - middle
   })
 

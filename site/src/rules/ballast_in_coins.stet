@@ -3,15 +3,15 @@ part of ballast
 
 // The whole coins that are most like `exact`, of those that balance the glider. Rounding alone
 // could miss the range. So if no count would do in its place, they go where some count would.
-fn in_coins(exact: Item, coin: Coin, bare: Load, target: Target, airframe: Airframe) -> Item? {
-  proved require bare.micrograms >= 0 and airframe.covers(exact.cell)
+fn in_coins(exact: Item, coin: Coin, unballasted: Load, target: Target, piece: Airframe) -> Item? {
+  proved require unballasted.micrograms >= 0 and piece.covers(exact.cell)
   claim if result is some(found) {
-    airframe.covers(found.cell) and fits(found.cell, found.grams, coin, bare, target)
+    piece.covers(found.cell) and fits(found.cell, found.grams, coin, unballasted, target)
   }
 
   // If any coins would do in its place, they stay there, and none that would do are closer.
   claim every grams: Grams {
-    if fits(exact.cell, grams, coin, bare, target) {
+    if fits(exact.cell, grams, coin, unballasted, target) {
       result is some(found)
         and found.cell == exact.cell
         and coins.is_as_close(found.grams.units, grams.units, exact.grams.units)
@@ -21,17 +21,18 @@ fn in_coins(exact: Item, coin: Coin, bare: Load, target: Target, airframe: Airfr
   claim if result is none {
     every cell: Cell {
       every grams: Grams {
-        not (airframe.covers(cell) and fits(cell, grams, coin, bare, target))
+        not (piece.covers(cell) and fits(cell, grams, coin, unballasted, target))
       }
     }
   }
 
   wanted = total_tenths(exact)
-  if coins_at(exact.cell, coin, wanted, bare, target) is some(in_place) { return in_place }
+  if coins_at(exact.cell, coin, wanted, unballasted, target) is some(in_place) { return in_place }
 
-  spots = airframe.cells()
-  cell = try spots.min_by(spot => distance(exact, coins_at(spot, coin, wanted, bare, target)))
-  coins_at(cell, coin, wanted, bare, target)
+  spots = piece.cells()
+  cell =
+    try spots.min_by(spot => distance(exact, coins_at(spot, coin, wanted, unballasted, target)))
+  coins_at(cell, coin, wanted, unballasted, target)
 }
 
 // The closest total weight wins, then the lighter, and then the nearest row and column.
@@ -49,13 +50,13 @@ fn distance(exact: Item, found: Item?) -> (Int, Int, Int, Int) {
 fn total_tenths(item: Item) -> Int { item.grams.units * copies_at(item.cell) }
 
 // Of the whole coins that would balance the glider at `cell`, those closest to `wanted` in total.
-fn coins_at(cell: Cell, coin: Coin, wanted: Int, bare: Load, target: Target) -> Item? {
+fn coins_at(cell: Cell, coin: Coin, wanted: Int, unballasted: Load, target: Target) -> Item? {
   claim if result is some(found) {
-    found.cell == cell and fits(cell, found.grams, coin, bare, target)
+    found.cell == cell and fits(cell, found.grams, coin, unballasted, target)
   }
 
   claim every grams: Grams {
-    if fits(cell, grams, coin, bare, target) {
+    if fits(cell, grams, coin, unballasted, target) {
       result is some(found)
         and coins.is_as_close(
           found.grams.units * copies_at(cell),
@@ -68,27 +69,36 @@ fn coins_at(cell: Cell, coin: Coin, wanted: Int, bare: Load, target: Target) -> 
   step = coin.units * copies_at(cell)
   (added, station) = (step * micrograms_per_tenth, grid.station_of(cell.row))
   counts = Counts { least: 1, most: most_tenths / coin.units }
-    .keeping(bare.moment - target.front * bare.micrograms, added * (station - target.front))
-    .keeping(target.back * bare.micrograms - bare.moment, added * (target.back - station))
-  prove every n: Int { counts.has(n) == count_fits(n, cell, coin, bare, target) }
+    .keeping(
+      unballasted.moment - target.front * unballasted.micrograms,
+      added * (station - target.front),
+    )
+    .keeping(
+      target.back * unballasted.micrograms - unballasted.moment,
+      added * (target.back - station),
+    )
+  prove every n: Int {
+    counts.has(n) == count_fits(n, cell, coin, unballasted, target)
+  }
+
   prove every grams: Grams {
-    if fits(cell, grams, coin, bare, target) {
+    if fits(cell, grams, coin, unballasted, target) {
       counts.has(grams.units / coin.units)
         and grams.units / coin.units * step == grams.units * copies_at(cell)
     }
   } by {
-    fits_by_count(grams.units / coin.units, cell, grams, coin, bare, target)
+    fits_by_count(grams.units / coin.units, cell, grams, coin, unballasted, target)
   }
 
   count = try counts.closest(wanted, step)
   found = Item { kind: :ballast, grams: Tenths.units(count * coin.units), cell }
-  proof fits_by_count(count, cell, found.grams, coin, bare, target)
+  proof fits_by_count(count, cell, found.grams, coin, unballasted, target)
   prove every grams: Grams {
-    if fits(cell, grams, coin, bare, target) {
+    if fits(cell, grams, coin, unballasted, target) {
       coins.is_as_close(found.grams.units * copies_at(cell), grams.units * copies_at(cell), wanted)
     }
   } by {
-    if fits(cell, grams, coin, bare, target) {
+    if fits(cell, grams, coin, unballasted, target) {
       prove coins.is_as_close(count * step, grams.units / coin.units * step, wanted)
     }
   }
@@ -96,6 +106,6 @@ fn coins_at(cell: Cell, coin: Coin, wanted: Int, bare: Load, target: Target) -> 
   found
 }
 
-spec fn fits(cell: Cell, grams: Grams, coin: Coin, bare: Load, target: Target) -> Bool {
-  can_be_made(grams, coin) and would_balance(bare, target, cell, grams)
+spec fn fits(cell: Cell, grams: Grams, coin: Coin, unballasted: Load, target: Target) -> Bool {
+  can_be_made(grams, coin) and would_balance(unballasted, target, cell, grams)
 }

@@ -47,13 +47,13 @@ test "coins never add up to more than an item can weigh" {
 fn slow_coins(design: Design, coin: Coin) -> List<Item>? {
   exact = (try suggested(design)).first() else return some([])
   target = try target_for(design.airframe, design.margin)
-  bare = weigh(Design { ..design, items: design.items.filter(it => it.kind != :ballast) })
+  unballasted = weigh(Design { ..design, items: design.items.filter(it => it.kind != :ballast) })
   wanted = exact.grams.units * (if exact.cell.column == 0 { 1 } else { 2 })
   var ranked = List<(List<Int>, Item)>()
   for cell in design.airframe.main_piece().cells().filter(cell => cell.column <= 0) {
     for count in 1..=10_000 / coin.units {
       tenths = count * coin.units * (if cell.column == 0 { 1 } else { 2 })
-      if not target.holds(bare.plus(weight.load_at(cell.row, tenths * 100_000))) { continue }
+      if not target.holds(unballasted.plus(weight.load_at(cell.row, tenths * 100_000))) { continue }
       moved = if cell == exact.cell { 0 } else { 1 }
       (rows, columns) = (cell.row - exact.cell.row, cell.column - exact.cell.column)
       rank: List<Int> = [moved, (tenths - wanted).abs(), tenths, rows.abs(), columns.abs()]

@@ -1,29 +1,29 @@
 // Finds the lightest ballast that would do, to a tenth of a gram.
 part of ballast
 
-fn lightest(bare: Load, target: Target, airframe: Airframe) -> List<Item>? {
+fn lightest(unballasted: Load, target: Target, piece: Airframe) -> List<Item>? {
   claim if result is some(weights) {
-    is_balanced_by(weights, bare, target)
-      and every item in weights { item.kind == :ballast and airframe.covers(item.cell) }
+    is_balanced_by(weights, unballasted, target)
+      and every item in weights { item.kind == :ballast and piece.covers(item.cell) }
   }
 
   claim if result is some(weights) { weights.sum(it => it.grams.units * it.cell.column) == 0 }
 
-  claim if result is none and bare.micrograms >= 0 {
-    not target.holds(bare) and every cell: Cell {
+  claim if result is none and unballasted.micrograms >= 0 {
+    not target.holds(unballasted) and every cell: Cell {
       every grams: Grams {
-        not (airframe.covers(cell) and would_balance(bare, target, cell, grams))
+        not (piece.covers(cell) and would_balance(unballasted, target, cell, grams))
       }
     }
   }
 
-  claim if target.holds(bare) { result == some([]) }
+  claim if target.holds(unballasted) { result == some([]) }
 
-  if is_balanced_by([], bare, target) { return some([]) }
+  if is_balanced_by([], unballasted, target) { return some([]) }
 
-  spots = airframe.cells()
-  cell = try spots.min_by(spot => cost(spot, grams_needed(bare, target, spot)))
-  weights_at(cell, try grams_needed(bare, target, cell))
+  spots = piece.cells()
+  cell = try spots.min_by(spot => cost(spot, grams_needed(unballasted, target, spot)))
+  weights_at(cell, try grams_needed(unballasted, target, cell))
 }
 
 // The lightest ballast wins, and then the one nearest the center line. A pair is more trouble to
@@ -34,42 +34,45 @@ fn cost(cell: Cell, needed: Grams?) -> (Int, Int) {
 }
 
 // What each weight at `cell` should weigh, if any weight there would do.
-fn grams_needed(bare: Load, target: Target, cell: Cell) -> Grams? {
-  claim if result is some(needed) { is_balanced_by(weights_at(cell, needed), bare, target) }
-  claim if result is none and bare.micrograms >= 0 {
-    every grams: Grams { not would_balance(bare, target, cell, grams) }
+fn grams_needed(unballasted: Load, target: Target, cell: Cell) -> Grams? {
+  claim if result is some(needed) {
+    is_balanced_by(weights_at(cell, needed), unballasted, target)
   }
 
-  if ideal_tenths(bare, target, cell) is some(tenths) {
+  claim if result is none and unballasted.micrograms >= 0 {
+    every grams: Grams { not would_balance(unballasted, target, cell, grams) }
+  }
+
+  if ideal_tenths(unballasted, target, cell) is some(tenths) {
     ideal: Grams = Tenths.units(tenths.round().to_int_clamped(1, most_tenths))
-    if is_balanced_by(weights_at(cell, ideal), bare, target) { return ideal }
+    if is_balanced_by(weights_at(cell, ideal), unballasted, target) { return ideal }
   }
 
   // On a very light glider, the nearest tenth of a gram can miss the range where another doesn't.
-  least = try least_grams(bare, target, cell)
-  if is_balanced_by(weights_at(cell, least), bare, target) { least } else { none }
+  least = try least_grams(unballasted, target, cell)
+  if is_balanced_by(weights_at(cell, least), unballasted, target) { least } else { none }
 }
 
-fn is_balanced_by(weights: [Item], bare: Load, target: Target) -> Bool {
-  target.holds(bare.plus(weigh_items(weights)))
+fn is_balanced_by(weights: [Item], unballasted: Load, target: Target) -> Bool {
+  target.holds(unballasted.plus(weigh_items(weights)))
 }
 
 // The least weight that brings the balance as far as the range. If that overshoots, so would any
 // more.
-fn least_grams(bare: Load, target: Target, cell: Cell) -> Grams? {
-  claim if bare.micrograms >= 0 {
+fn least_grams(unballasted: Load, target: Target, cell: Cell) -> Grams? {
+  claim if unballasted.micrograms >= 0 {
     every grams: Grams {
-      if would_balance(bare, target, cell, grams) {
-        result is some(least) and would_balance(bare, target, cell, least)
+      if would_balance(unballasted, target, cell, grams) {
+        result is some(least) and would_balance(unballasted, target, cell, least)
       }
     }
   }
 
   station = grid.station_of(cell.row)
-  (shortfall, arm) = if bare.moment > target.back * bare.micrograms {
-    (bare.moment - target.back * bare.micrograms, target.back - station)
+  (shortfall, arm) = if unballasted.moment > target.back * unballasted.micrograms {
+    (unballasted.moment - target.back * unballasted.micrograms, target.back - station)
   } else {
-    (target.front * bare.micrograms - bare.moment, station - target.front)
+    (target.front * unballasted.micrograms - unballasted.moment, station - target.front)
   }
 
   if shortfall <= 0 { return 0.1 }
@@ -79,8 +82,8 @@ fn least_grams(bare: Load, target: Target, cell: Cell) -> Grams? {
 
   least: Grams = Tenths.units(tenths)
   prove every grams: Grams {
-    if bare.micrograms >= 0 and would_balance(bare, target, cell, grams) {
-      would_balance(bare, target, cell, least)
+    if unballasted.micrograms >= 0 and would_balance(unballasted, target, cell, grams) {
+      would_balance(unballasted, target, cell, least)
     }
   } by {
     spec each_tenth = if cell.column == 0 { 100_000 } else { 200_000 }
@@ -89,13 +92,13 @@ fn least_grams(bare: Load, target: Target, cell: Cell) -> Grams? {
     // It reaches the near edge, and is no heavier than a weight that stops short of the far one.
     prove tenths <= grams.units
     less_falls_short(
-      bare.moment - target.back * bare.micrograms,
+      unballasted.moment - target.back * unballasted.micrograms,
       station - target.back,
       tenths * each_tenth,
       grams.units * each_tenth,
     )
     less_falls_short(
-      target.front * bare.micrograms - bare.moment,
+      target.front * unballasted.micrograms - unballasted.moment,
       target.front - station,
       tenths * each_tenth,
       grams.units * each_tenth,
@@ -107,13 +110,13 @@ fn least_grams(bare: Load, target: Target, cell: Cell) -> Grams? {
 
 // A weight can pull the balance no further than its own station. So this aims for the middle of as
 // much of the range as it can reach, which is usually all of it.
-fn ideal_tenths(bare: Load, target: Target, cell: Cell) -> F64? {
+fn ideal_tenths(unballasted: Load, target: Target, cell: Cell) -> F64? {
   (front, back) = (F64(target.front), F64(target.back))
-  (center, station) = (try bare.center(), F64(grid.station_of(cell.row)))
+  (center, station) = (try unballasted.center(), F64(grid.station_of(cell.row)))
   aim = (center.clamp(front, back) + station.clamp(front, back)) / 2.0
   if aim == station { return none }
 
-  micrograms = F64(bare.micrograms) * (center - aim) / (aim - station)
+  micrograms = F64(unballasted.micrograms) * (center - aim) / (aim - station)
   if micrograms <= 0.0 { return none }
   micrograms / F64(micrograms_per_tenth) / F64(copies_at(cell))
 }

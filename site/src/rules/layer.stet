@@ -12,8 +12,8 @@ pub type Layer { pub readonly rows: List<HalfRow>, pub plies: Plies = 1 }
   where rows.size == row_count
 
 pub fn Layer.new() -> Layer {
-  bare: Sheet? = none
-  row: HalfRow = List.filled(last_column + 1, bare)
+  unpainted: Sheet? = none
+  row: HalfRow = List.filled(last_column + 1, unpainted)
   Layer { rows: List.filled(row_count, row) }
 }
 

@@ -10,11 +10,11 @@ import ./materials { Sheet }
 import ./stock { Density, Stock }
 import ./weigh_in { Bare, WeighIn }
 
-const bare = u8('.')
+const unpainted = u8('.')
 
 // A row of the right half, with a sheet's letter or a dot for each cell from the center line out.
 pub type Letters = Text
-  where it.size <= last_column + 1 and it.bytes.all(c => c == bare or sheet_for(c) is not none)
+  where it.size <= last_column + 1 and it.bytes.all(c => c == unpainted or sheet_for(c) is not none)
 
 pub data SavedLayer is Json { plies: Plies, rows: List<Letters> } where rows.size <= row_count
 
@@ -91,13 +91,13 @@ fn save_layer(painted: Layer) -> SavedLayer {
 fn letters(half: HalfRow) -> Letters {
   var text = ""
   last = half.find_last_where(sheet => sheet is not none) else return text
-  for sheet in half[..last + 1] { text.push(sheet?.letter else bare) }
+  for sheet in half[..last + 1] { text.push(sheet?.letter else unpainted) }
 
   text
 }
 
 fn SavedLayer.painted_rows(self) -> List<Int> {
-  List.filled_by(@rows.size, row => row).filter(row => @rows[row].bytes.any(c => c != bare))
+  List.filled_by(@rows.size, row => row).filter(row => @rows[row].bytes.any(c => c != unpainted))
 }
 
 fn SavedLayer.restore(self) -> Layer {

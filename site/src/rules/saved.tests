@@ -28,8 +28,9 @@ test "a file that's already been saved keeps its meaning" {
     """
   design = json.decode<SavedGlider>(text).restore()
   frame = design.airframe
-  expect List.filled_by(7, column => frame.wing.at(at(1, column))?.name else "bare")
-    == ["thin_foam", "thick_foam", "foam_board", "bare", "thin_balsa", "thick_balsa", "plywood"]
+  expect List.filled_by(7, column => frame.wing.at(at(1, column))?.name else "unpainted") == [
+    "thin_foam", "thick_foam", "foam_board", "unpainted", "thin_balsa", "thick_balsa", "plywood",
+  ]
   expect frame.tail.cells() == [at(0, 0)] and frame.body.cells() == []
   expect [frame.cell_mm, frame.wing.plies, frame.tail.plies, frame.body.plies] == [7, 1, 2, 3]
   expect design.items == [item(:servo, 3.7, 2, column: -1)]

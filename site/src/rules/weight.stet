@@ -44,6 +44,7 @@ pub fn weigh(design: Design) -> Load {
   weigh_bare(design).plus(weigh_items(design.items))
 }
 
+// The airframe without any of its items.
 pub fn weigh_bare(design: Design) -> Load {
   bare = design.weighed() else return weigh_airframe(design.airframe, design.stock)
   Load { micrograms: bare.micrograms(), moment: bare.moment }

@@ -45,11 +45,11 @@ pub view Advice() {
 
 view NoFix() {
   // The search set the glider's own ballast aside, so this does too.
-  bare = workshop.figures.target?.judge(weigh(with_ballast(workshop.glider, [])))
+  unballasted = workshop.figures.target?.judge(weigh(with_ballast(workshop.glider, [])))
 
   <p>
     "No weight of 0.1 to 1000 g on this model, or pair of them, would reach your range. Try a longer "
-    if bare == :nose_heavy { "tail" } else { "nose" }
+    if unballasted == :nose_heavy { "tail" } else { "nose" }
     " or a wider range."
   </p>
 }

@@ -2,11 +2,13 @@ part of ballast
 
 // Weighing the glider again with the weights on gives the load that the search judged, and the same
 // target.
-proof fn foresees_verdict(design: Design, weights: [Item], target: Target, bare: Load) {
-  require target_for(design.airframe, design.margin) == target and bare_load(design) == bare
+proof fn foresees_verdict(design: Design, weights: [Item], target: Target, unballasted: Load) {
+  require target_for(design.airframe, design.margin) == target
+    and weigh_unballasted(design) == unballasted
 
-  total = bare.micrograms + weights.sum(item => item.micrograms())
-  moment = bare.moment + weights.sum(item => item.micrograms() * grid.station_of(item.cell.row))
+  total = unballasted.micrograms + weights.sum(item => item.micrograms())
+  moment =
+    unballasted.moment + weights.sum(item => item.micrograms() * grid.station_of(item.cell.row))
   claim if with_ballast(design, weights) returns weighted {
     if verdict(weighted) returns outcome {
       (outcome == :balanced)
@@ -27,9 +29,16 @@ proof fn foresees_verdict(design: Design, weights: [Item], target: Target, bare:
   }
 }
 
-proof fn foresees_refusal(design: Design, target: Target, bare: Load, cell: Cell, grams: Grams) {
-  require target_for(design.airframe, design.margin) == target and bare_load(design) == bare
-  claim would_balance(bare, target, cell, grams)
+proof fn foresees_refusal(
+  design: Design,
+  target: Target,
+  unballasted: Load,
+  cell: Cell,
+  grams: Grams,
+) {
+  require target_for(design.airframe, design.margin) == target
+    and weigh_unballasted(design) == unballasted
+  claim would_balance(unballasted, target, cell, grams)
     or is_unbalanced_with(design, weights_at(cell, grams))
 
   weights = weights_at(cell, grams)
@@ -37,7 +46,7 @@ proof fn foresees_refusal(design: Design, target: Target, bare: Load, cell: Cell
   prove weights.sum(item => item.micrograms()) == added
   prove weights.sum(item => item.micrograms() * grid.station_of(item.cell.row))
     == added * (cell.row * 1000 + 500)
-  foresees_verdict(design, weights, target, bare)
+  foresees_verdict(design, weights, target, unballasted)
 }
 
 // If the balance starts short of an edge of the range, and more weight doesn't take it past, nor
@@ -47,13 +56,18 @@ proof fn less_falls_short(start: Int, arm: Int, less: Int, more: Int) {
 }
 
 // Each coin moves the moment a fixed step toward or away from each edge of the range.
-spec fn count_fits(count: Int, cell: Cell, coin: Coin, bare: Load, target: Target) -> Bool {
+spec fn count_fits(count: Int, cell: Cell, coin: Coin, unballasted: Load, target: Target) -> Bool {
   added = coin.units * copies_at(cell) * 100_000
   station = cell.row * 1000 + 500
   1 <= count <= 10_000 / coin.units
-    and bare.moment - target.front * bare.micrograms + count * (added * (station - target.front))
+    and unballasted.moment
+        - target.front * unballasted.micrograms
+        + count * (added * (station - target.front))
       >= 0
-    and target.back * bare.micrograms - bare.moment + count * (added * (target.back - station)) >= 0
+    and target.back * unballasted.micrograms
+        - unballasted.moment
+        + count * (added * (target.back - station))
+      >= 0
 }
 
 // So whole coins balance the glider just when their count is within those bounds.
@@ -62,10 +76,11 @@ proof fn fits_by_count(
   cell: Cell,
   grams: Grams,
   coin: Coin,
-  bare: Load,
+  unballasted: Load,
   target: Target,
 ) {
   claim if grams.units == count * coin.units {
-    fits(cell, grams, coin, bare, target) == count_fits(count, cell, coin, bare, target)
+    fits(cell, grams, coin, unballasted, target)
+      == count_fits(count, cell, coin, unballasted, target)
   }
 }
