@@ -29,15 +29,27 @@ fn in_coins(exact: Item, coin: Coin, unballasted: Load, target: Target, piece: A
   wanted = total_tenths(exact)
   if coins_at(exact.cell, coin, wanted, unballasted, target) is some(in_place) { return in_place }
 
-  spots = piece.cells()
-  cell =
-    try spots.min_by(spot => distance(exact, coins_at(spot, coin, wanted, unballasted, target)))
-  coins_at(cell, coin, wanted, unballasted, target)
+  var options = List<Item>()
+  cells = piece.cells()
+  for at, cell in cells {
+    invariant every option in options {
+      piece.covers(option.cell) and fits(option.cell, option.grams, coin, unballasted, target)
+    }
+
+    invariant if options.is_empty() {
+      every tried in cells[..at] {
+        every grams: Grams { not fits(tried, grams, coin, unballasted, target) }
+      }
+    }
+
+    if coins_at(cell, coin, wanted, unballasted, target) is some(option) { options.push(option) }
+  }
+
+  options.min_by(option => distance(exact, option))
 }
 
 // The closest total weight wins, then the lighter, and then the nearest row and column.
-fn distance(exact: Item, found: Item?) -> (Int, Int, Int, Int) {
-  option = found else return (2 * most_tenths, 0, 0, 0)
+fn distance(exact: Item, option: Item) -> (Int, Int, Int, Int) {
   (
     (total_tenths(option) - total_tenths(exact)).abs(),
     total_tenths(option),

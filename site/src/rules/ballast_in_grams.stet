@@ -21,16 +21,19 @@ fn lightest(unballasted: Load, target: Target, piece: Airframe) -> List<Item>? {
 
   if is_balanced_by([], unballasted, target) { return some([]) }
 
-  spots = piece.cells()
-  cell = try spots.min_by(spot => cost(spot, grams_needed(unballasted, target, spot)))
-  weights_at(cell, try grams_needed(unballasted, target, cell))
+  options = piece.cells().filter_map(cell => {
+    Item { kind: :ballast, grams: try grams_needed(unballasted, target, cell), cell }
+  })
+
+  best = try options.min_by(cost)
+  weights_at(best.cell, best.grams)
 }
 
 // The lightest ballast wins, and then the one nearest the center line. A pair is more trouble to
 // fit, so it counts as three weights.
-fn cost(cell: Cell, needed: Grams?) -> (Int, Int) {
-  grams = needed else return (3 * most_tenths + 1, 0)
-  (if cell.column == 0 { grams.units } else { 3 * grams.units }, cell.column.abs())
+fn cost(option: Item) -> (Int, Int) {
+  (tenths, out) = (option.grams.units, option.cell.column.abs())
+  (if out == 0 { tenths } else { 3 * tenths }, out)
 }
 
 // What each weight at `cell` should weigh, if any weight there would do.
