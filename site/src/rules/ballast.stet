@@ -1,5 +1,7 @@
 // Works out the ballast that brings a glider's balance into its range. That takes the place of any
 // ballast that it has, so it's never told to carry ballast at one end to cancel some at the other.
+//
+// The claims of `suggest` are the promise. Those of the searches are only steps toward it.
 import ./airframe { Airframe }
 import ./balance { Target, target_for, verdict }
 import ./ballast_swap { equipment_of, with_ballast }
@@ -16,15 +18,15 @@ part ballast_in_grams, ballast_in_coins, proofs/ballast
 // If it has a coin, only whole coins count as ballast.
 pub fn suggest(design: Design, estimate: Estimate) -> List<Item>? {
   require estimate.is_for(design)
+
+  // It's all ballast, and is on the main piece, which has only painted cells.
   claim if result is some(weights) {
-    every item in weights { item.kind == :ballast and design.airframe.covers(item.cell) }
+    every item in weights {
+      item.kind == :ballast and design.airframe.main_piece().covers(item.cell)
+    }
   }
 
-  // None of it is on a loose piece.
-  claim if result is some(weights) {
-    every item in weights { design.airframe.main_piece().covers(item.cell) }
-  }
-
+  // The glider is judged balanced with it on.
   claim if result is some(weights) {
     if with_ballast(design, weights) returns weighted {
       if verdict(weighted) returns outcome { outcome == :balanced }
@@ -94,43 +96,18 @@ fn weigh_unballasted(design: Design) -> Load {
   weigh_bare(design).plus(weigh_items(equipment_of(design)))
 }
 
+// `piece` is the main piece, here and in the searches.
 fn choose(unballasted: Load, target: Target, piece: Airframe, coin: Coin?) -> List<Item>? {
   proved require unballasted.micrograms >= 0
+  claim solves(result, unballasted, target, piece, coin)
 
   // With no coin, it's the weight that the search in grams finds.
   claim if coin is none { result == lightest(unballasted, target, piece) }
-
-  claim if result is some(weights) {
-    balances_with(weights, unballasted, target) and weights.size <= 2 and every item in weights {
-      item.kind == :ballast and piece.covers(item.cell) and can_be_made(item.grams, coin)
-    }
-  }
-
-  claim if result is some(weights) { weights.sum(it => it.grams.units * it.cell.column) == 0 }
-
-  claim if result is none {
-    not target.holds(unballasted) and every cell: Cell {
-      every grams: Grams {
-        not (piece.covers(cell)
-          and can_be_made(grams, coin)
-          and would_balance(unballasted, target, cell, grams))
-      }
-    }
-  }
-
-  claim if target.holds(unballasted) { result == some([]) }
 
   weights = try lightest(unballasted, target, piece)
   (some(each), some(exact)) = (coin, weights.first()) else return weights
   found = try in_coins(exact, each, unballasted, target, piece)
   weights_at(found.cell, found.grams)
-}
-
-spec fn balances_with(weights: [Item], unballasted: Load, target: Target) -> Bool {
-  total = unballasted.micrograms + weights.sum(item => item.micrograms())
-  moment =
-    unballasted.moment + weights.sum(item => item.micrograms() * grid.station_of(item.cell.row))
-  total > 0 and target.front * total <= moment <= target.back * total
 }
 
 // Off the center line, ballast goes on in pairs.
@@ -147,13 +124,4 @@ fn weights_at(cell: Cell, grams: Grams) -> List<Item> {
 
   item = Item { kind: :ballast, grams, cell }
   if cell.column == 0 { [item] } else { [item, Item { ..item, cell: cell.mirrored() }] }
-}
-
-// Whether `grams` at `cell`, and as much at its mirror image, would put the balance in the range.
-spec fn would_balance(unballasted: Load, target: Target, cell: Cell, grams: Grams) -> Bool {
-  added = grams.units * (if cell.column == 0 { 100_000 } else { 200_000 })
-  total = unballasted.micrograms + added
-  target.front * total
-    <= unballasted.moment + added * (cell.row * 1000 + 500)
-    <= target.back * total
 }

@@ -18,13 +18,7 @@ fn in_coins(exact: Item, coin: Coin, unballasted: Load, target: Target, piece: A
     }
   }
 
-  claim if result is none {
-    every cell: Cell {
-      every grams: Grams {
-        not (piece.covers(cell) and fits(cell, grams, coin, unballasted, target))
-      }
-    }
-  }
+  claim if result is none { fits_nowhere(piece, coin, unballasted, target) }
 
   wanted = total_tenths(exact)
   if coins_at(exact.cell, coin, wanted, unballasted, target) is some(in_place) { return in_place }
@@ -116,8 +110,4 @@ fn coins_at(cell: Cell, coin: Coin, wanted: Int, unballasted: Load, target: Targ
   }
 
   found
-}
-
-spec fn fits(cell: Cell, grams: Grams, coin: Coin, unballasted: Load, target: Target) -> Bool {
-  can_be_made(grams, coin) and would_balance(unballasted, target, cell, grams)
 }

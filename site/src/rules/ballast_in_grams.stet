@@ -2,22 +2,7 @@
 part of ballast
 
 fn lightest(unballasted: Load, target: Target, piece: Airframe) -> List<Item>? {
-  claim if result is some(weights) {
-    is_balanced_by(weights, unballasted, target)
-      and every item in weights { item.kind == :ballast and piece.covers(item.cell) }
-  }
-
-  claim if result is some(weights) { weights.sum(it => it.grams.units * it.cell.column) == 0 }
-
-  claim if result is none and unballasted.micrograms >= 0 {
-    not target.holds(unballasted) and every cell: Cell {
-      every grams: Grams {
-        not (piece.covers(cell) and would_balance(unballasted, target, cell, grams))
-      }
-    }
-  }
-
-  claim if target.holds(unballasted) { result == some([]) }
+  claim if unballasted.micrograms >= 0 { solves(result, unballasted, target, piece, none) }
 
   if is_balanced_by([], unballasted, target) { return some([]) }
 

@@ -30,9 +30,8 @@ pub fn suggest(design: Design, estimate: Estimate) -> Move? {
     move.index < design.items.size and design.items[move.index].kind == :battery
   }
 
-  claim if result is some(move) {
-    design.airframe.covers(move.to) and design.airframe.main_piece().covers(move.to)
-  }
+  // It goes on the main piece, which has only painted cells.
+  claim if result is some(move) { design.airframe.main_piece().covers(move.to) }
 
   claim if result is some(move) {
     if verdict(with_move(design, move)) returns outcome { outcome == :balanced }
@@ -61,11 +60,6 @@ pub fn suggest(design: Design, estimate: Estimate) -> Move? {
   target = try estimate.target(design)
   whole = weigh(design)
   found = best_move(design, whole, target)
-
-  // A cell of the main piece is on the model. Without this step, that takes a minute to prove.
-  prove if found is some(move) {
-    design.airframe.main_piece().covers(move.to) and design.airframe.covers(move.to)
-  }
 
   prove every move: Move {
     if is_allowed(design, move) {

@@ -1,5 +1,52 @@
 part of ballast
 
+// What a search owes `suggest`. It's the same promise, in terms of the load and the target.
+spec fn solves(
+  answer: List<Item>?,
+  unballasted: Load,
+  target: Target,
+  piece: Airframe,
+  coin: Coin?,
+) -> Bool {
+  match answer {
+    some(weights) => balances_with(weights, unballasted, target)
+      and weights.size <= (if target.holds(unballasted) { 0 } else { 2 })
+      and weights.sum(it => it.grams.units * it.cell.column) == 0
+      and every item in weights {
+        item.kind == :ballast and piece.covers(item.cell) and can_be_made(item.grams, coin)
+      }
+    none => not target.holds(unballasted) and fits_nowhere(piece, coin, unballasted, target)
+  }
+}
+
+spec fn fits_nowhere(piece: Airframe, coin: Coin?, unballasted: Load, target: Target) -> Bool {
+  every cell: Cell {
+    every grams: Grams {
+      not (piece.covers(cell) and fits(cell, grams, coin, unballasted, target))
+    }
+  }
+}
+
+spec fn balances_with(weights: [Item], unballasted: Load, target: Target) -> Bool {
+  total = unballasted.micrograms + weights.sum(item => item.micrograms())
+  moment =
+    unballasted.moment + weights.sum(item => item.micrograms() * grid.station_of(item.cell.row))
+  total > 0 and target.front * total <= moment <= target.back * total
+}
+
+// Whether `grams` at `cell`, and as much at its mirror image, would put the balance in the range.
+spec fn would_balance(unballasted: Load, target: Target, cell: Cell, grams: Grams) -> Bool {
+  added = grams.units * (if cell.column == 0 { 100_000 } else { 200_000 })
+  total = unballasted.micrograms + added
+  target.front * total
+    <= unballasted.moment + added * (cell.row * 1000 + 500)
+    <= target.back * total
+}
+
+spec fn fits(cell: Cell, grams: Grams, coin: Coin?, unballasted: Load, target: Target) -> Bool {
+  can_be_made(grams, coin) and would_balance(unballasted, target, cell, grams)
+}
+
 // Weighing the glider again with the weights on gives the load that the search judged, and the same
 // target.
 proof fn foresees_verdict(design: Design, weights: [Item], target: Target, unballasted: Load) {
