@@ -121,6 +121,20 @@ test "a coin that's entered by pressing on the mat is its own step, and the drag
   expect stored_design(tab) == Design { ..plank(), coin: 1.2 }
 }
 
+test "a sheet's weight that's typed during a stroke ends the stroke, and they're one step" {
+  tab = open_plank([])
+  hold(tab, at(50, 0), at(50, 30))
+  tab.press_in("Weigh my sheets", "enter")
+  tab.type("g/m² of Foam 3 mm", "165")
+  tab.press("enter")
+  expect reading(tab) == "Unstable, 12.8 g at 262 mm"
+
+  tab.pointer_up()
+  for label in ["Close", "Undo"] { tab.click(label) }
+
+  expect stored_design(tab) == plank()
+}
+
 type Touch = carry | stroke | interrupted_stroke | beside_the_grid | pan | range | width
 
 fn touch(tab: BrowserTab, kind: Touch) {

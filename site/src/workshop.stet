@@ -1,4 +1,5 @@
 // The glider that's being worked on, with its history and its copy in the browser's storage.
+import page { Window }
 import storage
 import extra/undo
 import widgets/toasts
@@ -31,40 +32,35 @@ pub live is_mid_gesture = @under_way is not none
 pub live can_undo = @history.can_undo()
 pub live can_redo = @history.can_redo()
 
-// Makes a change as one step that can be undone.
-pub fn set(take next: Design) {
-  cancel_gesture()
-  keep(next)
-}
-
-fn keep(take next: Design) {
-  if next == @kept { return }
-  if next.end_stale_weigh_in() { announce_end_of_weigh_in() }
-  @history.record(@kept)
-  @kept = next
-  store()
-}
-
-fn announce_end_of_weigh_in() {
-  toasts.show(
-    "The weigh-in has ended, since the airframe has changed. Undo brings it back.",
-    kind: :warning,
-    duration: 10s,
-  )
-}
-
-pub fn change(make_change: fn(edit Design)) {
+// Makes a change to the glider as it's shown, as one step that can be undone. Any gesture ends, and
+// what it has done so far is part of that step.
+pub fn change_ending_gesture(make_change: fn(edit Design)) {
   var next = copy @glider
   make_change(edit next)
-  set(next)
+  cancel_gesture()
+  record_step(next)
 }
 
-// Makes the change that was typed in a field. That can be reported just after a touch has begun a
-// gesture, so the gesture goes on, and will be the next step.
-pub fn enter(make_change: fn(edit Design)) {
+// Makes a change as a step of its own, while any gesture goes on to be the next. That's for a field
+// beside the mat, whose entry can be reported just after a touch has begun a gesture.
+pub fn change_sparing_gesture(make_change: fn(edit Design)) {
   var next = copy @kept
   make_change(edit next)
-  keep(next)
+  record_step(next)
+}
+
+// A field reports its entry when it loses the focus, but not if it's taken away first. And a finger
+// that drags leaves the focus where it was, so whatever can be dragged calls this when it's
+// touched.
+pub fn finish_typing() {
+  for (id, _) in Window.find("input[id]:focus", "id") { Window.report_change(id) }
+}
+
+task keep_typing_on_leaving {
+  loop {
+    await Window.wait_for(["pagehide"])
+    finish_typing()
+  }
 }
 
 pub fn begin_gesture(begun: Gesture) { @under_way = begun }
@@ -73,7 +69,9 @@ pub fn continue_gesture(cell: Cell) {
   if edit @under_way is some(begun) { begun.move_to(cell) }
 }
 
-pub fn finish_gesture() { set(@glider) }
+pub fn finish_gesture() {
+  change_ending_gesture(_ => {})
+}
 
 pub fn cancel_gesture() { @under_way = none }
 
@@ -91,6 +89,22 @@ pub fn step_forward() {
   // If the step was an edit of the airframe, it has ended the weigh-in again.
   edited.airframe = @kept.airframe
   if edited.end_stale_weigh_in() and edited == @kept { announce_end_of_weigh_in() }
+}
+
+fn record_step(take next: Design) {
+  if next == @kept { return }
+  if next.end_stale_weigh_in() { announce_end_of_weigh_in() }
+  @history.record(@kept)
+  @kept = next
+  store()
+}
+
+fn announce_end_of_weigh_in() {
+  toasts.show(
+    "The weigh-in has ended, since the airframe has changed. Undo brings it back.",
+    kind: :warning,
+    duration: 10s,
+  )
 }
 
 fn store() { @stored.set(SavedGlider(@kept)) }

@@ -11,7 +11,7 @@ pub fn equipment_of(design: Design) -> List<Item> {
   design.items.filter(item => item.kind != :ballast)
 }
 
-pub fn with_ballast(design: Design, weights: [Item]) -> Design {
+pub fn with_ballast(take design: Design, weights: [Item]) -> Design {
   // Only the ballast changes. Every other item keeps its kind, weight, place and order.
   claim identical(result, Design { ..design, items: result.items })
   claim if weights.all(item => item.kind == :ballast) {

@@ -11,7 +11,7 @@ part proofs/battery
 // `index` is the battery's position among the design's items.
 pub data Move { index: Size, to: Cell }
 
-pub fn with_move(design: Design, move: Move) -> Design {
+pub fn with_move(take design: Design, move: Move) -> Design {
   // Only that item's place changes.
   claim identical(result, Design { ..design, items: result.items })
   claim result.items.size == design.items.size

@@ -31,6 +31,14 @@ pub live battery_move = if @needs_help {
   none
 }
 
+fn take_ballast(weights: [Item]) {
+  workshop.change_ending_gesture(it => it = with_ballast(it, weights))
+}
+
+fn take_move(move: Move) {
+  workshop.change_ending_gesture(it => it = battery.with_move(it, move))
+}
+
 pub view Advice() {
   if not @needs_help { return }
 
@@ -95,7 +103,7 @@ view BallastFix(weights: List<Item>) {
         </strong>
       }
     </p>
-    <button class="primary" on.click={workshop.set(with_ballast(workshop.glider, weights))}>
+    <button class="primary" on.click={take_ballast(weights)}>
       if weights.is_empty() { "Take it off" } else if present > 0 { "Swap it" } else { "Add it" }
     </button>
   </div>
@@ -113,6 +121,6 @@ view BatteryFix(move: Move) {
       </strong>
       "to {workshop.figures.place(move.to)}"
     </p>
-    <button on.click={workshop.set(battery.with_move(workshop.glider, move))}>"Move it"</button>
+    <button on.click={take_move(move)}>"Move it"</button>
   </div>
 }

@@ -5,7 +5,6 @@ import ../rules/grid { Cell }
 import ../rules/outline { svg_path, trace_edges }
 import ../rules/shapes
 import ../rules/stroke { Paint, Stroke }
-import ../screens
 import ../workshop
 import ./marks { Marks }
 import ./mat { Mat }
@@ -36,7 +35,7 @@ fn place_of(event: PointerEvent) -> (Int, Int) {
 }
 
 fn press(event: PointerEvent) {
-  screens.finish_typing()
+  workshop.finish_typing()
   if toolbox.is_panning { return }
 
   // The frame round the mat would take this press as the start of a pan.

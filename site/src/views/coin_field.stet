@@ -14,7 +14,7 @@ fn set_coin(typed: Str) {
     return toasts.show("One coin: {allowed}", kind: :error)
   }
 
-  workshop.enter(it => it.coin = coin)
+  workshop.change_sparing_gesture(it => it.coin = coin)
 }
 
 pub view CoinField() {

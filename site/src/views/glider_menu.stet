@@ -24,7 +24,7 @@ fn start(glider: Design) {
   replaced = copy workshop.glider
   if glider == replaced { return }
   @put_aside.change(it => it.put(replaced))
-  workshop.set(glider)
+  workshop.change_ending_gesture(it => it = glider)
   toasts.show("Undo brings back the glider that you had.")
 }
 

@@ -33,13 +33,13 @@ fn reweigh(row: ItemRow, typed: Str) {
     return toasts.show("{row.name}: {allowed}", kind: :error)
   }
 
-  workshop.enter(it => it.items[row.index].grams = grams)
+  workshop.change_sparing_gesture(it => it.items[row.index].grams = grams)
 }
 
 fn remove(index: Int, click: PointerEvent) {
   // The next row slides under the pointer, where a double click would remove it too.
   if click.click_count > 1 { return }
-  workshop.change(it => { _ = it.items.remove(index) })
+  workshop.change_ending_gesture(it => { _ = it.items.remove(index) })
 }
 
 pub view ItemList() {
@@ -74,7 +74,7 @@ view AddButtons() {
         class="small"
         aria-label="Add {kind.name}"
         disabled={not workshop.glider.has_room()}
-        on.click={workshop.change(it => it.add_item(kind))}
+        on.click={workshop.change_ending_gesture(it => it.add_item(kind))}
       >
         <Icon name={icons.plus}/>
         {kind.label}

@@ -9,8 +9,9 @@ import ../rules/materials { Sheet }
 import ../rules/stock { Density, Side, offcut_density }
 import ../workshop
 
+// The dialog covers the mat, so even a typed weight ends any gesture, as the dialog's buttons do.
 fn set_density(sheet: Sheet, density: Density) {
-  workshop.change(it => it.stock.set(sheet, density))
+  workshop.change_ending_gesture(it => it.stock.set(sheet, density))
 }
 
 fn read_density(typed: Str) -> Density? { Density.of(try read_whole(typed)) }

@@ -3,7 +3,6 @@ import widgets/range_slider { Range }
 import ../rules/airframe { CellSize, Part }
 import ../rules/design { Margin, least_margin, most_margin }
 import ../rules/layer { Plies }
-import ../screens
 import ../workshop
 
 live margin = workshop.glider.margin
@@ -29,7 +28,7 @@ pub view RangeChoice() {
     low = min(@thumbs.low, most_margin - 1)
     high = max(@thumbs.high, low + 1)
     @thumbs = Range { low, high }
-    workshop.change(it => it.margin = Margin { low, high })
+    workshop.change_ending_gesture(it => it.margin = Margin { low, high })
   }
 
   <section>
@@ -41,7 +40,7 @@ pub view RangeChoice() {
       min={least_margin}
       max={most_margin}
       value={edit @thumbs}
-      on.pointerdown={screens.finish_typing()}
+      on.pointerdown={workshop.finish_typing()}
       on.change={keep()}
       on.touchend={keep()}
       on.pointercancel={show_margin()}
@@ -83,10 +82,12 @@ pub view BuildSettings() {
   </section>
 }
 
-fn rename(name: Str) { workshop.enter(it => it.name = name) }
+fn rename(name: Str) { workshop.change_sparing_gesture(it => it.name = name) }
 
-fn set_cell_size(size: CellSize) { workshop.change(it => it.airframe.cell_mm = size) }
+fn set_cell_size(size: CellSize) {
+  workshop.change_ending_gesture(it => it.airframe.cell_mm = size)
+}
 
 fn set_plies(part: Part, plies: Plies) {
-  workshop.change(it => it.airframe.layer(part).plies = plies)
+  workshop.change_ending_gesture(it => it.airframe.layer(part).plies = plies)
 }

@@ -3,7 +3,6 @@ import icons { Icon }
 import ../rules/airframe { Part }
 import ../rules/materials { Sheet }
 import ../rules/stroke { Paint, Tool }
-import ../screens
 import ../workshop
 import ./own_sheets { OwnSheetsButton }
 import ./wording { density_text }
@@ -31,7 +30,7 @@ pub fn choose_part(part: Part) {
 fn remake_part() {
   (part, sheet) = (@paint.part, @paint.sheet)
   cells = workshop.glider.airframe.layer(part).cells()
-  workshop.change(it => it.airframe.layer(part).paint_all(cells, sheet))
+  workshop.change_ending_gesture(it => it.airframe.layer(part).paint_all(cells, sheet))
 }
 
 pub view Toolbox() {
@@ -83,7 +82,7 @@ view ToolChoice() {
         max="3"
         disabled={not @paint.has_width()}
         value={edit @paint.reach}
-        on.pointerdown={screens.finish_typing()}
+        on.pointerdown={workshop.finish_typing()}
       />
       <span>"{(2 * @paint.reach + 1) * workshop.figures.cell_mm} mm"</span>
     </label>

@@ -15,7 +15,7 @@ table reason_for(refusal: Refusal) -> Str {
 fn read_grams(typed: Str) -> BuiltGrams? { BuiltGrams.of(try read_tenths(typed)) }
 
 fn forget() {
-  workshop.change(it => it.weigh_in = none)
+  workshop.change_ending_gesture(it => it.weigh_in = none)
   Window.focus("weigh-in")
 }
 
@@ -37,7 +37,7 @@ pub view WeighInForm() {
       return refuse(reason_for(refusal))
     }
 
-    workshop.set(weighed)
+    workshop.change_ending_gesture(it => it = weighed)
     @grams = ""
     @from_nose = ""
     @refused = none
