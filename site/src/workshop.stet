@@ -3,7 +3,7 @@ import page { Window }
 import storage
 import extra/undo
 import widgets/toasts
-import ./rules/design { Design }
+import ./rules/design { Design, edit_ended_weigh_in }
 import ./rules/estimate { Estimate }
 import ./rules/gesture { Gesture }
 import ./rules/grid { Cell }
@@ -82,13 +82,10 @@ pub fn step_back() {
 
 pub fn step_forward() {
   cancel_gesture()
-  var edited = copy @kept
+  before = copy @kept
   if not @history.redo(edit @kept) { return }
   store()
-
-  // If the step was an edit of the airframe, it has ended the weigh-in again.
-  edited.airframe = @kept.airframe
-  if edited.end_stale_weigh_in() and edited == @kept { announce_end_of_weigh_in() }
+  if edit_ended_weigh_in(before, @kept) { announce_end_of_weigh_in() }
 }
 
 fn record_step(take next: Design) {

@@ -44,6 +44,13 @@ pub fn Design.end_stale_weigh_in(edit self) -> Bool {
   is_stale
 }
 
+// Whether the two differ just by an edit of the airframe, and by the weigh-in that it ended.
+pub fn edit_ended_weigh_in(before: Design, after: Design) -> Bool {
+  taken = before.weigh_in else return false
+  taken.airframe != after.airframe
+    and after == Design { ..before, airframe: after.airframe, weigh_in: none }
+}
+
 // The position of the item that a press on `cell` would pick up.
 pub fn Design.item_near(self, cell: Cell) -> Size? {
   exact = @items.find_last_where(item => item.cell == cell)
