@@ -10,9 +10,13 @@ import ./rules/grid { Cell }
 import ./rules/samples { Sample }
 import ./rules/saved { SavedGlider }
 import ./rules/survey { Survey }
+import ./storage_keys
 
-live stored =
-  storage.slot("glider", SavedGlider(Sample.trainer.build()), on.outside_change: take_stored())
+live stored = storage.slot(
+  storage_keys.glider,
+  SavedGlider(Sample.trainer.build()),
+  on.outside_change: take_stored(),
+)
 
 var kept: Design = @stored.value.restore()
 var history = undo.History<Design>.new(max_steps: 200)

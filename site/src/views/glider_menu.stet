@@ -11,6 +11,7 @@ import ../rules/samples { Sample }
 import ../rules/saved { SavedGlider }
 import ../rules/shelf { Shelf }
 import ../rules/weight { weigh }
+import ../storage_keys
 import ../workshop
 import ./wording { grams_text, title }
 
@@ -18,7 +19,7 @@ import ./wording { grams_text, title }
 const largest_file = 1_000_000
 
 // Undo doesn't outlast a reload, so a glider that's replaced is kept here too.
-live put_aside = storage.slot("put-aside", Shelf {})
+live put_aside = storage.slot(storage_keys.shelf, Shelf {})
 
 fn start(glider: Design) {
   replaced = copy workshop.glider

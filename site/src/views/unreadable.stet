@@ -4,11 +4,12 @@ import page { Files, Storage }
 import storage
 import ../rules/saved { SavedGlider }
 import ../rules/shelf { Shelf }
+import ../storage_keys
 
 // The page's slots, by their keys in the browser's storage.
-table Slot | key: Str    | notice: Str {
-  glider   | "glider"    | "Your stored glider couldn't be read."
-  shelf    | "put-aside" | "The gliders that you put aside couldn't be read."
+table Slot | key: Str            | notice: Str {
+  glider   | storage_keys.glider | "Your stored glider couldn't be read."
+  shelf    | storage_keys.shelf  | "The gliders that you put aside couldn't be read."
 }
 
 fn Slot.can_read(self, text: Str) -> Bool {
