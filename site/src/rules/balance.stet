@@ -6,6 +6,7 @@ import ./gaps { is_met_alike, is_painted_through, met_alike }
 import ./grid { Cell, stations_per_cell }
 import ./lift
 import ./planform { Planform, same_faces }
+import ./strips
 import ./weight { Load, weigh }
 
 // No strip is shorter than a cell.
@@ -51,7 +52,7 @@ pub fn target_for(airframe: Airframe, margin: Margin) -> Target? {
 }
 
 pub fn target_at(neutral: Int, airframe: Airframe, margin: Margin) -> Target? {
-  wing = try lift.surface(lift.wing_strips(airframe))
+  wing = try strips.surface(strips.wing_strips(airframe))
   Target(neutral, wing.mean_chord, margin)
 }
 

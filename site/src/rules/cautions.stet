@@ -3,6 +3,7 @@ import ./design { Design }
 import ./estimate { Estimate }
 import ./lift
 import ./shapes
+import ./strips
 import ./weight { weigh, weigh_airframe }
 
 // A serious caution has a `warning`, which is printed on every sheet.
@@ -40,7 +41,7 @@ fn Caution.applies_to(self, design: Design, estimate: Estimate) -> Bool {
         and shapes.region(first, cell => frame.covers(cell)).size < cells.size
     }
     :wing_behind_wing => {
-      columns = lift.wing_strips(frame).map(strip => strip.column)
+      columns = strips.wing_strips(frame).map(strip => strip.column)
       Set.of(columns).size < columns.size
     }
     :wide_body => 0 < frame.wing.cells().size < 3 * frame.body.cells().size

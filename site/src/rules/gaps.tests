@@ -3,8 +3,8 @@ import ./balance { target_for }
 import ./design { Design }
 import ./estimate { Estimate }
 import ./lattice { painted_through }
-import ./lift { Surface, surface, wing_strips }
 import ./sketches { Patch, at, sketch }
+import ./strips { Surface, surface, wing_strips }
 import ./survey { Survey }
 
 // Each text is a row from the center line out. W is wing, T is tail, B is body and X is all three.

@@ -4,7 +4,7 @@ import ./cautions { Caution, cautions_for }
 import ./design { Design }
 import ./estimate { Estimate }
 import ./grid { Cell, stations_per_cell }
-import ./lift { Surface }
+import ./strips { Surface }
 import ./weight { Load }
 
 // `nose` is the station of the main piece's front edge. `front` and `end` are those of all that's
@@ -51,7 +51,7 @@ pub fn Survey.new(design: Design, estimate: Estimate) -> Survey {
     reach: cells.max_by(cell => cell.column)?.column else 0,
     load: weight.weigh(design),
     on_paper: if design.weighed() is none { none } else { weight.weigh_on_paper(design) },
-    wing: lift.surface(lift.wing_strips(design.airframe)),
+    wing: strips.surface(strips.wing_strips(design.airframe)),
   }
 
   if estimate.is_for(design) {
