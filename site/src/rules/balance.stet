@@ -52,7 +52,7 @@ pub fn target_for(airframe: Airframe, margin: Margin) -> Target? {
 }
 
 pub fn target_at(neutral: Int, airframe: Airframe, margin: Margin) -> Target? {
-  wing = try strips.surface(strips.wing_strips(airframe))
+  wing = try strips.wing_size(strips.wing_strips(airframe))
   Target(neutral, wing.mean_chord, margin)
 }
 

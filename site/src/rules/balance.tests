@@ -62,7 +62,7 @@ test "elevons that are painted as tail don't make a flying wing seem stable" {
   expect verdict(Design { ..painted, items: [item(:ballast, 9.0, 10)] }) == :unstable
 }
 
-test "a surface close behind the wing doesn't make the glider seem stable" {
+test "a tail close behind the wing doesn't make the glider seem stable" {
   painted = sketch([
     Patch { part: :wing, from: at(10, 0), to: at(14, 40) },
     Patch { part: :tail, from: at(16, 0), to: at(18, 40) },

@@ -12,10 +12,10 @@ pub spec fn Gap.has(self, cell: Cell) -> Bool { cell.row == @row and @left < cel
 
 // Whether there's wing or tail at both ends, and between them body and nothing else.
 pub spec fn Gap.is_filled(self, frame: Airframe) -> Bool {
-  is_surface(frame, Cell { row: @row, column: @left })
-    and is_surface(frame, Cell { row: @row, column: @right })
+  is_wing_or_tail(frame, Cell { row: @row, column: @left })
+    and is_wing_or_tail(frame, Cell { row: @row, column: @right })
     and every cell: Cell {
-      if @has(cell) { frame.body.has(cell) and not is_surface(frame, cell) }
+      if @has(cell) { frame.body.has(cell) and not is_wing_or_tail(frame, cell) }
     }
 }
 
@@ -24,13 +24,13 @@ pub spec fn Gap.counts_as_wing(self, frame: Airframe) -> Bool {
     and frame.wing.has(Cell { row: @row, column: @right })
 }
 
-pub spec fn is_surface(frame: Airframe, cell: Cell) -> Bool {
+pub spec fn is_wing_or_tail(frame: Airframe, cell: Cell) -> Bool {
   frame.wing.has(cell) or frame.tail.has(cell)
 }
 
 // Whether the air meets `cell`.
 pub spec fn lifts(frame: Airframe, cell: Cell) -> Bool {
-  is_surface(frame, cell) or any gap: Gap { gap.has(cell) and gap.is_filled(frame) }
+  is_wing_or_tail(frame, cell) or any gap: Gap { gap.has(cell) and gap.is_filled(frame) }
 }
 
 pub spec fn lifts_as_wing(frame: Airframe, cell: Cell) -> Bool {
@@ -45,7 +45,7 @@ pub spec fn is_painted_through(before: Airframe, after: Airframe) -> Bool {
     (after.wing.has(cell) == before.wing.has(cell)
         and after.tail.has(cell) == before.tail.has(cell))
       or (lifts(before, cell)
-        and is_surface(after, cell)
+        and is_wing_or_tail(after, cell)
         and after.wing.has(cell) == lifts_as_wing(before, cell))
   }
 }

@@ -4,7 +4,7 @@ import ./design { Design }
 import ./estimate { Estimate }
 import ./lattice { painted_through }
 import ./sketches { Patch, at, sketch }
-import ./strips { Surface, surface, wing_strips }
+import ./strips { WingSize, wing_size, wing_strips }
 import ./survey { Survey }
 
 // Each text is a row from the center line out. W is wing, T is tail, B is body and X is all three.
@@ -21,7 +21,7 @@ fn drawn(rows: [Str]) -> Airframe {
   frame
 }
 
-fn wing_cells(row: Str) -> Int? { surface(wing_strips(drawn([row])))?.area }
+fn wing_cells(row: Str) -> Int? { wing_size(wing_strips(drawn([row])))?.area }
 
 test wing_cells {
   "BBW"  => 5
@@ -38,12 +38,12 @@ test wing_cells {
 }
 
 test "a gap that counts as tail is part of the wing's strip, if it joins the wing's edge" {
-  expect surface(wing_strips(drawn(["WWW", "WBT"]))) == Surface { area: 10, mean_chord: 2000 }
+  expect wing_size(wing_strips(drawn(["WWW", "WBT"]))) == WingSize { area: 10, mean_chord: 2000 }
 }
 
 test "body at the mat's edge doesn't reach round to the next row" {
   row = "W" + "B".repeat(40)
-  expect surface(wing_strips(drawn([row, row]))) == Surface { area: 2, mean_chord: 2000 }
+  expect wing_size(wing_strips(drawn([row, row]))) == WingSize { area: 2, mean_chord: 2000 }
 }
 
 // A few columns of a small glider, whose paint gives way to that of one part, or to none.
@@ -88,5 +88,5 @@ test "the air meets a glider just as it would if its filled gaps were painted th
   bodiless = Airframe { ..whole, body: Airframe {}.body }
   margin = Design {}.margin
   expect target_for(frame, margin) == target_for(bodiless, margin)
-  expect Survey(Design { airframe: frame }, found).wing == surface(wing_strips(bodiless))
+  expect Survey(Design { airframe: frame }, found).wing == wing_size(wing_strips(bodiless))
 }

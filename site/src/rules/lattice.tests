@@ -1,6 +1,6 @@
-// A slow second opinion on the neutral point, by the vortex lattice method. It has no strips or
-// surfaces. Each cell carries a horseshoe vortex, and their strengths are solved together, so that
-// no air passes through any cell.
+// A slow second opinion on the neutral point, by the vortex lattice method. Each cell carries a
+// horseshoe vortex, and their strengths are solved together, so that no air passes through any
+// cell.
 import ./airframe { Airframe, Part }
 import ./grid { Cell }
 import ./shapes
@@ -36,9 +36,9 @@ fn solve(take equations: List<List<F64>>) -> List<F64> {
   List.filled_by(size, i => rows[i][size] / rows[i][i])
 }
 
-// The neutral point of a flat, mirrored outline, as a station.
-pub fn lattice_neutral(outline: [Cell]) -> F64 {
-  half = outline.filter(cell => cell.column >= 0)
+// The neutral point of a flat, mirrored planform, as a station.
+pub fn lattice_neutral(planform: [Cell]) -> F64 {
+  half = planform.filter(cell => cell.column >= 0)
   strengths = solve(half.map(here => {
     (x, y) = (F64(here.row) + 0.75, F64(here.column))
     half.map(source => both_sides(source).sum(cell => flow_from(cell, x, y))) + [1.0]

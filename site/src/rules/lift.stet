@@ -6,15 +6,15 @@ import ./vortices { Neutral }
 import ./grid
 
 pub fn neutral_point(airframe: Airframe) -> Neutral {
-  outline = Planform(airframe)
-  vortices.neutral_point(cell => outline.has(cell))
+  planform = Planform(airframe)
+  vortices.neutral_point(cell => planform.has(cell))
 }
 
 // Where the neutral point would be if the body that's ahead of `neutral` lifted too.
 pub fn neutral_with_nose(airframe: Airframe, neutral: Int) -> Neutral {
-  outline = Planform(airframe)
+  planform = Planform(airframe)
   vortices.neutral_point(cell => {
     is_nose = airframe.body.has(cell) and grid.station_of(cell.row) < neutral
-    is_nose or outline.has(cell)
+    is_nose or planform.has(cell)
   })
 }

@@ -55,7 +55,7 @@ test "a tail never moves the neutral point forward, nor a canard back" (from: Ce
   if last <= 11 { expect first * 1000 <= with_tail <= 12_330 }
 }
 
-test "the neutral point follows the outline, whichever of it is painted as wing or tail" (
+test "the neutral point follows the planform, whichever of it is painted as wing or tail" (
   patches: List<Patch>,
 ) {
   frame = sketch([plank_tail] + patches + [plank_wing]).airframe

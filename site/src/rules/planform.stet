@@ -1,7 +1,7 @@
-// The outline that the air meets. It's the wing and the tail, and each gap between their cells in a
-// row that body fills.
+// The planform is the shape that the air meets. It's the wing and the tail, and each gap between
+// their cells in a row that body fills.
 import ./airframe { Airframe }
-import ./gaps { Gap, is_surface, lifts, lifts_as_wing }
+import ./gaps { Gap, is_wing_or_tail, lifts, lifts_as_wing }
 import ./grid { Cell, cell_count, last_column }
 
 part proofs/planform

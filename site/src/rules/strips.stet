@@ -18,17 +18,17 @@ spec fn Strip.has(self, cell: Cell) -> Bool {
 }
 
 // `area` is in cells, and `mean_chord` is in stations.
-pub data Surface { area: Int, mean_chord: Int }
+pub data WingSize { area: Int, mean_chord: Int }
   where stations_per_cell <= mean_chord <= row_count * stations_per_cell
 
-// The air meets one outline, whichever of it is painted as wing and whichever as tail.
-pub fn outline_strips(outline: Planform) -> List<Strip> {
+// The air meets one planform, whichever of it is painted as wing and whichever as tail.
+pub fn planform_strips(planform: Planform) -> List<Strip> {
   claim result.size <= most_strips
   claim every cell: Cell {
-    outline.has(cell) == any strip in result { strip.has(cell) }
+    planform.has(cell) == any strip in result { strip.has(cell) }
   }
 
-  find_strips(cell => outline.has(cell))
+  find_strips(cell => planform.has(cell))
 }
 
 // Tail that joins the wing's front or back edge, as an elevon does, is part of the wing's strip.
@@ -47,15 +47,15 @@ pub fn wing_strips(airframe: Airframe) -> List<Strip> {
     if any strip in result { strip.has(cell) } { lifts(airframe, cell) }
   }
 
-  outline = Planform(airframe)
-  outline_strips(outline).filter(strip => strip.has_wing(outline))
+  planform = Planform(airframe)
+  planform_strips(planform).filter(strip => strip.has_wing(planform))
 }
 
-fn Strip.has_wing(self, outline: Planform) -> Bool {
-  claim result == any cell: Cell { @has(cell) and outline.at(cell) == :wing }
+fn Strip.has_wing(self, planform: Planform) -> Bool {
+  claim result == any cell: Cell { @has(cell) and planform.at(cell) == :wing }
 
   for row in @front..@end() {
-    if outline.at(Cell { row, column: @column }) == :wing { return true }
+    if planform.at(Cell { row, column: @column }) == :wing { return true }
   }
 
   false
@@ -100,7 +100,7 @@ fn find_strips(is_painted: fn(Cell) -> Bool) -> List<Strip> {
 }
 
 // Each strip counts for as much as its area.
-pub fn surface(parts: [Strip]) -> Surface? {
+pub fn wing_size(parts: [Strip]) -> WingSize? {
   require parts.size <= most_strips
   claim never panics
 
@@ -108,7 +108,7 @@ pub fn surface(parts: [Strip]) -> Surface? {
 
   area = parts.sum(strip => strip.chord)
   prove parts.sum(strip => strip.chord * strip.chord) <= row_count * area
-  Surface {
+  WingSize {
     area,
     mean_chord: parts.sum(strip => strip.chord * strip.chord) * stations_per_cell / area,
   }

@@ -4,7 +4,7 @@ import ./cautions { Caution, cautions_for }
 import ./design { Design }
 import ./estimate { Estimate }
 import ./grid { Cell, stations_per_cell }
-import ./strips { Surface }
+import ./strips { WingSize }
 import ./weight { Load }
 
 // `nose` is the station of the main piece's front edge. `front` and `end` are those of all that's
@@ -18,7 +18,7 @@ pub data Survey {
   reach: Int,
   load: Load,
   on_paper: Load?,
-  wing: Surface?,
+  wing: WingSize?,
   target: Target? = none,
   verdict: Verdict = :pending,
   cautions: List<Caution> = [],
@@ -51,7 +51,7 @@ pub fn Survey.new(design: Design, estimate: Estimate) -> Survey {
     reach: cells.max_by(cell => cell.column)?.column else 0,
     load: weight.weigh(design),
     on_paper: if design.weighed() is none { none } else { weight.weigh_on_paper(design) },
-    wing: strips.surface(strips.wing_strips(design.airframe)),
+    wing: strips.wing_size(strips.wing_strips(design.airframe)),
   }
 
   if estimate.is_for(design) {

@@ -1,6 +1,5 @@
-// Finds the neutral point of a flat outline. Each strip is divided into its cells, and each cell
-// lifts by a horseshoe vortex. They all act on each other, so their strengths are found together,
-// as those that let no air through any cell.
+// Finds the neutral point of a flat planform. Each cell lifts by a horseshoe vortex. They all act
+// on each other, so their strengths are found together, as those that let no air through any cell.
 //
 // A full mat has 2,460 unknowns, which would take many seconds to eliminate. So this closes in on
 // them in rounds, by generalized conjugate residuals with a Gauss-Seidel sweep for each round.
@@ -9,7 +8,7 @@ import ./grid { Cell, column_count, last_column, row_count, stations_per_cell }
 // The strengths have settled once no more than this share of the air leaks through.
 const allowed_leak = 0.00001
 
-// This bounds the wait for the figures. It's about twice what any outline has been seen to need.
+// This bounds the wait for the figures. It's about twice what any planform has been seen to need.
 const round_limit = 50
 
 const half_columns = last_column + 1
@@ -100,7 +99,7 @@ fn sweep(half: [Place], known: Influences, leaks: [F64]) -> Loading {
 // It's rough if the rounds ran out before the strengths had settled.
 pub data Neutral { station: Int, is_rough: Bool }
 
-// Where the outline lifts, with its mirror image.
+// Where the planform lifts, with its mirror image.
 pub fn neutral_point(is_lifting: fn(Cell) -> Bool, most_rounds: Int = round_limit) -> Neutral {
   claim never panics
 

@@ -110,7 +110,7 @@ pub view Board() {
   figures = workshop.figures
 
   <div class="frame">
-    <Zoomable label="View of the mat" most={4.0}><Surface/></Zoomable>
+    <Zoomable label="View of the mat" most={4.0}><Canvas/></Zoomable>
     <strong class="flag tone-{tone(figures)}">{headline(figures.verdict)}</strong>
   </div>
   <div class="hint">
@@ -128,7 +128,7 @@ pub view Board() {
   </div>
 }
 
-view Surface() {
+view Canvas() {
   <svg
     id="board"
     class="painting-{toolbox.paint.part.name}"

@@ -1,6 +1,6 @@
 // The lines across the board that show where the glider balances, and where it ought to.
 import ../rules/survey { Survey }
-import ./plan { BalanceSymbol, y_of }
+import ./plan { BalanceSymbol, cells_from_top }
 
 // The lines run past the grid into the margins, where their labels are.
 const line_end = 49.0
@@ -8,8 +8,8 @@ const line_end = 49.0
 pub view Marks(figures: Survey) {
   <g class="marks">
     if figures.target is some(target) {
-      (front, back) = (y_of(F64(target.front)), y_of(F64(target.back)))
-      neutral = y_of(F64(target.neutral))
+      (front, back) = (cells_from_top(F64(target.front)), cells_from_top(F64(target.back)))
+      neutral = cells_from_top(F64(target.neutral))
       <g class="range">
         <rect x={-line_end} y={front} width={line_end + 40.5} height={back - front}/>
         <text x={-line_end} y={front - 0.6}>"Aim here"</text>
@@ -21,7 +21,7 @@ pub view Marks(figures: Survey) {
       </g>
     }
     if figures.load.center() is some(center) {
-      y = y_of(center)
+      y = cells_from_top(center)
       <g class="actual">
         <line x1="0" x2={line_end} y1={y} y2={y} class="halo"/>
         <line x1="0" x2={line_end} y1={y} y2={y}/>

@@ -1,7 +1,7 @@
 // The summary's drawing of the whole glider, with where it balances and where it ought to.
 import ../rules/survey { Survey }
 import ../workshop
-import ./plan { BalanceSymbol, Plan, y_of }
+import ./plan { BalanceSymbol, Plan, cells_from_top }
 import ./tokens { Tokens }
 
 // The drawing's unit is a millimeter of paper, so that its labels are one size for any glider.
@@ -20,9 +20,9 @@ fn marks_for(figures: Survey) -> Marks? {
   (target, center) = (try figures.target, try figures.load.center())
   (front, back) = (F64(target.front), F64(target.back))
   Marks {
-    front: y_of(front),
-    back: y_of(back),
-    center: y_of(center),
+    front: cells_from_top(front),
+    back: cells_from_top(back),
+    center: cells_from_top(center),
     aim: "{figures.from_nose(front)} to {figures.from_nose(back)} mm",
     actual: "{figures.from_nose(center)} mm",
   }
@@ -30,7 +30,7 @@ fn marks_for(figures: Survey) -> Marks? {
 
 // The first and last rows to show. Either mark can be beyond the paint.
 fn extent(figures: Survey, marks: Marks?) -> (F64, F64) {
-  (top, end) = (y_of(F64(figures.front)), y_of(F64(figures.end)))
+  (top, end) = (cells_from_top(F64(figures.front)), cells_from_top(F64(figures.end)))
   shown = marks else return (top, end)
   (min(top, min(shown.front, shown.center)), max(end, max(shown.back, shown.center)))
 }

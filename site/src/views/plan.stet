@@ -5,7 +5,7 @@ import ../rules/layer { Layer }
 import ../rules/materials { Sheet }
 import ../rules/outline { smooth_edges, svg_path }
 
-pub fn y_of(station: F64) -> F64 { station / F64(stations_per_cell) }
+pub fn cells_from_top(station: F64) -> F64 { station / F64(stations_per_cell) }
 
 pub view Plan(frame: Airframe) {
   for part in [Part.tail, Part.wing, Part.body] {

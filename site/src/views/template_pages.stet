@@ -10,7 +10,7 @@ import ./wording { headline, warning }
 // Each sheet also shows this much of its neighbors, to glue them by.
 const border = 5
 
-fn y_of(station: Int) -> F64 { workshop.figures.millimeters(F64(station)) }
+fn mm_from_top(station: Int) -> F64 { workshop.figures.millimeters(F64(station)) }
 
 pub fn tiles_of(part: Part) -> List<Tile> {
   mark = workshop.figures.target.map(
@@ -83,7 +83,8 @@ view ItemMarks() {
 
 view BalanceMark(left: Int) {
   target = workshop.figures.target else return
-  (front, middle, back) = (y_of(target.front), y_of(target.middle()), y_of(target.back))
+  (front, middle, back) =
+    (mm_from_top(target.front), mm_from_top(target.middle()), mm_from_top(target.back))
 
   <g class="balance-mark">
     <rect x={left} y={front} width={tile_width} height={back - front}/>

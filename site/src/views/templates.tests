@@ -61,7 +61,7 @@ test "every caution shows beside the mat, and is printed on the summary" {
   design = Design { ..painted, items: [item(:servo, 3.7, 50, column: 9)] }
   tab = open_with(with_weigh_in(design, 99.0, 200))
 
-  // No outline is known whose estimate is rough.
+  // No planform is known whose estimate is rough.
   all = Caution.all.filter(caution => caution != :rough).map(caution => "{caution.text}")
   expect tab.texts(css(".results .caution")) == all
   tab.set_printing(true)

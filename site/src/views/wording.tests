@@ -1,7 +1,7 @@
 import ../rules/estimate { Estimate }
 import ../rules/sketches { item, plank }
 
-// No page test can show this, since no outline is known whose estimate is rough.
+// No page test can show this, since no planform is known whose estimate is rough.
 test "a rough estimate takes the green from Balanced, and is named with the other warnings" {
   design = Design { ..plank(), items: [item(:ballast, 3.6, 0)] }
   var figures = Survey(design, Estimate(design.airframe))

@@ -4,10 +4,10 @@ part of planform
 spec fn reaches(frame: Airframe, end: Cell, cell: Cell) -> Bool {
   end.row == cell.row
     and end.column <= cell.column
-    and is_surface(frame, end)
+    and is_wing_or_tail(frame, end)
     and every other: Cell {
       if other.row == cell.row and end.column < other.column <= cell.column {
-        frame.body.has(other) and not is_surface(frame, other)
+        frame.body.has(other) and not is_wing_or_tail(frame, other)
       }
     }
 }
@@ -20,7 +20,7 @@ spec fn is_left_end(frame: Airframe, cell: Cell, found: Cell?) -> Bool {
 
 // A cell of body alone has the same left end as the cell on its left.
 proof fn shares_end(frame: Airframe, cell: Cell, found: Cell?) {
-  require frame.body.has(cell) and not is_surface(frame, cell) and cell.column > -last_column
+  require frame.body.has(cell) and not is_wing_or_tail(frame, cell) and cell.column > -last_column
   require is_left_end(frame, Cell { ..cell, column: cell.column - 1 }, found)
   claim is_left_end(frame, cell, found)
 }
@@ -48,7 +48,7 @@ proof fn both_ends(frame: Airframe, cell: Cell, ends: [Cell?]) {
   } by {
     prove every other: Cell {
       if other.row == cell.row and -gap.right < other.column <= -cell.column {
-        frame.body.has(other) and not is_surface(frame, other)
+        frame.body.has(other) and not is_wing_or_tail(frame, other)
       }
     } by {
       prove gap.has(other.mirrored())
@@ -57,13 +57,13 @@ proof fn both_ends(frame: Airframe, cell: Cell, ends: [Cell?]) {
     prove reaches(frame, Cell { row: gap.row, column: -gap.right }, cell.mirrored())
   }
 
-  if not is_surface(frame, cell) and left is some(first) and right is some(last) {
+  if not is_wing_or_tail(frame, cell) and left is some(first) and right is some(last) {
     gap = Gap { row: cell.row, left: first.column, right: -last.column }
     prove every other: Cell {
-      if gap.has(other) { frame.body.has(other) and not is_surface(frame, other) }
+      if gap.has(other) { frame.body.has(other) and not is_wing_or_tail(frame, other) }
     } by {
       prove other.column <= cell.column
-        or (frame.body.has(other.mirrored()) and not is_surface(frame, other.mirrored()))
+        or (frame.body.has(other.mirrored()) and not is_wing_or_tail(frame, other.mirrored()))
     }
   }
 }
