@@ -81,20 +81,26 @@ pub fn Airframe.nose(self) -> Int {
   (@main_piece().cells().min_by(cell => cell.row)?.row else 0) * stations_per_cell
 }
 
-// The cells of every piece but the largest, leaving out those that lie wholly on the left, which
-// are mirror images. Pieces are found from the front, so of two that are equal the foremost is
-// kept.
+// The cells of every piece but the largest. Of two that are equal, the foremost is kept. Mirror
+// images are never loose, so two halves that don't touch can be the main piece together.
 fn Airframe.loose_cells(self) -> List<Cell> {
-  var is_seen = List.filled(grid.cell_count, false)
-  var pieces = List<List<Cell>>()
-  for start in @cells() {
-    if start.column < 0 or is_seen[start.index()] { continue }
-    piece = shapes.region(start, cell => @covers(cell))
-    for cell in piece { is_seen[cell.index()] = true }
+  found = @pieces()
+  if found.is_empty() { return [] }
+  found.sorted_by(piece => -piece.size)[1..].flat_map(piece => piece)
+}
 
-    pieces.push(piece)
+// Whether any paint doesn't touch the rest. That's so of two halves that don't touch as well, since
+// nothing holds them together, though neither is loose.
+pub fn Airframe.is_in_pieces(self) -> Bool {
+  match @pieces() {
+    [] => false
+    [only] => only.all(cell => cell.column != 0)
+    else => true
   }
+}
 
-  if pieces.is_empty() { return [] }
-  pieces.sorted_by(piece => -piece.size)[1..].flat_map(piece => piece)
+// The cells of each piece, from the front, and then from the center line out. Those that lie wholly
+// on the left are mirror images, and are left out.
+fn Airframe.pieces(self) -> List<List<Cell>> {
+  shapes.regions(@cells().filter(cell => cell.column >= 0), cell => @covers(cell))
 }

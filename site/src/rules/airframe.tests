@@ -13,6 +13,24 @@ test "the main piece is the largest, with its mirror image even if the two don't
   expect frame.main_piece() == sketch([halves]).airframe
 }
 
+test "halves that don't touch are in pieces, though neither is loose" {
+  frame = sketch([Patch { ..plank_wing, from: at(10, 1) }]).airframe
+  expect frame.is_in_pieces() and frame.main_piece() == frame
+}
+
+type Specks = List<(u8, u8)> where it.size <= 12
+
+test "an airframe is in pieces just when some of its paint can't be reached from the rest" (
+  specks: Specks,
+) {
+  var frame = Airframe {}
+  for (row, column) in specks { frame.body.paint(at(row % 3, column % 3), :thin_foam) }
+
+  cells = frame.cells()
+  reached = cells.first().map(first => shapes.region(first, cell => frame.covers(cell)).size) else 0
+  expect frame.is_in_pieces() == (reached < cells.size)
+}
+
 // This is the plank, with its nose cut back to row 6.
 const stubby = [plank_wing, plank_tail, Patch { ..plank_body, from: at(6, 0) }]
 

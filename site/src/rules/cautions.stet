@@ -2,7 +2,6 @@
 import ./design { Design }
 import ./estimate { Estimate }
 import ./lift
-import ./shapes
 import ./strips
 import ./weight { weigh, weigh_airframe }
 
@@ -35,11 +34,7 @@ fn Caution.applies_to(self, design: Design, estimate: Estimate) -> Bool {
   match self {
     :adrift => design.items.any(item => not frame.covers(item.cell))
     :lopsided => is_lopsided(design)
-    :in_pieces => {
-      cells = frame.cells()
-      cells.first() is some(first)
-        and shapes.region(first, cell => frame.covers(cell)).size < cells.size
-    }
+    :in_pieces => frame.is_in_pieces()
     :wing_behind_wing => {
       columns = strips.wing_strips(frame).map(strip => strip.column)
       Set.of(columns).size < columns.size

@@ -1,4 +1,4 @@
-// The cells that each painting tool covers.
+// The cells that each painting tool covers, and those that are joined to each other.
 import ./grid { Cell }
 
 // A square of cells round `center`, cut off at the board's edges. A reach of 0 is one cell.
@@ -35,6 +35,20 @@ pub fn line(from: Cell, to: Cell) -> List<Cell> {
 // `start`, and the cells that can be reached from it through the sides of cells that belong.
 pub fn region(start: Cell, belongs: fn(Cell) -> Bool) -> List<Cell> {
   var is_found = List.filled(grid.cell_count, false)
+  spread(start, edit is_found, belongs)
+}
+
+// The regions that `starts` are in, once each.
+pub fn regions(starts: [Cell], belongs: fn(Cell) -> Bool) -> List<List<Cell>> {
+  var is_found = List.filled(grid.cell_count, false), found = List<List<Cell>>()
+  for start in starts {
+    if not is_found[start.index()] { found.push(spread(start, edit is_found, belongs)) }
+  }
+
+  found
+}
+
+fn spread(start: Cell, edit is_found: List<Bool>, belongs: fn(Cell) -> Bool) -> List<Cell> {
   var found = List<Cell>(), waiting: List<Cell> = [start]
   is_found[start.index()] = true
   while waiting.pop() is some(cell) {
