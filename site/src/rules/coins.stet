@@ -1,7 +1,9 @@
 // The coins or washers that a builder trims with, which all weigh the same.
-import ./items { Grams, Tenths }
+import ./items { Grams, Tenths, least_weight }
 
-pub type Coin = Tenths where 0.1 <= it <= 50.0
+pub const heaviest_coin: Tenths = 50.0
+
+pub type Coin = Tenths where least_weight <= it <= heaviest_coin
 
 // How many coins make `grams`, if a whole number of them do.
 pub fn count_in(grams: Grams, coin: Coin?) -> Int? {

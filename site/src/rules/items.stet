@@ -3,9 +3,13 @@ import ./grid { Cell }
 
 // A hobbyist's scales read to a tenth of a gram.
 pub type Tenths = Decimal(1)
-pub type Grams = Tenths where 0.1 <= it <= 1000.0, "Enter a weight from 0.1 to 1000 g."
 
-pub const most_tenths = 10_000
+pub const least_weight: Tenths = 0.1
+pub const heaviest_item: Tenths = 1000.0
+
+pub type Grams = Tenths where least_weight <= it <= heaviest_item
+
+pub const most_tenths = heaviest_item.units
 pub const micrograms_per_tenth = 100_000
 
 pub table Kind | label: Str | usual_grams: Grams {

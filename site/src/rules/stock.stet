@@ -1,8 +1,11 @@
 // What each of a glider's sheets weighs.
 import ./materials { Sheet }
 
+pub const least_density = 20
+pub const most_density = 2000
+
 // In grams per square meter.
-pub type Density = Int where 20 <= it <= 2000
+pub type Density = Int where least_density <= it <= most_density
 
 pub type Stock { densities: List<Density> } where densities.size == Sheet.all.size
 
@@ -24,8 +27,11 @@ pub fn Stock.set(edit self, sheet: Sheet, density: Density) {
   @densities[Int(sheet)] = density
 }
 
+pub const shortest_side = 1
+pub const longest_side = 2000
+
 // The length or width of an offcut, in millimeters.
-pub type Side = Int where 1 <= it <= 2000
+pub type Side = Int where shortest_side <= it <= longest_side
 
 // A microgram per square millimeter is a gram per square meter.
 pub fn offcut_density(length: Side, width: Side, micrograms: Int) -> Density? {
@@ -36,6 +42,6 @@ pub fn offcut_density(length: Side, width: Side, micrograms: Int) -> Density? {
   }
 
   area = length * width
-  if micrograms <= 0 or micrograms > 2001 * area { return none }
+  if micrograms <= 0 or micrograms > (most_density + 1) * area { return none }
   Density.of((2 * micrograms + area) / (2 * area))
 }

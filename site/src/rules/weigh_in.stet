@@ -3,10 +3,12 @@ import json { Json }
 import ./airframe { Airframe }
 import ./design { Design }
 import ./grid { Cell, row_count, stations_per_cell }
-import ./items { Tenths, micrograms_per_tenth }
+import ./items { Tenths, least_weight, micrograms_per_tenth }
 import ./weight { Load, weigh, weigh_items }
 
-pub type BuiltGrams = Tenths where 0.1 <= it <= 10_000.0
+pub const heaviest_glider: Tenths = 10_000.0
+
+pub type BuiltGrams = Tenths where least_weight <= it <= heaviest_glider
 
 // The built airframe without its items. `moment` is in micrograms times stations, as a Load's is.
 pub data Bare is Json { grams: BuiltGrams, moment: Int }

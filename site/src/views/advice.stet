@@ -6,10 +6,10 @@ import ../rules/cautions { becomes_lopsided }
 import ../rules/coins
 import ../rules/design { Design }
 import ../rules/grid { Cell }
-import ../rules/items { Item }
+import ../rules/items { Item, heaviest_item }
 import ../rules/weight { weigh, weigh_items }
 import ../workshop
-import ./wording { grams_text, item_name }
+import ./wording { grams_text, item_name, weights_text }
 
 live needs_help = workshop.figures.verdict is :unstable | :tail_heavy | :nose_heavy
 
@@ -56,7 +56,7 @@ view NoFix() {
   unballasted = workshop.figures.target?.judge(weigh(with_ballast(workshop.glider, [])))
 
   <p>
-    "No weight of 0.1 to 1000 g on this model, or pair of them, would reach your range. Try a longer "
+    "No weight of {weights_text(heaviest_item)} on this model, or pair of them, would reach your range. Try a longer "
     if unballasted == :nose_heavy { "tail" } else { "nose" }
     " or a wider range."
   </p>

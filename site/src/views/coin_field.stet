@@ -1,17 +1,11 @@
 // Entering what one coin weighs, so that ballast is suggested in coins.
-import unicode
 import widgets/toasts
-import ../rules/coins { Coin }
-import ../rules/entries { read_tenths }
 import ../workshop
-
-fn read_coin(typed: Str) -> Coin? { Coin.of(try read_tenths(typed)) }
+import ./readers { read_coin }
 
 fn set_coin(typed: Str) {
-  coin = read_coin(typed)
-  if coin is none and not unicode.trim(typed).is_empty() {
-    allowed = "Enter a weight from 0.1 to 50 g, with at most one decimal, or leave it empty."
-    return toasts.show("One coin: {allowed}", kind: :error)
+  coin = read_coin(typed) catch refused {
+    return toasts.show("One coin: {refused.reason}", kind: :error)
   }
 
   workshop.change_sparing_gesture(it => it.coin = coin)

@@ -2,6 +2,7 @@ import test_tabs { BrowserTab, css, open_tab }
 import ../helpers {
   drag, enter_coin, open_plank, open_trimmed, open_with, reading, stored_design, submit_weigh_in,
 }
+import ../rules/coins { Coin }
 import ../rules/design { Design, Margin }
 import ../rules/items { Grams }
 import ../rules/samples { Sample }

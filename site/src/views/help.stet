@@ -1,7 +1,9 @@
 import icons { Icon }
 import widgets/dialog
 import widgets/shortcuts
+import ../rules/coins { heaviest_coin }
 import ./keys
+import ./wording { weights_text }
 
 pub view HelpButton() {
   var is_open = false
@@ -56,7 +58,7 @@ view Explanation() {
   </p>
   <p>
     <strong>"Ballast in coins "</strong>
-    "is suggested once you enter what one coin or washer weighs, from 0.1 to 50 g. It's the closest whole number that balances the glider, so it may go in another place than the grams would. Empty the field to go back to grams."
+    "is suggested once you enter what one coin or washer weighs, from {weights_text(heaviest_coin)}. It's the closest whole number that balances the glider, so it may go in another place than the grams would. Empty the field to go back to grams."
   </p>
   <p>
     <strong>"The summary "</strong>

@@ -3,9 +3,9 @@ import fields
 import icons { Icon }
 import extra/data_table
 import widgets/toasts
-import ../rules/entries { read_tenths }
 import ../rules/items { Grams, Kind }
 import ../workshop
+import ./readers { read_item_grams }
 import ./tokens { KindIcon }
 import ./wording { item_name }
 
@@ -25,12 +25,9 @@ fn row_for(index: Int) -> ItemRow {
   }
 }
 
-fn read_grams(typed: Str) -> Grams? { Grams.of(try read_tenths(typed)) }
-
 fn reweigh(row: ItemRow, typed: Str) {
-  grams = read_grams(typed) else {
-    allowed = "Enter a weight from 0.1 to 1000 g, with at most one decimal."
-    return toasts.show("{row.name}: {allowed}", kind: :error)
+  grams = read_item_grams(typed) catch refused {
+    return toasts.show("{row.name}: {refused.reason}", kind: :error)
   }
 
   workshop.change_sparing_gesture(it => it.items[row.index].grams = grams)

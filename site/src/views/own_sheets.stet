@@ -4,23 +4,22 @@ import icons { Icon }
 import extra/data_table
 import widgets/dialog
 import widgets/toasts
-import ../rules/entries { read_micrograms, read_whole }
 import ../rules/materials { Sheet }
-import ../rules/stock { Density, Side, offcut_density }
+import ../rules/stock { Density }
 import ../workshop
+import ./readers { read_density, read_offcut }
 
 // The dialog covers the mat, so even a typed weight ends any gesture, as the dialog's buttons do.
 fn set_density(sheet: Sheet, density: Density) {
   workshop.change_ending_gesture(it => it.stock.set(sheet, density))
 }
 
-fn read_density(typed: Str) -> Density? { Density.of(try read_whole(typed)) }
-
 fn enter_density(sheet: Sheet, typed: Str) {
-  match read_density(typed) {
-    some(density) => set_density(sheet, density)
-    none => toasts.show("{sheet.label}: Enter a whole number from 20 to 2000 g/m².", kind: :error)
+  density = read_density(typed) catch refused {
+    return toasts.show("{sheet.label}: {refused.reason}", kind: :error)
   }
+
+  set_density(sheet, density)
 }
 
 pub view OwnSheetsButton(chosen: Sheet) {
@@ -88,8 +87,6 @@ view DensityCell(row: DensityRow, field: Str) {
   }
 }
 
-fn read_side(typed: Str) -> Side? { Side.of(try read_whole(typed)) }
-
 view OffcutForm(chosen: Sheet) {
   var sheet = chosen
   var length = ""
@@ -97,15 +94,11 @@ view OffcutForm(chosen: Sheet) {
   var grams = ""
   var refusal: Text? = none
 
-  fn refuse(reason: Str) { @refusal = reason }
-
   fn submit() {
-    (some(long), some(wide)) = (read_side(@length), read_side(@width))
-      else return refuse("Enter the length and width in whole millimeters, from 1 to 2000.")
-    micrograms = read_micrograms(@grams)
-      else return refuse("Enter the offcut's weight in grams, such as 3.3 or 3,3.")
-    density = offcut_density(long, wide, micrograms)
-      else return refuse("A sheet has to weigh from 20 to 2000 g/m², and that offcut doesn't.")
+    density = read_offcut(@length, @width, @grams) catch refused {
+      @refusal = refused.reason
+      return
+    }
 
     @refusal = none
     set_density(@sheet, density)

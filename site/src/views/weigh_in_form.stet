@@ -1,9 +1,9 @@
 // Entering what the built glider weighs and where it balances.
 import page { Window }
 import ../rules/design { Design }
-import ../rules/entries { read_tenths, read_whole }
-import ../rules/weigh_in { BuiltGrams, Refusal, with_weigh_in }
+import ../rules/weigh_in { Refusal, with_weigh_in }
 import ../workshop
+import ./readers { read_built_grams, read_from_nose }
 
 table reason_for(refusal: Refusal) -> Str {
   :unpainted      => "Nothing is painted. Paint the glider before you weigh it in."
@@ -11,8 +11,6 @@ table reason_for(refusal: Refusal) -> Str {
   :ahead_of_paint => "Without its items, the airframe would balance ahead of all the paint. It has to balance between its front and its back."
   :behind_paint   => "Without its items, the airframe would balance behind all the paint. It has to balance between its front and its back."
 }
-
-fn read_grams(typed: Str) -> BuiltGrams? { BuiltGrams.of(try read_tenths(typed)) }
 
 fn forget() {
   workshop.change_ending_gesture(it => it.weigh_in = none)
@@ -29,10 +27,8 @@ pub view WeighInForm() {
   fn refuse(reason: Str) { @refused = (workshop.glider, reason) }
 
   fn submit() {
-    total = read_grams(@grams)
-      else return refuse("Enter a weight from 0.1 to 10000 g, with at most one decimal.")
-    balance = read_whole(@from_nose)
-      else return refuse("Enter where it balances in whole millimeters from the nose.")
+    total = read_built_grams(@grams) catch entry { return refuse(entry.reason) }
+    balance = read_from_nose(@from_nose) catch entry { return refuse(entry.reason) }
     weighed = with_weigh_in(workshop.glider, total, balance) catch refusal {
       return refuse(reason_for(refusal))
     }

@@ -1,6 +1,6 @@
 import ../rules/balance { Verdict }
 import ../rules/design { Design }
-import ../rules/items { Item }
+import ../rules/items { Item, Tenths, least_weight }
 import ../rules/materials { Sheet }
 import ../rules/stock { Stock }
 import ../rules/survey { Survey }
@@ -47,6 +47,11 @@ pub fn grams_text(micrograms: Int) -> Text { "{survey.grams(micrograms).to_fixed
 pub fn difference_text(micrograms: Int) -> Text {
   size = grams_text(micrograms.abs())
   if micrograms < 0 and size != grams_text(0) { "-{size}" } else { "+{size}" }
+}
+
+// The weights that are allowed, as in "0.1 to 50 g".
+pub fn weights_text(heaviest: Tenths) -> Text {
+  "{least_weight} to {heaviest.text().replace(".0", "")} g"
 }
 
 pub fn density_text(stock: Stock, sheet: Sheet) -> Text {
