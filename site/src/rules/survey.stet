@@ -3,7 +3,7 @@ import ./balance { Target, Verdict }
 import ./cautions { Caution, cautions_for }
 import ./design { Design }
 import ./estimate { Estimate }
-import ./grid { Cell, stations_per_cell }
+import ./grid { stations_per_cell }
 import ./strips { WingSize }
 import ./weight { Load }
 
@@ -76,15 +76,6 @@ pub fn Survey.millimeters(self, stations: F64) -> F64 {
 // In whole millimeters. It's negative for a station that's ahead of the model.
 pub fn Survey.from_nose(self, station: F64) -> Int {
   @millimeters(station - F64(@nose)).round().to_int() else panic("a station is a finite number")
-}
-
-// Says where the middle of a cell is, as in "45 mm from the nose, 20 mm left".
-pub fn Survey.place(self, cell: Cell) -> Text {
-  back = @from_nose(F64(grid.station_of(cell.row)))
-  along = if back < 0 { "{-back} mm ahead of the nose" } else { "{back} mm from the nose" }
-  if cell.column == 0 { return along }
-  side = if cell.column < 0 { "left" } else { "right" }
-  "{along}, {cell.column.abs() * @cell_mm} mm {side}"
 }
 
 // The static margin, in percent of the wing's mean chord.

@@ -7,8 +7,6 @@ test "distances are from the model's own nose, at the design's scale" {
   design.airframe.cell_mm = 20
   survey = surveyed(design)
   expect survey.from_nose(12_500.0) == 50
-  expect survey.place(at(12, -3)) == "50 mm from the nose, 60 mm left"
-  expect survey.place(at(9, 0)) == "10 mm ahead of the nose"
   expect survey.margin() == -26.7
   expect survey.wing_area() == 16.4
   expect survey.wing_loading()?.to_fixed(3) == "1.200"

@@ -9,7 +9,7 @@ import ../rules/grid { Cell }
 import ../rules/items { Item, heaviest_item }
 import ../rules/weight { weigh, weigh_items }
 import ../workshop
-import ./wording { grams_text, item_name, weights_text }
+import ./wording { grams_text, item_name, place_text, weights_text }
 
 live needs_help = workshop.figures.verdict is :unstable | :tail_heavy | :nose_heavy
 
@@ -76,7 +76,7 @@ view BallastFix(weights: List<Item>) {
   <div class="fix ballast-fix">
     <p>
       if weights.first() is some(first) {
-        place = workshop.figures.place(Cell { ..first.cell, column: 0 })
+        place = place_text(workshop.figures, Cell { ..first.cell, column: 0 })
         in_coins = coins.count_in(first.grams, workshop.glider.coin)
           .map(count => "{count.with_noun("coin")} ({first.grams} g)")
         if weights.size == 1 {
@@ -119,7 +119,7 @@ view BatteryFix(move: Move) {
       <strong>
         if @new_ballast is none { "Move {name}" } else { "Or move {name}" }
       </strong>
-      "to {workshop.figures.place(move.to)}"
+      "to {place_text(workshop.figures, move.to)}"
     </p>
     <button on.click={take_move(move)}>"Move it"</button>
   </div>

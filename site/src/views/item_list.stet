@@ -7,7 +7,7 @@ import ../rules/items { Grams, Kind }
 import ../workshop
 import ./readers { read_item_grams }
 import ./tokens { KindIcon }
-import ./wording { item_name }
+import ./wording { item_name, place_text }
 
 data ItemRow { index: Int, kind: Kind, name: Text, place: Text, grams: Grams }
 pub ItemRow is fields.Fields
@@ -20,7 +20,7 @@ fn row_for(index: Int) -> ItemRow {
     index,
     kind: item.kind,
     name: item_name(workshop.glider.items, index),
-    place: workshop.figures.place(item.cell),
+    place: place_text(workshop.figures, item.cell),
     grams: item.grams,
   }
 }

@@ -3,6 +3,7 @@ import ../rules/survey { Survey }
 import ../workshop
 import ./plan { BalanceSymbol, Plan, cells_from_top }
 import ./tokens { Tokens }
+import ./wording { aim_text }
 
 // The drawing's unit is a millimeter of paper, so that its labels are one size for any glider.
 const width = 180.0
@@ -18,12 +19,11 @@ data Marks { front: F64, back: F64, center: F64, aim: Text, actual: Text }
 // A glider with no wing has no marks, since there's nothing to compare its balance with.
 fn marks_for(figures: Survey) -> Marks? {
   (target, center) = (try figures.target, try figures.load.center())
-  (front, back) = (F64(target.front), F64(target.back))
   Marks {
-    front: cells_from_top(front),
-    back: cells_from_top(back),
+    front: cells_from_top(F64(target.front)),
+    back: cells_from_top(F64(target.back)),
     center: cells_from_top(center),
-    aim: "{figures.from_nose(front)} to {figures.from_nose(back)} mm",
+    aim: aim_text(figures, target),
     actual: "{figures.from_nose(center)} mm",
   }
 }

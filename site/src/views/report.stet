@@ -2,7 +2,7 @@
 import icons { Icon }
 import ../rules/survey { Survey }
 import ./flight { Flight }
-import ./wording { difference_text, explanation, grams_text, headline, tone }
+import ./wording { aim_text, difference_text, explanation, grams_text, headline, tone }
 
 pub view VerdictCard(figures: Survey) {
   <section class="verdict tone-{tone(figures)}">
@@ -43,8 +43,7 @@ pub view Figures(figures: Survey) {
       </Figure>
     }
     if figures.target is some(target) {
-      (front, back) = (figures.from_nose(F64(target.front)), figures.from_nose(F64(target.back)))
-      <Figure label="Aim for">"{front} to {back} mm"</Figure>
+      <Figure label="Aim for">{aim_text(figures, target)}</Figure>
       <Figure label="Neutral point">"{figures.from_nose(F64(target.neutral))} mm"</Figure>
     }
     if figures.margin() is some(margin) {

@@ -5,7 +5,7 @@ import ../rules/outline { center_of }
 import ../rules/tiles { Tile, tile_height, tile_width, tiles_for }
 import ../workshop
 import ./plan { Artwork, BalanceSymbol, PartDrawing }
-import ./wording { headline, warning }
+import ./wording { headline, item_text, warning }
 
 // Each sheet also shows this much of its neighbors, to glue them by.
 const border = 5
@@ -76,7 +76,7 @@ view ItemMarks() {
     at = center_of(item.cell)
     <g class="item-mark" transform="translate({at.x * scale} {at.y * scale})">
       <path d="M-2 0H2M0 -2V2"/>
-      <text x="5" y="1.2">"{item.kind.label}, {item.grams} g"</text>
+      <text x="5" y="1.2">{item_text(item)}</text>
     </g>
   }
 }

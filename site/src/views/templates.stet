@@ -7,7 +7,7 @@ import ./overview { Overview }
 import ./report { Cautions, Figures }
 import ./sheet_list { SheetList }
 import ./template_pages { PartPages, tiles_of }
-import ./wording { explanation, headline, title, tone }
+import ./wording { explanation, headline, item_text, place_text, title, tone }
 
 pub view Templates() {
   live count = Part.all.sum(part => tiles_of(part).size)
@@ -47,7 +47,7 @@ view Summary() {
     <SheetList frame={workshop.glider.airframe} stock={workshop.glider.stock}/>
     <ul>
       for i, item in workshop.glider.items key i {
-        <li>"{item.kind.label}, {item.grams} g: {figures.place(item.cell)}"</li>
+        <li>"{item_text(item)}: {place_text(figures, item.cell)}"</li>
       }
     </ul>
     <Instructions/>

@@ -6,6 +6,7 @@ import ../rules/items { Item, Kind }
 import ../rules/outline { center_of }
 import ../workshop
 import ./advice
+import ./wording { item_text }
 
 pub view KindIcon(kind: Kind) {
   match kind {
@@ -21,7 +22,7 @@ pub view KindIcon(kind: Kind) {
 pub view Tokens(placed: List<Item>) {
   for i, item in placed key i {
     <g class="token">
-      <title>"{item.kind.label}, {item.grams} g"</title><Token kind={item.kind} cell={item.cell}/>
+      <title>{item_text(item)}</title><Token kind={item.kind} cell={item.cell}/>
     </g>
   }
 }

@@ -1,5 +1,7 @@
-import ../rules/balance { Verdict }
+// The words and figures that more than one view shows.
+import ../rules/balance { Target, Verdict }
 import ../rules/design { Design }
+import ../rules/grid { Cell }
 import ../rules/items { Item, Tenths, least_weight }
 import ../rules/materials { Sheet }
 import ../rules/stock { Stock }
@@ -41,6 +43,20 @@ fn gap(figures: Survey, center: F64, station: Int) -> Text {
   if millimeters < 1.0 { "less than 1 mm" } else { "{millimeters.to_fixed(0)} mm" }
 }
 
+// From the nose, as in "124 to 131 mm".
+pub fn aim_text(figures: Survey, target: Target) -> Text {
+  "{figures.from_nose(F64(target.front))} to {figures.from_nose(F64(target.back))} mm"
+}
+
+// Where the middle of a cell is, as in "45 mm from the nose, 20 mm left".
+pub fn place_text(figures: Survey, cell: Cell) -> Text {
+  back = figures.from_nose(F64(grid.station_of(cell.row)))
+  along = if back < 0 { "{-back} mm ahead of the nose" } else { "{back} mm from the nose" }
+  if cell.column == 0 { return along }
+  side = if cell.column < 0 { "left" } else { "right" }
+  "{along}, {cell.column.abs() * figures.cell_mm} mm {side}"
+}
+
 pub fn grams_text(micrograms: Int) -> Text { "{survey.grams(micrograms).to_fixed(1)} g" }
 
 // One that rounds to nothing has a plus sign.
@@ -61,6 +77,8 @@ pub fn density_text(stock: Stock, sheet: Sheet) -> Text {
 pub fn title(glider: Design) -> Text {
   if glider.name.is_blank() { "My glider" } else { glider.name.trim() }
 }
+
+pub fn item_text(item: Item) -> Text { "{item.kind.label}, {item.grams} g" }
 
 // Items of the same kind are numbered, so that they can be told apart.
 pub fn item_name(placed: [Item], index: Int) -> Text {
