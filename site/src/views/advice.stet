@@ -1,15 +1,13 @@
 // The ways to bring the balance into range, each with a button that carries it out.
 import ../rules/ballast
-import ../rules/ballast_swap { ballast_of, trim, trim_in_coins, with_ballast }
+import ../rules/ballast_swap { with_ballast }
 import ../rules/battery { Move }
-import ../rules/cautions { becomes_lopsided }
-import ../rules/coins
 import ../rules/design { Design }
-import ../rules/grid { Cell }
 import ../rules/items { Item, heaviest_item }
-import ../rules/weight { weigh, weigh_items }
+import ../rules/weight { weigh }
 import ../workshop
-import ./wording { grams_text, item_name, place_text, weights_text }
+import ./ballast_wording { amount_text, button_label, detail_text, lean_warning }
+import ./wording { item_name, place_text, weights_text }
 
 live needs_help = workshop.figures.verdict is :unstable | :tail_heavy | :nose_heavy
 
@@ -71,40 +69,16 @@ view NoCoins() {
 }
 
 view BallastFix(weights: List<Item>) {
-  present = weigh_items(ballast_of(workshop.glider)).micrograms
-
   <div class="fix ballast-fix">
     <p>
-      if weights.first() is some(first) {
-        place = place_text(workshop.figures, Cell { ..first.cell, column: 0 })
-        in_coins = coins.count_in(first.grams, workshop.glider.coin)
-          .map(count => "{count.with_noun("coin")} ({first.grams} g)")
-        if weights.size == 1 {
-          <strong>{in_coins else "{first.grams} g of ballast"}</strong>
-          {place}
-        } else {
-          <strong>"{in_coins else "{first.grams} g"} on each side"</strong>
-          "{place}, {first.cell.column.abs() * workshop.figures.cell_mm} mm out"
-        }
-        if present > 0 { ", in place of the {grams_text(present)} it has" }
-        if trim(workshop.glider, weights) is some(gain) {
-          count = trim_in_coins(workshop.glider, weights)
-          amount = count?.abs().with_noun("coin") else grams_text(gain.abs())
-          ". That's {amount} {if gain < 0 { "less" } else { "more" }} in total."
-        }
-      } else {
-        <strong>"No ballast"</strong>
-        "It balances without the {grams_text(present)} it has"
-      }
-      if becomes_lopsided(workshop.glider, with_ballast(workshop.glider, weights)) {
-        <strong class="lean tone-doubtful">
-          if weights.is_empty() { "Taking it off" } else { "The swap" }
-          " will leave one side heavier."
-        </strong>
+      <strong>{amount_text(weights, workshop.glider.coin)}</strong>
+      {detail_text(weights, workshop.glider, workshop.figures)}
+      if lean_warning(weights, workshop.glider) is some(warning) {
+        <strong class="lean tone-doubtful">{warning}</strong>
       }
     </p>
     <button class="primary" on.click={take_ballast(weights)}>
-      if weights.is_empty() { "Take it off" } else if present > 0 { "Swap it" } else { "Add it" }
+      {button_label(weights, workshop.glider)}
     </button>
   </div>
 }

@@ -110,6 +110,7 @@ test "a suggestion warns just when its button would make a level glider lopsided
 
 test "ballast that does harm is taken off" {
   tab = open_plank([item(:motor, 3.6, 0), item(:ballast, 9.0, 0)])
+  expect tab.texts(css(".fix p")) == ["No ballast It balances without the 9.0 g it has"]
   tab.click("Take it off")
   expect verdict(tab) == "Balanced" and figure(tab, "Total weight") == "11.2 g"
 }

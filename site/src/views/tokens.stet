@@ -1,11 +1,11 @@
 // The items on the mat, and faint ones where the page suggests that they go.
 import icons { Icon }
-import ../rules/coins
 import ../rules/grid { Cell }
 import ../rules/items { Item, Kind }
 import ../rules/outline { center_of }
 import ../workshop
 import ./advice
+import ./ballast_wording { mat_label }
 import ./wording { item_text }
 
 pub view KindIcon(kind: Kind) {
@@ -30,9 +30,7 @@ pub view Tokens(placed: List<Item>) {
 pub view Ghosts() {
   if advice.new_ballast is some(weights) {
     for i, item in weights key i {
-      count = coins.count_in(item.grams, workshop.glider.coin)
-      amount = count?.with_noun("coin") else "{item.grams} g"
-      <Ghost kind={:ballast} cell={item.cell} label="{amount} here"/>
+      <Ghost kind={:ballast} cell={item.cell} label={mat_label(item, workshop.glider.coin)}/>
     }
   }
   if advice.battery_move is some(move) {
