@@ -48,12 +48,14 @@ pub fn regions(starts: [Cell], belongs: fn(Cell) -> Bool) -> List<List<Cell>> {
   found
 }
 
+const sides = [(-1, 0), (1, 0), (0, -1), (0, 1)]
+
 fn spread(start: Cell, edit is_found: List<Bool>, belongs: fn(Cell) -> Bool) -> List<Cell> {
   var found = List<Cell>(), waiting: List<Cell> = [start]
   is_found[start.index()] = true
   while waiting.pop() is some(cell) {
     found.push(cell)
-    for (down, across) in [(-1, 0), (1, 0), (0, -1), (0, 1)] {
+    for (down, across) in sides {
       next = grid.cell_at(cell.row + down, cell.column + across) else continue
       if is_found[next.index()] or not belongs(next) { continue }
       is_found[next.index()] = true
