@@ -13,6 +13,19 @@ test "the page opens on a glider of foam and balsa, with its marks" {
   expect tab.texts(css(".marks text")) == ["Aim here", "Neutral point", "Balances here"]
 }
 
+test "the Sparrow is balanced with the figures that README.md gives" {
+  tab = open_tab("/")
+  expect reading(tab) == "Unstable, 33.9 g at 237 mm" and figure(tab, "Neutral point") == "203 mm"
+  expect figure(tab, "Aim for") == "187 to 194 mm"
+    and tab.is_visible("Your range: 8% to 15% margin")
+  expect tab.texts(css(".ballast-fix p")) == ["8.4 g of ballast 5 mm from the nose"]
+  tab.click("Add it")
+  expect reading(tab) == "Balanced, 42.3 g at 191 mm"
+  tab.click("Templates")
+  expect tab.texts(css(".balance-mark text"))
+    == List.filled(10, "Balance here, 191 mm from the nose")
+}
+
 test "both screens fit a phone and a tablet" {
   tab = open_tab("/")
   tab.resize(each(360, 660, 800), 800)

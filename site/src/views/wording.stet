@@ -1,4 +1,4 @@
-// The words and figures that more than one view shows.
+// Puts a glider's verdict and figures into words, so that every view gives them alike.
 import ../rules/balance { Target, Verdict }
 import ../rules/design { Design }
 import ../rules/grid { Cell }
