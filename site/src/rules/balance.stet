@@ -119,7 +119,9 @@ pub fn verdict(design: Design) -> Verdict {
   }
 
   found = target_for(design.airframe, design.margin) else return :no_wing
-  found.judge(weigh(design))
+  whole = weigh(design)
+  proof range_has_margin(whole, found, design.margin)
+  found.judge(whole)
 }
 
 // Whether the load balances from `low` to `high` percent of the chord ahead of the neutral point.
@@ -128,4 +130,13 @@ pub spec fn has_margin(load: Load, target: Target, margin: Margin) -> Bool {
   ahead = target.neutral * load.micrograms - load.moment
   chord = target.chord * load.micrograms
   load.micrograms > 0 and margin.low * chord <= 100 * ahead <= margin.high * chord
+}
+
+proof fn range_has_margin(load: Load, target: Target, margin: Margin) {
+  require margin.low * target.chord <= 100 * (target.neutral - target.back)
+  require 100 * (target.neutral - target.front) <= margin.high * target.chord
+  claim if load.micrograms > 0
+      and target.front * load.micrograms <= load.moment <= target.back * load.micrograms {
+    has_margin(load, target, margin)
+  }
 }

@@ -93,7 +93,10 @@ spec fn can_be_made(grams: Grams, coin: Coin?) -> Bool {
 fn weigh_unballasted(design: Design) -> Load {
   claim result.micrograms >= 0
 
-  weigh_bare(design).plus(weigh_items(equipment_of(design)))
+  (bare, equipment) = (weigh_bare(design), weigh_items(equipment_of(design)))
+  prove bare.micrograms >= 0
+  prove equipment.micrograms >= 0
+  bare.plus(equipment)
 }
 
 // `piece` is the main piece, here and in the searches.

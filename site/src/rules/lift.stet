@@ -1,9 +1,9 @@
 // An airframe's neutral point, which vortices.stet finds from the cells of its planform. The body
 // lifts only where it fills a gap in the wing or tail.
 import ./airframe { Airframe }
+import ./grid
 import ./planform { Planform }
 import ./vortices { Neutral }
-import ./grid
 
 pub fn neutral_point(airframe: Airframe) -> Neutral {
   planform = Planform(airframe)
