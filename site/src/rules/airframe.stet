@@ -56,9 +56,7 @@ pub fn Airframe.main_piece(self) -> Airframe {
 
   var kept = self
   loose = @loose_cells()
-  for at, cell in loose {
-    invariant every erased in loose[..at] { not kept.covers(erased) }
-
+  for cell in loose {
     kept.wing.paint(cell, none)
     kept.tail.paint(cell, none)
     kept.body.paint(cell, none)

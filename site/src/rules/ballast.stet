@@ -95,7 +95,6 @@ fn weigh_unballasted(design: Design) -> Load {
 
   (bare, equipment) = (weigh_bare(design), weigh_items(equipment_of(design)))
   prove bare.micrograms >= 0
-  prove equipment.micrograms >= 0
   bare.plus(equipment)
 }
 

@@ -75,9 +75,11 @@ fn least_grams(unballasted: Load, target: Target, cell: Cell) -> Grams? {
     }
   } by {
     spec each_tenth = if cell.column == 0 { 100_000 } else { 200_000 }
+
+    // It reaches the near edge of the range.
     prove shortfall <= arm * each_tenth * tenths
 
-    // It reaches the near edge, and is no heavier than a weight that stops short of the far one.
+    // And it's no heavier than a weight that stops short of the far one.
     prove tenths <= grams.units
     less_falls_short(
       unballasted.moment - target.back * unballasted.micrograms,

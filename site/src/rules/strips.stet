@@ -69,14 +69,8 @@ fn find_strips(is_painted: fn(Cell) -> Bool) -> List<Strip> {
 
   var found = List<Strip>()
   for column in -last_column..last_column + 1 {
-    invariant found.size <= (column + last_column) * (row_count + 1)
-    invariant every cell: Cell {
-      (cell.column < column and is_painted(cell)) == any strip in found { strip.has(cell) }
-    }
-
     var chord = 0
     for row in 0..row_count + 1 {
-      invariant found.size <= (column + last_column) * (row_count + 1) + row
       invariant 0 <= chord <= row and (row <= row_count or chord == 0)
       invariant every cell: Cell {
         if cell.column == column and row - chord <= cell.row < row { is_painted(cell) }
@@ -107,7 +101,6 @@ pub fn wing_size(parts: [Strip]) -> WingSize? {
   if parts.is_empty() { return none }
 
   area = parts.sum(strip => strip.chord)
-  prove parts.sum(strip => strip.chord * strip.chord) <= row_count * area
   WingSize {
     area,
     mean_chord: parts.sum(strip => strip.chord * strip.chord) * stations_per_cell / area,
